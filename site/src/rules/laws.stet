@@ -1,0 +1,59 @@
+// What must always be true of a tank. tank.stet claims these, and no code calls them.
+import ./body
+import ./cave { Cave }
+import ./crayfish { Crayfish, Shell }
+
+// Nobody is in a cave whose doorway is too narrow for it.
+pub spec fn everyone_fits(crayfish: [Crayfish], caves: [Cave]) -> Bool {
+  every one in crayfish {
+    if one.inside is some(cave) {
+      cave < caves.size and one.body.size <= caves[cave].den.doorway
+    }
+  }
+}
+
+pub spec fn nobody_shares(crayfish: [Crayfish]) -> Bool {
+  every i, one in crayfish {
+    every j, other in crayfish { i == j or one.inside is none or one.inside != other.inside }
+  }
+}
+
+// A crayfish has left one shell for each size that it has gained.
+pub spec fn one_shell_for_each_size(crayfish: [Crayfish], shells: [Shell]) -> Bool {
+  (every shell in shells { shell.owner < crayfish.size }) and every who, one in crayfish {
+    one.body.size == one.first_size + shells.count(shell => shell.owner == who)
+  }
+}
+
+// The minerals in the water, in the crayfish, and in the shells that are lying on the gravel.
+pub spec fn minerals_in_tank(water: Int, crayfish: [Crayfish], shells: [Shell]) -> Int {
+  water
+    + crayfish.sum(one => one.body.minerals_held())
+    + shells.sum(shell => if shell.fate is :fresh | :left { 10 * shell.size } else { 0 })
+}
+
+pub spec fn on_display(shells: [Shell]) -> Int {
+  shells.sum(shell => if shell.fate == :displayed { 10 * shell.size } else { 0 })
+}
+
+pub spec fn nobody_grew(was: [Crayfish], now: [Crayfish]) -> Bool {
+  now.size == was.size and every who, one in was { body.has_not_grown(one.body, now[who].body) }
+}
+
+// A crayfish loses a claw only while it's soft and in the open, and a soft one is never turned out.
+pub spec fn caves_protected(was: [Crayfish], now: [Crayfish]) -> Bool {
+  now.size == was.size and every who, one in was {
+    is_soft = one.body.soft_ticks > 0
+    is_unhurt = now[who].body.left_claw >= one.body.left_claw
+      and now[who].body.right_claw >= one.body.right_claw
+    (is_unhurt or (is_soft and one.inside is none))
+      and (if is_soft and one.inside is not none { now[who].inside == one.inside })
+  }
+}
+
+// A shell that's on display never goes back into the tank.
+pub spec fn display_is_kept(was: [Shell], now: [Shell]) -> Bool {
+  now.size >= was.size and every which, shell in was {
+    if shell.fate == :displayed { now[which] == shell }
+  }
+}
