@@ -1,0 +1,56 @@
+// A tank with the keeper's supplies, and what the keeper can do to it. Each move returns false, and
+// changes nothing, if it can't be made.
+import ./cave { Cave, Den }
+import ./floor { Spot }
+import ./pecking
+import ./tank { Tank }
+
+pub const ticks_per_day = 300
+pub const most_pellets = 6
+pub const ticks_sinking = 15
+
+pub data Pellet { spot: Spot, age: Size = 0 }
+
+pub data Aquarium { tank: Tank, cuttlebones: Size, pellets: List<Pellet> = [] }
+
+pub fn Aquarium.new(take tank: Tank, cuttlebones: Size) -> Aquarium {
+  var aquarium = Aquarium { tank, cuttlebones }
+  pecking.choose_homes(edit aquarium.tank)
+  aquarium
+}
+
+pub fn day_at(ticks: Size) -> Int { ticks / ticks_per_day + 1 }
+
+pub fn Aquarium.drop_pellet(edit self, spot: Spot) -> Bool {
+  if @pellets.size >= most_pellets { return false }
+  @pellets.push(Pellet { spot })
+  true
+}
+
+pub fn Aquarium.add_cuttlebone(edit self) -> Bool {
+  if @cuttlebones == 0 { return false }
+  @cuttlebones -= 1
+  @tank.dissolve_cuttlebone()
+  true
+}
+
+// The homes are chosen again at once, so that a keeper who has paused can see what a swap will do.
+pub fn Aquarium.swap_cave(edit self, which: Size, den: Den) -> Bool {
+  if not @tank.replace_cave(which, Cave { ..@tank.caves[which], den }) { return false }
+  pecking.choose_homes(edit @tank)
+  true
+}
+
+// The cave goes as near to `x` as it can without touching a neighbor or the glass.
+pub fn Aquarium.slide_cave(edit self, which: Size, x: Int) -> Bool {
+  caves = @tank.caves
+  leftmost = if which > 0 { caves[which - 1].x + cave.spacing } else { cave.glass_gap }
+  rightmost = if which + 1 < caves.size {
+    caves[which + 1].x - cave.spacing
+  } else {
+    floor.width - cave.glass_gap
+  }
+
+  allowed = max(leftmost, min(x, rightmost))
+  allowed != caves[which].x and @tank.replace_cave(which, Cave { ..caves[which], x: allowed })
+}

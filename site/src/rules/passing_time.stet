@@ -1,0 +1,136 @@
+// One tick of the tank's life.
+import ./aquarium { Aquarium, ticks_per_day, ticks_sinking }
+import ./event { Event }
+import ./floor { Spot }
+import ./instinct { Urge }
+import ./pecking
+import ./tank { Tank }
+
+pub const ticks_per_second = 10
+
+// A fresh shell waits this long for the keeper. If it's then left and nobody eats it, the snails
+// do.
+pub const ticks_spared = 250
+const ticks_until_snails = 200
+const ticks_until_stale = 200
+
+// How far a crayfish goes in a tick.
+const crawl = 3
+const stroll = 5
+const dash = 9
+
+const mouth_reach = 28
+
+pub fn tick(edit aquarium: Aquarium) -> List<Event> {
+  var events = List<Event>()
+  was_top = pecking.order(aquarium.tank.crayfish).first()
+
+  keep_calendar(edit aquarium, edit events)
+  age_shells(edit aquarium.tank, edit events)
+  for who in 0..aquarium.tank.crayfish.size {
+    live_inwardly(edit aquarium.tank, who, edit events)
+    follow(edit aquarium, who, instinct.urge_of(aquarium, who), edit events)
+  }
+
+  settle_homes(edit aquarium.tank, edit events)
+  top = pecking.order(aquarium.tank.crayfish).first()
+  if top != was_top and top is some(who) and not aquarium.tank.crayfish[who].body.is_soft() {
+    events.push(:took_the_top(who))
+  }
+
+  events
+}
+
+// A cuttlebone comes each morning, so no tank can run out of minerals for good.
+fn keep_calendar(edit aquarium: Aquarium, edit events: List<Event>) {
+  aquarium.tank.count_tick()
+  for edit pellet in aquarium.pellets { pellet.age += 1 }
+  aquarium.pellets.retain(pellet => pellet.age < ticks_until_stale)
+  if aquarium.tank.ticks % ticks_per_day == 0 {
+    aquarium.cuttlebones += 1
+    events.push(:morning)
+  }
+}
+
+fn age_shells(edit tank: Tank, edit events: List<Event>) {
+  for which in 0..tank.shells.size {
+    waited = tank.ticks - tank.shells[which].since
+    match tank.shells[which].fate {
+      :fresh if waited >= ticks_spared => _ = tank.settle_shell(which, :left)
+      :left if waited >= ticks_until_snails => {
+        if tank.settle_shell(which, :eaten) { events.push(:shell_eaten(which, none)) }
+      }
+      else => {}
+    }
+  }
+}
+
+fn live_inwardly(edit tank: Tank, who: Size, edit events: List<Event>) {
+  was_soft = tank.crayfish[who].body.is_soft()
+  tank.nourish(who)
+  body = tank.crayfish[who].body
+  if was_soft and not body.is_soft() {
+    events.push(if body.is_grown() { :grew_up(who) } else { :hardened(who) })
+  }
+
+  shelter = tank.shelter_of(who)
+  if tank.shed_if_ready(who) {
+    events.push(:molted(who, tank.crayfish[who].body.size, shelter))
+  }
+}
+
+fn follow(edit aquarium: Aquarium, who: Size, urge: Urge, edit events: List<Event>) {
+  edit tank = aquarium.tank
+  match urge {
+    :stay => {}
+    :roam(spot) => _ = approach(edit tank, who, spot, stroll)
+    :hide(cave) => go_inside(edit tank, who, cave)
+    :eat_pellet(which) => {
+      pellet = aquarium.pellets[which]
+      is_there = approach(edit tank, who, pellet.spot, dash, reach: mouth_reach)
+      if is_there and pellet.age >= ticks_sinking and tank.feed(who) {
+        aquarium.pellets.remove(which)
+        events.push(:ate(who))
+      }
+    }
+    :eat_shell(which) => {
+      is_there = approach(edit tank, who, tank.shells[which].spot, stroll, reach: mouth_reach)
+      if is_there and tank.feed(who) and tank.settle_shell(which, :eaten) {
+        events.push(:shell_eaten(which, who))
+      }
+    }
+    :hunt(victim) => {
+      claw_reach = 50 + 7 * (tank.crayfish[who].body.size + tank.crayfish[victim].body.size)
+      is_there = approach(edit tank, who, tank.crayfish[victim].spot, dash, reach: claw_reach)
+      if is_there and tank.pinch(victim) { events.push(:pinched(victim, who)) }
+    }
+  }
+}
+
+fn go_inside(edit tank: Tank, who: Size, cave: Size) {
+  if tank.crayfish[who].inside == cave { return }
+  body = tank.crayfish[who].body
+  stride = if body.is_soft() { crawl } else if body.is_restless() { dash } else { stroll }
+  if approach(edit tank, who, tank.caves[cave].doorstep(), stride) { _ = tank.enter(who, cave) }
+}
+
+// Takes a step out in the open, and returns whether the goal is then within reach.
+fn approach(edit tank: Tank, who: Size, goal: Spot, stride: Int, reach: Int = 0) -> Bool {
+  here = tank.crayfish[who].spot
+  there = if here.distance_to(goal) > reach { here.step_toward(goal, stride) } else { here }
+  tank.walk(who, there)
+  there.distance_to(goal) <= reach
+}
+
+// A crayfish has been evicted if it's left with no home, and someone else has its old one.
+fn settle_homes(edit tank: Tank, edit events: List<Event>) {
+  old_homes = tank.crayfish.map(one => one.home)
+  pecking.choose_homes(edit tank)
+  for who, one in tank.crayfish {
+    if one.home is not none or not one.body.is_growing() or one.body.is_soft() { continue }
+    cave = old_homes[who] else continue
+    if tank.crayfish.find_where(other => other.home == cave) is some(by) {
+      events.push(:evicted(who, by))
+    }
+  }
+}
