@@ -7,17 +7,17 @@ pub const molts_to_regrow = 3
 // An adult that loses a claw goes on molting until it has it back, and that's as big as any gets.
 pub const largest_size = adult_size + molts_to_regrow
 
-pub const full = 1000
-pub const meal = 200
+pub const full = 2000
+pub const meal = 400
 pub const ticks_soft = 200
 
 // A crayfish starts to store minerals when it's this full, and goes off its food at the next mark.
-pub const storing_fullness = 400
-pub const restless_fullness = 700
+pub const storing_fullness = 800
+pub const restless_fullness = 1400
 
 const belly_room = 2 * meal
 const grazed_per_tick = 1
-const digested_per_tick = 2
+const digested_per_tick = 5
 const ticks_climbing_out = 40
 
 pub type ShellSize = Int where 1 <= it <= largest_size
@@ -30,9 +30,9 @@ pub const whole_claw = molts_to_regrow
 // A tight cave fits a crayfish now, and won't once it has molted. The safer a crayfish feels, the
 // sooner it sheds.
 pub table Shelter | sheds_at: Int {
-  roomy           | 800
-  tight           | 900
-  open            | 1000
+  roomy           | 1600
+  tight           | 1800
+  open            | 2000
 }
 
 pub type Body {
@@ -92,11 +92,11 @@ pub fn Body.wants_minerals(self) -> Bool {
 
 pub fn Body.chooses_to_shed(self, shelter: Shelter) -> Bool {
   claim if result {
-    @fullness >= 800 and @stored >= 10 * (@size + 1) and @soft_ticks == 0
+    @fullness >= 1600 and @stored >= 10 * (@size + 1) and @soft_ticks == 0
   }
 
   // It never gives up the chance of a better shelter while there's still room in its shell.
-  claim if result and shelter == :open { @fullness == 1000 }
+  claim if result and shelter == :open { @fullness == 2000 }
 
   @is_growing() and not @is_soft() and @has_minerals() and @fullness >= shelter.sheds_at
 }
@@ -124,7 +124,7 @@ pub fn Body.store_mineral(edit self) {
 
 // A soft crayfish only hardens. A hard one grazes and digests, and so fills its shell.
 pub fn Body.live_a_tick(edit self) {
-  claim old @fullness <= @fullness <= old @fullness + 3
+  claim old @fullness <= @fullness <= old @fullness + 6
 
   if @is_soft() {
     @soft_ticks -= 1

@@ -9,14 +9,14 @@ fn grow_and_molt(edit body: Body) {
   if body.chooses_to_shed(:open) { body.molt() }
 }
 
-test "grazing fills a shell slowly, and a meal adds a fifth over ten seconds" {
+test "grazing fills a shell slowly, and a meal adds a fifth over eight seconds" {
   var grazer = Body(2, 100), diner = Body(2, 100)
   diner.eat()
   wait_ticks(edit grazer, 50)
   wait_ticks(edit diner, 50)
-  expect (grazer.fullness, diner.fullness) == (150, 250)
+  expect (grazer.fullness, diner.fullness) == (150, 400)
   wait_ticks(edit diner, 100)
-  expect (diner.fullness, diner.belly) == (450, 0)
+  expect (diner.fullness, diner.belly) == (650, 0)
 }
 
 test "a belly holds two meals, and a restless crayfish won't eat" {
@@ -24,11 +24,11 @@ test "a belly holds two meals, and a restless crayfish won't eat" {
   body.eat()
   body.eat()
   expect not body.has_appetite()
-  expect Body(2, 699).has_appetite() and not Body(2, 700).has_appetite()
+  expect Body(2, 1399).has_appetite() and not Body(2, 1400).has_appetite()
 }
 
 test "the better the shelter, the sooner a crayfish sheds" {
-  for (fullness, shelters) in [(799, 0), (800, 1), (899, 1), (900, 2), (999, 2), (1000, 3)] {
+  for (fullness, shelters) in [(1599, 0), (1600, 1), (1799, 1), (1800, 2), (1999, 2), (2000, 3)] {
     body = Body { ..Body(2, 0), fullness, stored: 30 }
     expect Shelter.all.filter(shelter => body.chooses_to_shed(shelter)) == Shelter.all[..shelters]
   }

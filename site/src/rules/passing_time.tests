@@ -15,20 +15,20 @@ fn run_until_molt(edit aquarium: Aquarium) {
 }
 
 test "a restless crayfish goes home, sheds there, and comes out unhurt and on top" {
-  var aquarium = aquarium_of([Body(3, 0), Body(3, 650)], [:coconut, :coconut])
+  var aquarium = aquarium_of([Body(3, 0), Body(3, 1450)], [:coconut, :coconut])
   expect run(edit aquarium, 350).filter(event => event is not :evicted(_, _))
     == [:molted(1, 4, :roomy), :morning, :hardened(1), :took_the_top(1)]
 }
 
 test "a crayfish that outgrows its home is pinched" {
-  var aquarium = aquarium_of([Body(2, 700), Body(4, 0)], [:pipe])
+  var aquarium = aquarium_of([Body(2, 1600), Body(4, 0)], [:pipe])
   events = run(edit aquarium, 400)
   expect events.has(:molted(0, 3, :tight)) and events.has(:pinched(0, 1))
   expect aquarium.tank.crayfish[0].body.left_claw == 0
 }
 
 test "a keeper who widens the doorway in time saves the claw" {
-  var aquarium = aquarium_of([Body(2, 700), Body(4, 0)], [:pipe])
+  var aquarium = aquarium_of([Body(2, 1600), Body(4, 0)], [:pipe])
   run_until_molt(edit aquarium)
   _ = run(edit aquarium, 30)
   expect aquarium.swap_cave(0, :teacup)
@@ -36,7 +36,7 @@ test "a keeper who widens the doorway in time saves the claw" {
 }
 
 test "a bully goes for a pellet before it goes for a soft crayfish" {
-  var aquarium = aquarium_of([Body(2, 900), Body(4, 0)], [])
+  var aquarium = aquarium_of([Body(2, 1900), Body(4, 0)], [])
   run_until_molt(edit aquarium)
   _ = run(edit aquarium, 40)
   expect instinct.urge_of(aquarium, 1) == :hunt(0)
@@ -48,11 +48,11 @@ test "a pellet feeds only the first crayfish to reach it" {
   var aquarium = aquarium_of([Body(2, 0), Body(4, 0)], [])
   expect aquarium.drop_pellet(Spot { x: 100, y: 100 })
   expect run(edit aquarium, 150) == [:ate(0)]
-  expect aquarium.tank.crayfish.map(one => one.body.fullness) == [350, 150]
+  expect aquarium.tank.crayfish.map(one => one.body.fullness) == [550, 150]
 }
 
 test "a shell is spared for 25 seconds, and then eaten for its minerals" {
-  var aquarium = aquarium_of([Body(4, 800)], [:flowerpot])
+  var aquarium = aquarium_of([Body(4, 1600)], [:flowerpot])
   run_until_molt(edit aquarium)
   _ = run(edit aquarium, 249)
   expect aquarium.tank.shells[0].fate == :fresh and aquarium.tank.water == 450
@@ -61,14 +61,14 @@ test "a shell is spared for 25 seconds, and then eaten for its minerals" {
 }
 
 test "the snails eat a shell that nobody else has an appetite for" {
-  var aquarium = aquarium_of([Body(4, 800)], [:flowerpot])
+  var aquarium = aquarium_of([Body(4, 1600)], [:flowerpot])
   run_until_molt(edit aquarium)
   expect aquarium.tank.settle_shell(0, :left)
   expect run(edit aquarium, 200).has(:shell_eaten(0, none))
 }
 
 test "a crayfish that outgrows its own cave takes a weaker one's when it has hardened" {
-  var aquarium = aquarium_of([Body(3, 700), Body(2, 0)], [:coconut, :flowerpot])
+  var aquarium = aquarium_of([Body(3, 1500), Body(2, 0)], [:coconut, :flowerpot])
   expect aquarium.tank.crayfish.map(one => one.home) == [0, 1]
   _ = run(edit aquarium, 310)
   expect aquarium.tank.crayfish.map(one => one.home) == [1, 0]

@@ -17,7 +17,7 @@ test "size decides the order, but a lost claw costs more than a size" {
 }
 
 test "a molt sends a crayfish to the bottom, and hardening can take it to the top" {
-  var tank = tank_of([Body(3, 900), Body(3, 0), Body(1, 0)], [])
+  var tank = tank_of([Body(3, 1900), Body(3, 0), Body(1, 0)], [])
   molt_first(edit tank)
   expect order(tank.crayfish) == [1, 2, 0]
   for _ in 0..200 { tank.nourish(0) }
@@ -39,7 +39,7 @@ test "a stronger crayfish takes the cave, unless the doorway keeps it out" {
 }
 
 test "a soft crayfish keeps its cave from a stronger one, and an adult wants none" {
-  var tank = tank_of([Body(2, 800), Body(4, 0), Body(5, 0)], [:flowerpot])
+  var tank = tank_of([Body(2, 1600), Body(4, 0), Body(5, 0)], [:flowerpot])
   expect tank.enter(0, 0)
   molt_first(edit tank)
   expect homes_in(edit tank) == [0, none, none]

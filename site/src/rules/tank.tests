@@ -3,7 +3,7 @@ import ./body { Body }
 // Pip, of size 2, and Bruno, of size 4, beside a clay pipe and a coconut.
 fn small_tank(water: Size = 100) -> Tank {
   crayfish = [
-    Crayfish("Pip", :blue, Body(2, 700), Spot { x: 300, y: 100 }),
+    Crayfish("Pip", :blue, Body(2, 1550), Spot { x: 300, y: 100 }),
     Crayfish("Bruno", :red, Body(4, 0), Spot { x: 900, y: 100 }),
   ]
 
@@ -32,7 +32,7 @@ test "a cave takes one crayfish, and only one that fits its doorway" {
 test "a crayfish that molts in a roomy cave can't be pinched, moved or turned out" {
   var tank = small_tank()
   expect tank.enter(0, 1)
-  expect wait_for_molt(edit tank) == 800
+  expect wait_for_molt(edit tank) == 1600
   tank.walk(0, Spot { x: 100, y: 100 })
   expect not tank.replace_cave(1, Cave { den: :log, x: 800 })
   expect not tank.pinch(0)
@@ -42,7 +42,7 @@ test "a crayfish that molts in a roomy cave can't be pinched, moved or turned ou
 test "a crayfish that molts in a tight cave is too big for it, and can lose one claw" {
   var tank = small_tank()
   expect tank.enter(0, 0)
-  expect wait_for_molt(edit tank) == 900
+  expect wait_for_molt(edit tank) == 1800
   expect not tank.enter(0, 0)
   expect tank.pinch(0)
   expect not tank.pinch(0)
@@ -53,7 +53,7 @@ test "a crayfish waits for minerals, and then sheds wherever it is" {
   var tank = small_tank(water: 29)
   expect wait_for_molt(edit tank) is none
   tank.dissolve_cuttlebone()
-  expect wait_for_molt(edit tank) == 1000
+  expect wait_for_molt(edit tank) == 2000
   expect tank.water == 29
 }
 
