@@ -1,0 +1,65 @@
+// One try at a chapter: its aquarium, its diary and its stars.
+import ./aquarium { Aquarium, day_at }
+import ./chapter { Chapter }
+import ./event { Event }
+import ./passing_time
+
+pub type Star = unhurt | punctual | collector
+
+pub data DiaryEntry { day: Int, event: Event }
+
+pub data Game {
+  chapter: Chapter,
+  aquarium: Aquarium,
+  diary: List<DiaryEntry> = [],
+  finished_on: Int? = none,
+}
+
+pub fn Game.new(chapter: Chapter) -> Game { Game { chapter, aquarium: chapter.aquarium() } }
+
+// The crayfish carry on once the game is over, but the calendar stops.
+pub fn Game.day(self) -> Int { @finished_on else day_at(@aquarium.tank.ticks) }
+
+pub fn Game.claws_lost(self) -> Int { @diary.count(entry => entry.event is :pinched(_, _)) }
+
+pub fn Game.shells_displayed(self) -> Int {
+  @aquarium.tank.shells.count(shell => shell.fate == :displayed)
+}
+
+pub fn Game.adults(self) -> Int { @aquarium.tank.crayfish.count(one => one.body.is_grown()) }
+
+// Whether the star would be won if the game ended now.
+pub fn Game.meets(self, star: Star) -> Bool {
+  match star {
+    :unhurt => @claws_lost() == 0
+    :punctual => @day() <= @chapter.days
+    :collector => @shells_displayed() >= @chapter.shells
+  }
+}
+
+pub fn Game.stars(self) -> List<Star> {
+  if @finished_on is none { [] } else { Star.all.filter(star => @meets(star)) }
+}
+
+pub fn Game.tick(edit self) -> List<Event> {
+  events = passing_time.tick(edit @aquarium)
+  for event in events { @note(event) }
+  if @finished_on is none and @is_all_done() { @finished_on = @day() }
+  events
+}
+
+pub fn Game.display_shell(edit self, which: Size) -> Bool {
+  if not @aquarium.tank.settle_shell(which, :displayed) { return false }
+  @note(:shell_displayed(which))
+  true
+}
+
+// The game waits for the last shell, so that the keeper has the chance to take it.
+fn Game.is_all_done(self) -> Bool {
+  tank = @aquarium.tank
+  @adults() == tank.crayfish.size and not tank.shells.any(shell => shell.is_lying())
+}
+
+fn Game.note(edit self, event: Event) {
+  if event is not :morning | :ate(_) { @diary.push(DiaryEntry { day: @day(), event }) }
+}

@@ -1,0 +1,77 @@
+// Keepers who play a chapter by themselves, with only the moves that a person has.
+import ./cave { Den }
+import ./chapter { Chapter }
+import ./game { Game }
+import ./pecking
+import ./tank { Tank }
+
+// An absent keeper only adds cuttlebone, and a hasty one also feeds everyone and sees to the caves.
+// A careful one feeds only those who have somewhere to molt, and collects shells.
+pub type Keeper = absent | hasty | careful
+
+// The keeper looks in every two seconds, and gives up after sixty days.
+pub fn play(chapter: Chapter, keeper: Keeper) -> Game {
+  var game = Game(chapter)
+  while game.finished_on is none and game.day() <= 60 {
+    look_in(edit game, keeper)
+    for _ in 0..20 { _ = game.tick() }
+  }
+
+  game
+}
+
+fn look_in(edit game: Game, keeper: Keeper) {
+  _ = game.aquarium.add_cuttlebone()
+  if keeper == :absent { return }
+  arrange_caves(edit game)
+  for who in 0..game.aquarium.tank.crayfish.size {
+    if keeper == :hasty or has_roomy_home(game.aquarium.tank, who) {
+      _ = game.aquarium.tank.feed(who)
+    }
+  }
+
+  if keeper == :careful { collect_shells(edit game) }
+}
+
+// Small shells cost the fewest minerals, and the last ones aren't needed for anything else.
+fn collect_shells(edit game: Game) {
+  for which in 0..game.aquarium.tank.shells.size {
+    tank = game.aquarium.tank
+    if tank.shells[which].fate != :fresh { continue }
+    molts_left = tank.crayfish.sum(one => max(5 - one.body.size, 0))
+    wanted = game.chapter.shells - game.shells_displayed()
+    if wanted > 0 and (tank.shells[which].size <= 2 or molts_left < wanted) {
+      _ = game.display_shell(which)
+    } else {
+      _ = game.aquarium.tank.settle_shell(which, :left)
+    }
+  }
+}
+
+fn has_roomy_home(tank: Tank, who: Size) -> Bool {
+  one = tank.crayfish[who]
+  one.home is some(cave) and tank.caves[cave].shelter_for(one.body.size) == :roomy
+}
+
+// Tries every choice of doorways, and keeps the one that best houses those nearest to a molt.
+fn arrange_caves(edit game: Game) {
+  var best = copy game.aquarium
+  for choice in 0..4.pow(game.aquarium.tank.caves.size) {
+    var trial = copy game.aquarium
+    for cave in 0..trial.tank.caves.size {
+      den = Den.all[choice / 4.pow(cave) % 4]
+      if trial.tank.caves[cave].den != den { _ = trial.swap_cave(cave, den) }
+    }
+
+    if safety(trial.tank) > safety(best.tank) { best = trial }
+  }
+
+  game.aquarium = best
+}
+
+fn safety(tank: Tank) -> List<Bool> {
+  List<Size>
+    .filled_by(tank.crayfish.size, who => who)
+    .sorted_by(who => -tank.crayfish[who].body.fullness)
+    .map(who => has_roomy_home(tank, who))
+}
