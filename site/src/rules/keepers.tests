@@ -2,7 +2,6 @@
 import ./cave { Den }
 import ./chapter { Chapter }
 import ./game { Game }
-import ./pecking
 import ./tank { Tank }
 
 // An absent keeper only adds cuttlebone, and a hasty one also feeds everyone and sees to the caves.

@@ -1,0 +1,10 @@
+.glass {
+  position: relative;
+  overflow: hidden;
+  border-radius: 14px;
+  background: #124a55;
+  box-shadow: 0 0 0 1px #ffffff22, 0 14px 40px #0008;
+}
+
+canvas { display: block; width: 100%; }
+#tank { position: absolute; inset: 0; }

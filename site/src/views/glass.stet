@@ -1,0 +1,44 @@
+// The tank as it's seen through the glass. The backdrop has a canvas of its own, under the one
+// that's drawn again for each frame.
+import browser
+import ../art/pen { Pen }
+import ../art/scene
+import ../art/scenery
+import ../art/stage
+import ../session
+
+const pixels_across = (stage.width * stage.sharpness).to_int_clamped()
+const pixels_down = (stage.height * stage.sharpness).to_int_clamped()
+
+fn pen_for(canvas: HTMLCanvasElement) -> Pen? {
+  pen = try canvas.get_context("2d")
+  pen.set_transform(stage.sharpness, 0, 0, stage.sharpness, 0, 0)
+  pen
+}
+
+fn animate(canvas: HTMLCanvasElement) {
+  pen = pen_for(canvas) else return
+  loop {
+    now = await Window.next_frame()
+    scene.draw(pen, session.game.aquarium, now / 1000.0)
+  }
+}
+
+pub view Glass() {
+  <div class="glass">
+    <canvas
+      width={pixels_across}
+      height={pixels_down}
+      aria-hidden="true"
+      on.mount={if pen_for(element) is some(pen) { scenery.paint_backdrop(pen) }}
+    ></canvas>
+    <canvas
+      id="tank"
+      width={pixels_across}
+      height={pixels_down}
+      role="img"
+      aria-label="The tank"
+      on.mount={await animate(element)}
+    ></canvas>
+  </div>
+}
