@@ -1,6 +1,34 @@
-// The game that's being played.
+// The game that's being played, and its clock.
+import ./art/puppet { Puppet }
 import ./rules/game { Game }
+import ./rules/passing_time { ticks_per_second }
+
+// A hidden tab gets no frames, and the tank mustn't run on without its keeper.
+const longest_frame = 0.5
 
 pub var game = Game(:lodgers)
+pub var puppets: List<Puppet> = puppet.cast_for(@game.aquarium)
+
+// The part of a tick that has gone by since the last whole one.
+pub var tick_share = 0.0
 
 pub live tank = @game.aquarium.tank
+
+task keep_time {
+  var last_frame = await Window.next_frame()
+  loop {
+    now = await Window.next_frame()
+    pass_time(min((now - last_frame) / 1000.0, longest_frame))
+    last_frame = now
+  }
+}
+
+fn pass_time(seconds: F64) {
+  @tick_share += seconds * F64(ticks_per_second)
+  while @tick_share >= 1.0 {
+    @tick_share -= 1.0
+    _ = @game.tick()
+  }
+
+  for who in 0..@puppets.size { @puppets[who].follow(@game.aquarium, who, seconds) }
+}

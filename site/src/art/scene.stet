@@ -1,14 +1,87 @@
 // Everything in the tank that moves, from the back to the front.
 import browser
 import ../rules/aquarium { Aquarium }
+import ../rules/crayfish { Crayfish, Shell }
+import ../rules/tank { Tank }
+import ./anatomy { draw_crayfish }
 import ./dens
-import ./pen { Pen }
+import ./look { Look, Pose }
+import ./pen { Pen, Point, fill_oval, mix, placed, point, write }
+import ./puppet { Puppet }
 import ./scenery
 import ./stage
 
-pub fn draw(pen: Pen, aquarium: Aquarium, seconds: F64) {
+pub fn draw(pen: Pen, aquarium: Aquarium, puppets: [Puppet], seconds: F64) {
+  tank = aquarium.tank
   pen.clear_rect(0, 0, stage.width, stage.height)
   scenery.draw_plants(pen, seconds)
-  for cave in aquarium.tank.caves { dens.draw_cave(pen, cave) }
+  for cave in tank.caves { dens.draw_cave(pen, cave) }
+  for shell in tank.shells {
+    if shell.is_lying() { draw_shell(pen, tank, shell) }
+  }
+
+  back_to_front = List<Size>
+    .filled_by(puppets.size, who => who)
+    .sorted_by(who => puppets[who].position.y.to_int_clamped())
+  for who in back_to_front { draw_puppet(pen, tank, who, puppets[who], seconds) }
   scenery.draw_water(pen, seconds)
+  for who in back_to_front { draw_name(pen, tank.crayfish[who], puppets[who]) }
+}
+
+fn draw_on_gravel(pen: Pen, at: Point, heading: F64, look: Look, pose: Pose) {
+  length = stage.body_length(look.size)
+  placed(pen, at, () => {
+    pen.scale(1, stage.slant)
+    if not look.is_empty {
+      fill_oval(pen, "rgb(5 20 20 / 0.25)", 3, 9, 0.56 * length, 0.2 * length, heading)
+    }
+
+    pen.rotate(heading)
+    draw_crayfish(pen, look, pose)
+  })
+}
+
+fn draw_shell(pen: Pen, tank: Tank, shell: Shell) {
+  husk = look.of_shell(tank.crayfish[shell.owner].morph, shell)
+  heading = if shell.size % 2 == 0 { 0.4 } else { 2.7 }
+  draw_on_gravel(pen, stage.point_of(shell.spot), heading, husk, Pose { curl: 0.16, spread: 0.5 })
+}
+
+fn draw_puppet(pen: Pen, tank: Tank, who: Size, puppet: Puppet, seconds: F64) {
+  one = tank.crayfish[who]
+  appearance = Look { ..look.of_body(one.morph, one.body), size: puppet.size }
+  pose = Pose { ..puppet.pose, seconds: seconds + 1.7 * F64(who) }
+  if puppet.cave is some(cave) {
+    dens.through_doorway(
+      pen,
+      tank.caves[cave],
+      () => draw_on_gravel(pen, puppet.position, puppet.heading, appearance, pose),
+    )
+  } else {
+    draw_on_gravel(pen, puppet.position, puppet.heading, appearance, pose)
+  }
+}
+
+fn draw_name(pen: Pen, one: Crayfish, puppet: Puppet) {
+  reach = mix(0.36, 0.8, max(puppet.heading.sin(), 0.0))
+  below = puppet.position.y + reach * stage.slant * stage.body_length(puppet.size) + 16.0
+  text = if one.body.is_soft() { "{one.name} · soft" } else { one.name }
+  tag(
+    pen,
+    text,
+    point(puppet.position.x, below),
+    if one.is_exposed() { "#b3261e" } else { "rgb(8 28 32 / 0.62)" },
+  )
+}
+
+// A short label on a rounded plate, moved in from the edges if it would be cut off.
+pub fn tag(pen: Pen, text: Str, at: Point, color: Str) {
+  half_width = 12.0 + 4.9 * F64(text.char_count())
+  middle =
+    point(at.x.clamp(half_width, stage.width - half_width), at.y.clamp(16.0, stage.height - 16.0))
+  pen.begin_path()
+  pen.round_rect(middle.x - half_width, middle.y - 13.0, 2.0 * half_width, 26, 13)
+  pen.fill_style = color
+  pen.fill()
+  write(pen, text, "#f4fbf7", 17, middle + point(0, 1))
 }

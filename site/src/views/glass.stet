@@ -20,7 +20,7 @@ fn animate(canvas: HTMLCanvasElement) {
   pen = pen_for(canvas) else return
   loop {
     now = await Window.next_frame()
-    scene.draw(pen, session.game.aquarium, now / 1000.0)
+    scene.draw(pen, session.game.aquarium, session.puppets, now / 1000.0)
   }
 }
 
