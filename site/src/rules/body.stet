@@ -163,3 +163,9 @@ pub fn Body.lose_claw(edit self) {
 
   if @left_claw == whole_claw { @left_claw = 0 } else { @right_claw = 0 }
 }
+
+// How long a hard crayfish takes to get this full, on grazing and what it has already eaten.
+pub fn Body.ticks_until_filled_to(self, fullness: Int) -> Int {
+  gap = max(fullness - @fullness, 0)
+  max(gap.ceil_div(grazed_per_tick + digested_per_tick), (gap - @belly).ceil_div(grazed_per_tick))
+}

@@ -1,0 +1,56 @@
+// What lies ahead for a crayfish if the keeper does nothing more.
+import ./body { Shelter }
+import ./tank { Tank }
+
+// `rival` is a crayfish that has a cave which would have done.
+pub type Outlook =
+  | grown
+  | hiding(cave: Size)
+  | exposed
+  | hardening_outside
+  | safe(cave: Size)
+  | too_tight(cave: Size)
+  | homeless(rival: Size?)
+
+pub fn outlook_of(tank: Tank, who: Size) -> Outlook {
+  one = tank.crayfish[who]
+  if one.body.is_grown() { return :grown }
+  if one.is_exposed() { return :exposed }
+  if one.body.is_soft() { return :hiding(one.inside else return :hardening_outside) }
+  cave = one.home else return :homeless(rival_of(tank, who))
+  if home_shelter(tank, who) == :roomy { :safe(cave) } else { :too_tight(cave) }
+}
+
+pub fn home_shelter(tank: Tank, who: Size) -> Shelter {
+  one = tank.crayfish[who]
+  tank.caves[one.home else return :open].shelter_for(one.body.size)
+}
+
+// Whoever has the snuggest of the caves in which this crayfish could have molted safely.
+pub fn rival_of(tank: Tank, who: Size) -> Size? {
+  size = tank.crayfish[who].body.size
+  List<Size>
+    .filled_by(tank.caves.size, cave => cave)
+    .filter(cave => tank.caves[cave].admits(size + 1))
+    .sorted_by(cave => tank.caves[cave].den.doorway)
+    .filter_map(cave => tank.crayfish.find_where(other => other.home == cave))
+    .first()
+}
+
+// How long until it's full enough to shed in the home that it has now.
+pub fn ticks_until_molt(tank: Tank, who: Size) -> Int {
+  tank.crayfish[who].body.ticks_until_filled_to(home_shelter(tank, who).sheds_at)
+}
+
+// How many more minerals the crayfish that are storing them want than there are in the water.
+pub fn mineral_shortfall(tank: Tank) -> Int {
+  wanted = tank.crayfish
+    .filter(one => one.body.wants_minerals())
+    .sum(one => one.body.minerals_needed() - one.body.stored)
+
+  max(wanted - tank.water, 0)
+}
+
+pub fn is_short_of_minerals(tank: Tank, who: Size) -> Bool {
+  tank.crayfish[who].body.wants_minerals() and mineral_shortfall(tank) > 0
+}
