@@ -1,8 +1,20 @@
+import widgets/tooltips
+import ./session
 import ./views/glass { Glass }
+import ./views/roster { Roster }
+import ./views/top_bar { TopBar }
+import ./views/welcome { Welcome }
 
 view Page() {
-  <main class="dark">
-    <h1>"A Size Too Tight"</h1>
-    <Glass/>
-  </main>
+  <div class="page dark">
+    <TopBar/>
+    <main>
+      <div class="tank-side">
+        <Glass/>
+        if not session.has_begun { <Welcome/> }
+      </div>
+      <Roster/>
+    </main>
+    <tooltips.Tooltips/>
+  </div>
 }

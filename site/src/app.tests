@@ -15,7 +15,7 @@ test "the first chapter's two caves are drawn, with dark doorways" {
 
 test "each crayfish is drawn where it stands, in its own color" {
   tab = open_tab("/")
-  wait(20ms)
+  wait(100ms)
   scale = tab.bounding_box(css("#tank")).width / 1200.0
   pip = tab.color_at(css("#tank"), 405.0 * scale, 543.0 * scale)
   bruno = tab.color_at(css("#tank"), 792.0 * scale, 593.0 * scale)

@@ -5,6 +5,10 @@ import ./rules/passing_time { ticks_per_second }
 
 // A hidden tab gets no frames, and the tank mustn't run on without its keeper.
 const longest_frame = 0.5
+const fast_speed = 3.0
+
+pub var is_running = false
+pub var is_fast = false
 
 pub var game = Game(:lodgers)
 pub var puppets: List<Puppet> = puppet.cast_for(@game.aquarium)
@@ -13,12 +17,16 @@ pub var puppets: List<Puppet> = puppet.cast_for(@game.aquarium)
 pub var tick_share = 0.0
 
 pub live tank = @game.aquarium.tank
+pub live has_begun = @is_running or @tank.ticks > 0
 
 task keep_time {
   var last_frame = await Window.next_frame()
   loop {
     now = await Window.next_frame()
-    pass_time(min((now - last_frame) / 1000.0, longest_frame))
+    seconds =
+      min((now - last_frame) / 1000.0, longest_frame) * (if @is_fast { fast_speed } else { 1.0 })
+    if @is_running { pass_time(seconds) }
+    for who in 0..@puppets.size { @puppets[who].follow(@game.aquarium, who, seconds) }
     last_frame = now
   }
 }
@@ -29,6 +37,9 @@ fn pass_time(seconds: F64) {
     @tick_share -= 1.0
     _ = @game.tick()
   }
-
-  for who in 0..@puppets.size { @puppets[who].follow(@game.aquarium, who, seconds) }
 }
+
+pub fn set_running(is_running: Bool) { @is_running = is_running }
+pub fn set_fast(is_fast: Bool) { @is_fast = is_fast }
+
+pub fn feed(who: Size) { _ = @game.aquarium.tank.feed(who) }

@@ -17,7 +17,7 @@ pub table Chapter | title: Str      | days: Int | shells: Int {
 
 pub table Chapter.story(self) -> Str {
   :lodgers    => "Pip and Bruno each have a cave that fits exactly. That won't last."
-  :lefty      => "Lefty lost a claw before she came. It will take three molts to grow back, and until then everyone pushes her around."
+  :lefty      => "Lefty lost a claw on the way here. It will take three molts to grow back, and until then everyone pushes Lefty around."
   :soft_water => "There's hardly any mineral in this water. Every shell you keep is one that nobody can build from."
   :one_cave   => "Three crayfish, and one place to hide. Their molts have to come one at a time."
   :brood      => "Five hatchlings, all filling out at once, and only three caves between them."

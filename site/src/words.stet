@@ -1,0 +1,46 @@
+// What the page says about the crayfish.
+import ./rules/body { Body }
+import ./rules/outlook
+import ./rules/passing_time { ticks_per_second }
+import ./rules/tank { Tank }
+
+pub fn seconds(ticks: Int) -> Text { "{ticks.ceil_div(ticks_per_second)} s" }
+pub fn percent_of(fullness: Int) -> Int { fullness * 100 / body.full }
+
+pub fn build(of: Body) -> Text {
+  molts = of.molts_until_whole()
+  claws = if max(of.left_claw, of.right_claw) < body.whole_claw { "claws" } else { "claw" }
+  if molts == 0 {
+    "Size {of.size}"
+  } else {
+    "Size {of.size} · {claws} back in {molts.with_noun("molt", "molts")}"
+  }
+}
+
+pub fn prospects(tank: Tank, who: Size) -> Text {
+  match outlook.outlook_of(tank, who) {
+    :grown => "Fully grown"
+    :hiding(cave) => "Soft, and safe in the {tank.caves[cave].den.label}"
+    :exposed => "Soft, and in the open!"
+    :hardening_outside => "Hardening in the open"
+    :safe(cave) => "Room to molt in the {tank.caves[cave].den.label}"
+    :too_tight(cave) => "The {tank.caves[cave].den.label} will be a size too tight"
+    :homeless(some(rival)) => "No cave: {tank.crayfish[rival].name} has the one it needs"
+    :homeless(none) => "No cave: it needs a doorway of {tank.crayfish[who].body.size + 1}"
+  }
+}
+
+pub fn progress(tank: Tank, who: Size) -> Text {
+  of = tank.crayfish[who].body
+  if of.is_soft() { return "Hard in {seconds(of.soft_ticks)}" }
+  ticks = outlook.ticks_until_molt(tank, who)
+  next = if outlook.is_short_of_minerals(tank, who) {
+    "short of minerals"
+  } else if ticks > 0 {
+    "sheds in {seconds(ticks)}"
+  } else {
+    "about to shed"
+  }
+
+  "{percent_of(of.fullness)}% full · {next}"
+}
