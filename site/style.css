@@ -30,7 +30,7 @@ main {
   gap: 10px 16px;
 }
 
-.tank-side { position: relative; }
+.tank-side { position: relative; display: grid; gap: 10px; }
 
 .panel { border: 1px solid var(--border); border-radius: 12px; background: var(--card); }
 
@@ -75,5 +75,5 @@ section h2 {
 @media (max-width: 900px) {
   .page { padding: 10px 10px 30px; }
   main { grid-template-columns: minmax(0, 1fr); }
-  .notice { position: static; width: auto; margin-top: 10px; translate: none; }
+  .notice { position: static; width: auto; translate: none; }
 }

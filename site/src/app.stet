@@ -1,5 +1,6 @@
 import widgets/tooltips
 import ./session
+import ./views/bench { Bench }
 import ./views/glass { Glass }
 import ./views/roster { Roster }
 import ./views/top_bar { TopBar }
@@ -12,6 +13,7 @@ view Page() {
       <div class="tank-side">
         <Glass/>
         if not session.has_begun { <Welcome/> }
+        <Bench/>
       </div>
       <Roster/>
     </main>

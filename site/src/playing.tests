@@ -15,3 +15,13 @@ pub fn card(tab: BrowserTab, name: Str) -> List<Text> {
 }
 
 pub fn goals(tab: BrowserTab) -> List<Text> { tab.texts(css(".goals li")) }
+
+// Gives both of the first chapter's crayfish room to molt and two meals, and starts the clock. Pip
+// sheds after 13.4 seconds.
+pub fn begin_safely(tab: BrowserTab) {
+  for target in [
+    "Widen cave 2", "Widen cave 1", "Feed Pip", "Feed Pip", "Feed Bruno", "Feed Bruno", "Begin",
+  ] {
+    tab.click(target)
+  }
+}

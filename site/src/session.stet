@@ -1,5 +1,6 @@
 // The game that's being played, and its clock.
 import ./art/puppet { Puppet }
+import ./rules/cave { Den }
 import ./rules/game { Game }
 import ./rules/passing_time { ticks_per_second }
 
@@ -43,3 +44,8 @@ pub fn set_running(is_running: Bool) { @is_running = is_running }
 pub fn set_fast(is_fast: Bool) { @is_fast = is_fast }
 
 pub fn feed(who: Size) { _ = @game.aquarium.tank.feed(who) }
+pub fn add_cuttlebone() { _ = @game.aquarium.add_cuttlebone() }
+pub fn swap_cave(which: Size, den: Den) { _ = @game.aquarium.swap_cave(which, den) }
+pub fn slide_cave(which: Size, x: Int) { _ = @game.aquarium.slide_cave(which, x) }
+pub fn display_shell(which: Size) { _ = @game.display_shell(which) }
+pub fn leave_shell(which: Size) { _ = @game.aquarium.tank.settle_shell(which, :left) }

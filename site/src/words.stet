@@ -44,3 +44,8 @@ pub fn progress(tank: Tank, who: Size) -> Text {
 
   "{percent_of(of.fullness)}% full · {next}"
 }
+
+pub fn tenancy(tank: Tank, cave: Size) -> Text {
+  tenant = tank.crayfish.first_where(one => one.home == cave) else return "Vacant"
+  if tank.is_locked(cave) { "{tenant.name} is soft inside" } else { "{tenant.name}'s home" }
+}

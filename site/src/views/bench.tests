@@ -1,0 +1,69 @@
+import test_tabs { BrowserTab, css, wait }
+import ../playing { begin_safely, card, goals, open_tank }
+
+with test_tabs
+
+fn caves(tab: BrowserTab) -> List<Text> { tab.texts(css(".cave :is(b, small, .doorway)")) }
+fn shells(tab: BrowserTab) -> List<Text> { tab.texts(css(".shed :is(b, small)")) }
+fn water(tab: BrowserTab) -> List<Text> { tab.texts(css(".water b")) }
+
+test "changing a doorway changes who lives where, even before the clock starts" {
+  tab = open_tank()
+  expect caves(tab) == ["Teacup", "Pip's home", "3", "Coconut", "Bruno's home", "4"]
+  tab.click("Narrow cave 1")
+  expect caves(tab)[..3] == ["Clay pipe", "Vacant", "2"] and tab.is_disabled("Narrow cave 1")
+  expect card(tab, "Pip")[1] == "No cave: Bruno has the one it needs"
+  tab.click("Narrow cave 2")
+  expect card(tab, "Bruno")[1] == "No cave: it needs a doorway of 5"
+  for _ in 0..6 { tab.click("Widen cave 1") }
+  expect caves(tab) == ["Grotto", "Bruno's home", "8", "Teacup", "Pip's home", "3"]
+  expect card(tab, "Bruno")[1] == "Room to molt in the grotto" and tab.is_disabled("Widen cave 1")
+}
+
+test "a cave is locked for as long as someone is soft inside it" {
+  tab = open_tank()
+  begin_safely(tab)
+  wait(15s)
+  expect card(tab, "Pip")[..2] == ["Size 4", "Soft, and safe in the coconut"]
+  expect caves(tab)[1] == "Pip is soft inside"
+  expect ["Widen cave 1", "Narrow cave 1", "Move cave 1 left"].all(it => tab.is_disabled(it))
+  wait(20s)
+  expect tab.is_enabled("Widen cave 1") and goals(tab)[1] == "No claws lost"
+}
+
+test "cuttlebone adds 30 minerals until it runs out, and more comes in the morning" {
+  tab = open_tank()
+  tab.click("Add cuttlebone")
+  tab.click("Add cuttlebone")
+  expect water(tab) == ["110"] and tab.is_disabled("Add cuttlebone")
+  tab.click("Begin")
+  wait(31s)
+  expect water(tab) == ["70"] and tab.is_visible("1 left, and one more a day")
+}
+
+// Pip has stored 40 of the 110 minerals and Bruno 50, which leaves 20 in the water.
+fn open_with_a_shell() -> BrowserTab {
+  tab = open_tank()
+  tab.click("Add cuttlebone")
+  tab.click("Add cuttlebone")
+  begin_safely(tab)
+  wait(20s)
+  expect shells(tab) == ["Pip, size 3", "30 minerals · food in 19 s"] and water(tab) == ["20"]
+  tab
+}
+
+test "a shell that's kept gives the water nothing" {
+  tab = open_with_a_shell()
+  tab.click("Keep Pip's size 3 shell")
+  expect shells(tab).is_empty() and goals(tab)[3] == "1 of 2 shells kept"
+  wait(45s)
+  expect water(tab) == ["20"]
+}
+
+test "a shell that's left is eaten, and its minerals go back into the water" {
+  tab = open_with_a_shell()
+  tab.click("Leave Pip's size 3 shell")
+  expect shells(tab)[1] == "30 minerals · left as food"
+  wait(20s)
+  expect shells(tab).is_empty() and water(tab) == ["50"] and goals(tab)[3] == "0 of 2 shells kept"
+}
