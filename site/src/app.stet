@@ -1,3 +1,4 @@
+import widgets/toasts
 import widgets/tooltips
 import ./session
 import ./views/bench { Bench }
@@ -17,6 +18,7 @@ view Page() {
       </div>
       <Roster/>
     </main>
+    <toasts.ToastList/>
     <tooltips.Tooltips/>
   </div>
 }

@@ -1,5 +1,5 @@
 // Steps that the page's tests share.
-import test_tabs { BrowserTab, css, open_tab, wait }
+import test_tabs { BrowserTab, TestColor, css, open_tab, wait }
 
 // A frame comes every half second, so that a test can play for minutes.
 pub fn open_tank() -> BrowserTab {
@@ -24,4 +24,28 @@ pub fn begin_safely(tab: BrowserTab) {
   ] {
     tab.click(target)
   }
+}
+
+// Positions are given in the picture's units, of which there are 1200 across.
+pub fn point_in_tank(tab: BrowserTab, x: F64, y: F64) {
+  scale = tab.bounding_box(css("#tank")).width / 1200.0
+  tab.point_at(css("#tank"), x * scale, y * scale)
+}
+
+pub fn click_in_tank(tab: BrowserTab, x: F64, y: F64) {
+  point_in_tank(tab, x, y)
+  tab.pointer_down()
+  tab.pointer_up()
+}
+
+// The color at a point in the next frame. It's transparent where there's only the backdrop.
+pub fn color_in_tank(tab: BrowserTab, x: F64, y: F64) -> TestColor {
+  wait(500ms)
+  scale = tab.bounding_box(css("#tank")).width / 1200.0
+  tab.color_at(css("#tank"), x * scale, y * scale)
+}
+
+pub fn has_doorway_at(tab: BrowserTab, x: F64) -> Bool {
+  color = color_in_tank(tab, x, 380)
+  color.a == 255 and color.r + color.g + color.b < 130
 }

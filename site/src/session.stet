@@ -1,8 +1,11 @@
 // The game that's being played, and its clock.
+import widgets/toasts
 import ./art/puppet { Puppet }
 import ./rules/cave { Den }
+import ./rules/floor { Spot }
 import ./rules/game { Game }
 import ./rules/passing_time { ticks_per_second }
+import ./words
 
 // A hidden tab gets no frames, and the tank mustn't run on without its keeper.
 const longest_frame = 0.5
@@ -43,7 +46,16 @@ fn pass_time(seconds: F64) {
 pub fn set_running(is_running: Bool) { @is_running = is_running }
 pub fn set_fast(is_fast: Bool) { @is_fast = is_fast }
 
-pub fn feed(who: Size) { _ = @game.aquarium.tank.feed(who) }
+pub fn feed(who: Size) {
+  if not @game.aquarium.tank.feed(who) { refuse(words.why_not_hungry(@tank.crayfish[who])) }
+}
+
+pub fn drop_pellet(spot: Spot) {
+  if not @game.aquarium.drop_pellet(spot) { refuse("There are enough pellets lying about.") }
+}
+
+fn refuse(reason: Str) { toasts.show(reason, duration: 3s) }
+
 pub fn add_cuttlebone() { _ = @game.aquarium.add_cuttlebone() }
 pub fn swap_cave(which: Size, den: Den) { _ = @game.aquarium.swap_cave(which, den) }
 pub fn slide_cave(which: Size, x: Int) { _ = @game.aquarium.slide_cave(which, x) }

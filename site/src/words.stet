@@ -1,5 +1,7 @@
 // What the page says about the crayfish.
+import ./art/aim { Aim }
 import ./rules/body { Body }
+import ./rules/crayfish { Crayfish }
 import ./rules/outlook
 import ./rules/passing_time { ticks_per_second }
 import ./rules/tank { Tank }
@@ -48,4 +50,23 @@ pub fn progress(tank: Tank, who: Size) -> Text {
 pub fn tenancy(tank: Tank, cave: Size) -> Text {
   tenant = tank.crayfish.first_where(one => one.home == cave) else return "Vacant"
   if tank.is_locked(cave) { "{tenant.name} is soft inside" } else { "{tenant.name}'s home" }
+}
+
+pub fn why_not_hungry(one: Crayfish) -> Text {
+  if one.body.is_soft() { return "{one.name} is too soft to chew." }
+  if one.body.is_restless() { return "{one.name} is too near a molt to eat." }
+  "{one.name} is still digesting."
+}
+
+// What a press would do.
+pub fn pointer_hint(tank: Tank, aim: Aim) -> Text {
+  match aim {
+    :crayfish(who) => {
+      one = tank.crayfish[who]
+      if one.body.has_appetite() { "Feed {one.name}" } else { why_not_hungry(one) }
+    }
+    :shell(_) => "Keep this shell"
+    :cave(which) => if tank.is_locked(which) { tenancy(tank, which) } else { "Drag to move" }
+    :gravel(_) => "Drop a pellet"
+  }
 }

@@ -1,6 +1,6 @@
 // Everything in the tank that moves, from the back to the front.
 import browser
-import ../rules/aquarium { Aquarium }
+import ../rules/aquarium { Aquarium, Pellet, ticks_sinking }
 import ../rules/crayfish { Crayfish, Shell }
 import ../rules/tank { Tank }
 import ./anatomy { draw_crayfish }
@@ -11,7 +11,7 @@ import ./puppet { Puppet }
 import ./scenery
 import ./stage
 
-pub fn draw(pen: Pen, aquarium: Aquarium, puppets: [Puppet], seconds: F64) {
+pub fn draw(pen: Pen, aquarium: Aquarium, puppets: [Puppet], tick_share: F64, seconds: F64) {
   tank = aquarium.tank
   pen.clear_rect(0, 0, stage.width, stage.height)
   scenery.draw_plants(pen, seconds)
@@ -24,6 +24,7 @@ pub fn draw(pen: Pen, aquarium: Aquarium, puppets: [Puppet], seconds: F64) {
     .filled_by(puppets.size, who => who)
     .sorted_by(who => puppets[who].position.y.to_int_clamped())
   for who in back_to_front { draw_puppet(pen, tank, who, puppets[who], seconds) }
+  for pellet in aquarium.pellets { draw_pellet(pen, pellet, tick_share) }
   scenery.draw_water(pen, seconds)
   for who in back_to_front { draw_name(pen, tank.crayfish[who], puppets[who]) }
 }
@@ -45,6 +46,18 @@ fn draw_shell(pen: Pen, tank: Tank, shell: Shell) {
   husk = look.of_shell(tank.crayfish[shell.owner].morph, shell)
   heading = if shell.size % 2 == 0 { 0.4 } else { 2.7 }
   draw_on_gravel(pen, stage.point_of(shell.spot), heading, husk, Pose { curl: 0.16, spread: 0.5 })
+}
+
+fn draw_pellet(pen: Pen, pellet: Pellet, tick_share: F64) {
+  rest = stage.point_of(pellet.spot)
+  to_fall = max(1.0 - (F64(pellet.age) + tick_share) / F64(ticks_sinking), 0.0)
+  fill_oval(pen, "rgb(5 20 20 / 0.35)", rest.x + 1.0, rest.y + 5.0, 9, 4)
+  draw_morsel(pen, point(rest.x + 14.0 * (to_fall * 9.0).sin(), mix(rest.y, 40.0, to_fall)))
+}
+
+pub fn draw_morsel(pen: Pen, at: Point) {
+  fill_oval(pen, "#8a3f16", at.x, at.y, 9, 6.5, 0.4)
+  fill_oval(pen, "#f0a04b", at.x - 1.0, at.y - 1.5, 7, 4.5, 0.4)
 }
 
 fn draw_puppet(pen: Pen, tank: Tank, who: Size, puppet: Puppet, seconds: F64) {

@@ -7,4 +7,7 @@
 }
 
 canvas { display: block; width: 100%; }
-#tank { position: absolute; inset: 0; }
+
+/* A finger can still scroll the page up and down, since caves only slide sideways. */
+#tank { position: absolute; inset: 0; cursor: pointer; touch-action: pan-y; }
+#tank.over-cave { cursor: ew-resize; }

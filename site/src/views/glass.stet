@@ -1,11 +1,13 @@
 // The tank as it's seen through the glass. The backdrop has a canvas of its own, under the one
 // that's drawn again for each frame.
 import browser
-import ../art/pen { Pen }
+import ../art/pen { Pen, point }
 import ../art/scene
 import ../art/scenery
 import ../art/stage
+import ../hand
 import ../session
+import ../words
 
 const pixels_across = (stage.width * stage.sharpness).to_int_clamped()
 const pixels_down = (stage.height * stage.sharpness).to_int_clamped()
@@ -20,7 +22,15 @@ fn animate(canvas: HTMLCanvasElement) {
   pen = pen_for(canvas) else return
   loop {
     now = await Window.next_frame()
-    scene.draw(pen, session.game.aquarium, session.puppets, now / 1000.0)
+    scene.draw(pen, session.game.aquarium, session.puppets, session.tick_share, now / 1000.0)
+    if hand.hover is some(at) and hand.aimed_at is some(aim) {
+      scene.tag(
+        pen,
+        words.pointer_hint(session.tank, aim),
+        at - point(0, 30),
+        "rgb(8 25 30 / 0.85)",
+      )
+    }
   }
 }
 
@@ -38,6 +48,13 @@ pub view Glass() {
       height={pixels_down}
       role="img"
       aria-label="The tank"
+      class.over-cave={hand.aimed_at is some(:cave(_))}
+      on.pointerdown={hand.press_down(event)}
+      on.pointermove={hand.move(event)}
+      on.pointerup={hand.lift(event)}
+      on.pointercancel={hand.let_go()}
+      on.lostpointercapture={hand.let_go()}
+      on.pointerleave={hand.leave()}
       on.mount={await animate(element)}
     ></canvas>
   </div>

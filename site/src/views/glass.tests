@@ -1,0 +1,88 @@
+import test_tabs { css, open_blank_tab, wait }
+import ../playing {
+  begin_safely, card, click_in_tank, color_in_tank, goals, has_doorway_at, open_tank, point_in_tank,
+}
+
+with test_tabs
+
+test "the first chapter's two caves are drawn, with dark doorways" {
+  tab = open_tank()
+  expect has_doorway_at(tab, 400) and has_doorway_at(tab, 800) and not has_doorway_at(tab, 600)
+}
+
+test "each crayfish is drawn where it stands, in its own color" {
+  tab = open_tank()
+  (pip, bruno) = (color_in_tank(tab, 405, 543), color_in_tank(tab, 792, 593))
+  expect pip.b > pip.r + 60 and bruno.r > bruno.b + 60
+}
+
+test "a click on a crayfish feeds it, or says why it won't eat" {
+  tab = open_tank()
+  click_in_tank(tab, 800, 590)
+  expect card(tab, "Bruno")[2] == "5% full · sheds in 130 s"
+  for _ in 0..2 { click_in_tank(tab, 800, 590) }
+  expect card(tab, "Bruno")[2] == "5% full · sheds in 90 s"
+  expect tab.is_visible("Bruno is still digesting.")
+}
+
+test "a pellet that's dropped goes to whoever is nearest" {
+  tab = open_tank()
+  tab.click("Begin")
+  click_in_tank(tab, 1000, 600)
+  wait(15s)
+  expect card(tab, "Bruno")[2] == "32% full · sheds in 115 s"
+  expect card(tab, "Pip")[2] == "47% full · sheds in 85 s"
+}
+
+test "there's a limit to the pellets that can lie about" {
+  tab = open_tank()
+  for _ in 0..6 { click_in_tank(tab, 100, 600) }
+  expect not tab.is_visible("There are enough pellets lying about.")
+  click_in_tank(tab, 100, 600)
+  expect tab.is_visible("There are enough pellets lying about.")
+}
+
+test "a cave follows a drag as far as its neighbor, and stays when it's let go" {
+  tab = open_tank()
+  point_in_tank(tab, 420, 360)
+  tab.pointer_down()
+  point_in_tank(tab, 220, 500)
+  expect has_doorway_at(tab, 200) and not has_doorway_at(tab, 400)
+  point_in_tank(tab, 1100, 360)
+  tab.pointer_up()
+  point_in_tank(tab, 100, 600)
+  expect has_doorway_at(tab, 570) and has_doorway_at(tab, 800)
+}
+
+test "the arrows on the bench move a cave too" {
+  tab = open_tank()
+  tab.click("Move cave 1 left")
+  tab.click("Move cave 2 right")
+  expect has_doorway_at(tab, 320) and has_doorway_at(tab, 880)
+}
+
+test "a touch that turns into a scroll feeds nobody, and the next touch works" {
+  tab = open_blank_tab()
+  tab.add_touch_screen()
+  tab.visit("/")
+  scale = tab.bounding_box(css("#tank")).width / 1200.0
+  tab.finger_down(css("#tank"), 800.0 * scale, 590.0 * scale)
+  tab.cancel_touch()
+  expect card(tab, "Bruno")[2] == "5% full · sheds in 170 s"
+  tab.finger_down(css("#tank"), 800.0 * scale, 590.0 * scale)
+  tab.finger_up()
+  expect card(tab, "Bruno")[2] == "5% full · sheds in 130 s"
+}
+
+test "a click on a shed shell keeps it, and takes it out of the picture" {
+  tab = open_tank()
+  begin_safely(tab)
+  wait(16s)
+  tab.click("Pause")
+  expect color_in_tank(tab, 295, 495).a > 150
+  click_in_tank(tab, 295, 495)
+  point_in_tank(tab, 1100, 100)
+  expect goals(tab)[3] == "1 of 2 shells kept"
+  wait(3s)
+  expect color_in_tank(tab, 295, 495).a < 50
+}
