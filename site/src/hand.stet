@@ -4,6 +4,7 @@ import ./art/aim { Aim }
 import ./art/pen { Point, point }
 import ./art/stage
 import ./session
+import ./show
 
 // A press that moves further than this is a drag, and not a click.
 const slack = 14.0
@@ -17,7 +18,7 @@ pub var hover: Point? = none
 
 pub live aimed_at = match (@press, @hover) {
   (some(held), _) => some(held.aim)
-  (none, some(at)) => some(aim.aim_at(at, session.tank, session.puppets))
+  (none, some(at)) => some(aim.aim_at(at, session.tank, show.puppets))
   (none, none) => none
 }
 
@@ -26,7 +27,7 @@ fn point_of(event: PointerEvent) -> Point { point(event.x, event.y) * (stage.wid
 pub fn press_down(event: PointerEvent) {
   if event.button != 0 or @press is not none { return }
   start = point_of(event)
-  target = aim.aim_at(start, session.tank, session.puppets)
+  target = aim.aim_at(start, session.tank, show.puppets)
   cave_x = if target is :cave(which) { session.tank.caves[which].x } else { 0 }
   @press = Press { pointer: event.id, start, aim: target, cave_x }
 }

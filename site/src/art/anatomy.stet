@@ -82,7 +82,7 @@ fn draw_arm(pen: Pen, look: Look, pose: Pose, side: F64, claw: Int) {
   })
 }
 
-fn draw_pincer(pen: Pen, look: Look, gape: F64) {
+pub fn draw_pincer(pen: Pen, look: Look, gape: F64) {
   placed(pen, point(16, -3), () => {
     pen.rotate(-gape)
     pen.begin_path()

@@ -5,6 +5,7 @@ import ../rules/crayfish { Crayfish, Shell }
 import ../rules/tank { Tank }
 import ./anatomy { draw_crayfish }
 import ./dens
+import ./lens
 import ./look { Look, Pose }
 import ./pen { Pen, Point, fill_oval, mix, placed, point, write }
 import ./puppet { Puppet }
@@ -27,6 +28,10 @@ pub fn draw(pen: Pen, aquarium: Aquarium, puppets: [Puppet], tick_share: F64, se
   for pellet in aquarium.pellets { draw_pellet(pen, pellet, tick_share) }
   scenery.draw_water(pen, seconds)
   for who in back_to_front { draw_name(pen, tank.crayfish[who], puppets[who]) }
+  for who in back_to_front {
+    shell = tank.shells.last_where(it => it.owner == who) else continue
+    lens.draw(pen, tank.crayfish[who], shell, puppets[who].position, tick_share)
+  }
 }
 
 fn draw_on_gravel(pen: Pen, at: Point, heading: F64, look: Look, pose: Pose) {

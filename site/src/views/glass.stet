@@ -7,6 +7,7 @@ import ../art/scenery
 import ../art/stage
 import ../hand
 import ../session
+import ../show
 import ../words
 
 const pixels_across = (stage.width * stage.sharpness).to_int_clamped()
@@ -22,7 +23,8 @@ fn animate(canvas: HTMLCanvasElement) {
   pen = pen_for(canvas) else return
   loop {
     now = await Window.next_frame()
-    scene.draw(pen, session.game.aquarium, session.puppets, session.tick_share, now / 1000.0)
+    scene.draw(pen, session.game.aquarium, show.puppets, session.tick_share, now / 1000.0)
+    for flourish in show.flourishes { flourish.draw(pen) }
     if hand.hover is some(at) and hand.aimed_at is some(aim) {
       scene.tag(
         pen,

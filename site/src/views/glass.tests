@@ -86,3 +86,14 @@ test "a click on a shed shell keeps it, and takes it out of the picture" {
   wait(3s)
   expect color_in_tank(tab, 295, 495).a < 50
 }
+
+test "a lens opens over a crayfish that molts, and closes again" {
+  tab = open_tank()
+  begin_safely(tab)
+  wait(12s)
+  expect color_in_tank(tab, 400, 45).a < 100
+  wait(2s)
+  expect color_in_tank(tab, 400, 45).a > 200
+  wait(7s)
+  expect color_in_tank(tab, 400, 45).a < 100
+}

@@ -51,3 +51,12 @@ test "a molt in a tight cave costs a claw, and a star" {
   expect card(tab, "Pip")[0] == "Size 4 · claw back in 3 molts"
   expect goals(tab)[1] == "1 claw lost" and tab.texts(css(".goals .met")) == ["Day 2 of 5"]
 }
+
+test "fast forward stops when someone molts without shelter" {
+  tab = open_tank()
+  for target in ["Feed Pip", "Feed Pip", "Fast forward", "Begin"] { tab.click(target) }
+  wait(6s)
+  expect tab.attribute("Fast forward", "aria-pressed") == "true"
+  wait(1s)
+  expect tab.attribute("Fast forward", "aria-pressed") == "false"
+}
