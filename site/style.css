@@ -26,11 +26,13 @@ body { background: radial-gradient(120rem 50rem at 30% -10rem, #133840, #08191e)
 main {
   display: grid;
   grid-template-columns: minmax(0, 1fr) 350px;
+  grid-template-rows: auto 1fr;
   align-items: start;
   gap: 10px 16px;
 }
 
 .tank-side { position: relative; display: grid; gap: 10px; }
+.notes-side { display: grid; grid-row: span 2; gap: 8px; }
 
 .panel { border: 1px solid var(--border); border-radius: 12px; background: var(--card); }
 

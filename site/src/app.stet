@@ -2,6 +2,8 @@ import widgets/toasts
 import widgets/tooltips
 import ./session
 import ./views/bench { Bench }
+import ./views/cabinet { Cabinet }
+import ./views/diary { Diary }
 import ./views/glass { Glass }
 import ./views/roster { Roster }
 import ./views/top_bar { TopBar }
@@ -16,7 +18,8 @@ view Page() {
         if not session.has_begun { <Welcome/> }
         <Bench/>
       </div>
-      <Roster/>
+      <div class="notes-side"><Roster/><Diary/></div>
+      <Cabinet/>
     </main>
     <toasts.ToastList/>
     <tooltips.Tooltips/>

@@ -31,6 +31,7 @@ pub fn mark(event: Event, tank: Tank) {
       add_over(who, :lost_claw(one.morph, F64(one.body.size)))
       add_over(who, :words("Pinched!"))
     }
+    :regrew(who, 0) => add_over(who, :words("Whole again!"))
     :hardened(who) => add_over(who, :words("Hard again"))
     :grew_up(who) => add_over(who, :words("Fully grown!"))
     :evicted(who, _) => add_over(who, :words("Lost its cave"))

@@ -2,6 +2,7 @@
 import ./art/aim { Aim }
 import ./rules/body { Body }
 import ./rules/crayfish { Crayfish }
+import ./rules/event { Event }
 import ./rules/outlook
 import ./rules/passing_time { ticks_per_second }
 import ./rules/tank { Tank }
@@ -69,4 +70,32 @@ pub fn pointer_hint(tank: Tank, aim: Aim) -> Text {
     :cave(which) => if tank.is_locked(which) { tenancy(tank, which) } else { "Drag to move" }
     :gravel(_) => "Drop a pellet"
   }
+}
+
+pub fn account_of(event: Event, tank: Tank) -> Text {
+  names = tank.crayfish.map(one => one.name)
+  match event {
+    :morning => "A cuttlebone came."
+    :ate(who) => "{names[who]} had a meal."
+    :molted(who, size, :roomy) => "{names[who]} shed safely, and is now size {size}."
+    :molted(who, size, :tight) => "{names[who]} shed, and at size {size} is too big for home."
+    :molted(who, size, :open) => "{names[who]} shed in the open, and is now size {size}."
+    :regrew(who, 0) => "{names[who]} has two whole claws again."
+    :regrew(who, _) => "Part of {names[who]}'s claw grew back."
+    :hardened(who) => "{names[who]}'s new shell hardened."
+    :grew_up(who) => "{names[who]} is fully grown."
+    :pinched(who, by) => "{names[by]} pinched off one of {names[who]}'s claws."
+    :evicted(who, by) => "{names[by]} took {names[who]}'s cave."
+    :took_the_top(who) => "{names[who]} is now top of the pecking order."
+    :shell_eaten(which, by) => {
+      eater = by.map(who => names[who]) else "The snails"
+      "{eater} ate {shell_name(tank, which)}, which gave back {tank.shells[which].minerals()} minerals."
+    }
+    :shell_displayed(which) => "You kept {shell_name(tank, which)}."
+  }
+}
+
+pub fn shell_name(tank: Tank, which: Size) -> Text {
+  shell = tank.shells[which]
+  "{tank.crayfish[shell.owner].name}'s size {shell.size} shell"
 }

@@ -1,8 +1,9 @@
 // Pictures of one crayfish by itself.
 import browser
+import math { pi }
 import ../rules/crayfish { Crayfish }
 import ./anatomy { draw_crayfish }
-import ./look { Pose }
+import ./look { Look, Pose }
 import ./pen { Pen, placed, point }
 import ./stage
 
@@ -19,5 +20,23 @@ pub fn draw_living(pen: Pen, one: Crayfish, seconds: F64) {
       curl: 0.025 * (seconds * 0.8).sin(),
       spread: 0.7,
     })
+  })
+}
+
+const specimen_zoom = 1.2
+
+// Specimens are all drawn to one scale, so that a row of them shows the animal growing.
+pub fn specimen_pixels(size: Int) -> (Int, Int) {
+  length = specimen_zoom * stage.body_length(F64(size))
+  ((0.86 * length).to_int_clamped(), (1.48 * length).to_int_clamped())
+}
+
+// A specimen is mounted head up.
+pub fn draw_specimen(pen: Pen, specimen: Look) {
+  length = stage.body_length(specimen.size)
+  pen.scale(specimen_zoom, specimen_zoom)
+  placed(pen, point(0.43, 0.88) * length, () => {
+    pen.rotate(-pi / 2.0)
+    draw_crayfish(pen, specimen, Pose { spread: 0.75 })
   })
 }

@@ -35,6 +35,7 @@ pub data Shell {
   right_claw: Claw,
   spot: Spot,
   fate: Fate = :fresh,
+  shed_at: Size,
   since: Size,
 }
 
@@ -52,6 +53,7 @@ pub fn Crayfish.cast_shell(self, owner: Size, now: Size) -> Shell {
     left_claw: @body.left_claw,
     right_claw: @body.right_claw,
     spot,
+    shed_at: now,
     since: now,
   }
 }

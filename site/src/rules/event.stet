@@ -6,6 +6,7 @@ pub type Event =
   | morning
   | ate(who: Size)
   | molted(who: Size, size: Int, shelter: Shelter)
+  | regrew(who: Size, molts_left: Int)
   | hardened(who: Size)
   | grew_up(who: Size)
   | pinched(who: Size, by: Size)

@@ -74,9 +74,11 @@ fn live_inwardly(edit tank: Tank, who: Size, edit events: List<Event>) {
   }
 
   shelter = tank.shelter_of(who)
-  if tank.shed_if_ready(who) {
-    events.push(:molted(who, tank.crayfish[who].body.size, shelter))
-  }
+  was_maimed = body.molts_until_whole() > 0
+  if not tank.shed_if_ready(who) { return }
+  molted = tank.crayfish[who].body
+  events.push(:molted(who, molted.size, shelter))
+  if was_maimed { events.push(:regrew(who, molted.molts_until_whole())) }
 }
 
 fn follow(edit aquarium: Aquarium, who: Size, urge: Urge, edit events: List<Event>) {

@@ -100,7 +100,7 @@ view Minerals() {
 
 view ShellRow(which: Size, shell: Shell) {
   owner = session.tank.crayfish.get(shell.owner) else return
-  name = "{owner.name}'s size {shell.size} shell"
+  name = words.shell_name(session.tank, which)
   spared = shell.since + ticks_spared - session.tank.ticks
   fate = if shell.fate == :fresh { "food in {words.seconds(spared)}" } else { "left as food" }
 
