@@ -1,6 +1,7 @@
 import widgets/toasts
 import widgets/tooltips
 import ./session
+import ./views/advice { Advice }
 import ./views/bench { Bench }
 import ./views/cabinet { Cabinet }
 import ./views/diary { Diary }
@@ -16,6 +17,7 @@ view Page() {
       <div class="tank-side">
         <Glass/>
         if not session.has_begun { <Welcome/> }
+        <Advice/>
         <Bench/>
       </div>
       <div class="notes-side"><Roster/><Diary/></div>
