@@ -14,6 +14,9 @@ body { background: radial-gradient(120rem 50rem at 30% -10rem, #133840, #08191e)
   --background: #08191e;
   --card: #10292f;
   --popover: #10292f;
+  --secondary: #214249;
+  --accent: #2c555d;
+  --muted: #18363c;
   --border: #ffffff1c;
   --muted-foreground: #9fb9b8;
   display: grid;
@@ -54,28 +57,7 @@ section h2 {
 .morph-violet { --morph: #cb9cf0; }
 .morph-olive { --morph: #a8d16f; }
 
-/* A card that hangs in the open water, above the caves. */
-.notice {
-  position: absolute;
-  top: 20px;
-  left: 50%;
-  display: grid;
-  justify-items: center;
-  gap: 7px;
-  width: min(34rem, 92%);
-  padding: 14px 22px 16px;
-  border: 1px solid #ffffff26;
-  border-radius: 14px;
-  background: #08191ee0;
-  text-align: center;
-  translate: -50%;
-}
-
-.notice h2 { margin: 0; color: #f6e9c8; font-size: 1.5rem; }
-.notice p { margin: 0; font-size: 0.92rem; line-height: 1.35; }
-
 @media (max-width: 900px) {
   .page { padding: 10px 10px 30px; }
   main { grid-template-columns: minmax(0, 1fr); }
-  .notice { position: static; width: auto; translate: none; }
 }

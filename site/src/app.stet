@@ -1,14 +1,16 @@
+import widgets/dialog
 import widgets/toasts
 import widgets/tooltips
 import ./session
 import ./views/advice { Advice }
 import ./views/bench { Bench }
 import ./views/cabinet { Cabinet }
+import ./views/chapters { Chapters }
 import ./views/diary { Diary }
 import ./views/glass { Glass }
+import ./views/notices { Notices }
 import ./views/roster { Roster }
 import ./views/top_bar { TopBar }
-import ./views/welcome { Welcome }
 
 view Page() {
   <div class="page dark">
@@ -16,13 +18,15 @@ view Page() {
     <main>
       <div class="tank-side">
         <Glass/>
-        if not session.has_begun { <Welcome/> }
+        <Notices/>
         <Advice/>
         <Bench/>
       </div>
       <div class="notes-side"><Roster/><Diary/></div>
-      <Cabinet/>
+      <Cabinet key={session.game_number}/>
     </main>
+    if session.sheet == :chapters { <Chapters/> }
+    <dialog.ConfirmDialog/>
     <toasts.ToastList/>
     <tooltips.Tooltips/>
   </div>

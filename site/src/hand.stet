@@ -22,6 +22,13 @@ pub live aimed_at = match (@press, @hover) {
   (none, none) => none
 }
 
+// What was being held may not be in the next game's tank.
+task forget_press {
+  restart on session.game_number
+
+  let_go()
+}
+
 fn point_of(event: PointerEvent) -> Point { point(event.x, event.y) * (stage.width / event.width) }
 
 pub fn press_down(event: PointerEvent) {

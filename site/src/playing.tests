@@ -49,3 +49,27 @@ pub fn has_doorway_at(tab: BrowserTab, x: F64) -> Bool {
   color = color_in_tank(tab, x, 380)
   color.a == 255 and color.r + color.g + color.b < 130
 }
+
+// Plays the first chapter to its end without a mishap, and keeps the shells or leaves them.
+pub fn raise_the_lodgers(tab: BrowserTab, keeps_shells: Bool) {
+  for target in ["Widen cave 2", "Widen cave 1", "Widen cave 1", "Fast forward", "Begin"] {
+    tab.click(target)
+  }
+
+  verb = if keeps_shells { "Keep" } else { "Leave" }
+  for _ in 0..25 {
+    if tab.is_visible("Try again") { return }
+    for label in [
+      "Add cuttlebone",
+      "Feed Pip",
+      "Feed Bruno",
+      "{verb} Pip's size 3 shell",
+      "{verb} Pip's size 4 shell",
+      "{verb} Bruno's size 4 shell",
+    ] {
+      if tab.is_visible(label) and tab.is_enabled(label) { tab.click(label) }
+    }
+
+    wait(2s)
+  }
+}

@@ -2,7 +2,9 @@
 import widgets/toasts
 import ./art/pen { point }
 import ./art/stage
+import ./medals
 import ./rules/cave { Den }
+import ./rules/chapter { Chapter }
 import ./rules/event { Event }
 import ./rules/floor { Spot }
 import ./rules/game { Game }
@@ -14,9 +16,17 @@ import ./words
 const longest_frame = 0.5
 const fast_speed = 3.0
 
+pub type Sheet = chapters
+
 pub var game = Game(:lodgers)
 pub var is_running = false
 pub var is_fast = false
+
+// The clock stands still while a sheet covers the tank.
+pub var sheet: Sheet? = none
+
+// This goes up whenever one game is replaced by another.
+pub var game_number = 0
 
 // The part of a tick that has gone by since the last whole one.
 pub var tick_share = 0.0
@@ -31,7 +41,7 @@ task keep_time {
     now = await Window.next_frame()
     speed = if @is_running and @is_fast { fast_speed } else { 1.0 }
     seconds = speed * min((now - last_frame) / 1000.0, longest_frame)
-    if @is_running { pass_time(seconds) }
+    if @is_running and @sheet is none { pass_time(seconds) }
     show.advance(@game.aquarium, seconds)
     last_frame = now
   }
@@ -41,7 +51,9 @@ fn pass_time(seconds: F64) {
   @tick_share += seconds * F64(ticks_per_second)
   while @tick_share >= 1.0 {
     @tick_share -= 1.0
+    was_finished = @game.finished_on is not none
     for event in @game.tick() { react_to(event) }
+    if @game.finished_on is not none and not was_finished { finish() }
   }
 }
 
@@ -52,6 +64,23 @@ fn react_to(event: Event) {
   if event is :molted(who, _, _) and @tank.crayfish[who].is_exposed() { @is_fast = false }
 }
 
+fn finish() {
+  @is_fast = false
+  medals.record_stars(@game.chapter, @game.stars().size)
+}
+
+pub fn start(chapter: Chapter) {
+  @game = Game(chapter)
+  @game_number += 1
+  @is_running = false
+  @is_fast = false
+  @sheet = none
+  @tick_share = 0.0
+  show.start_over(@game.aquarium)
+}
+
+pub fn open(sheet: Sheet) { @sheet = sheet }
+pub fn close_sheet() { @sheet = none }
 pub fn set_running(is_running: Bool) { @is_running = is_running }
 pub fn set_fast(is_fast: Bool) { @is_fast = is_fast }
 

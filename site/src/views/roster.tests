@@ -37,6 +37,8 @@ test "fast forward runs three days in the time of one" {
   tab.click("Begin")
   wait(31s)
   expect goals(tab) == ["0 of 2 grown", "No claws lost", "Day 4 of 5", "0 of 2 shells kept"]
+  wait(65s)
+  expect goals(tab)[2] == "Day 6, 1 over"
 }
 
 test "a molt in a tight cave costs a claw, and a star" {

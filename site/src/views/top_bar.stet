@@ -1,5 +1,6 @@
 // The title, the chapter's goals and the clock's controls.
 import icons { Icon }
+import ../rules/game { Game, Star }
 import ../session
 
 pub view TopBar() {
@@ -12,17 +13,12 @@ pub view TopBar() {
     </hgroup>
     <ul class="goals" aria-label="Goals">
       <li>"{game.adults()} of {session.tank.crayfish.size} grown"</li>
-      <Goal is_met={game.meets(:unhurt)}>
-        if game.claws_lost() == 0 {
-          "No claws lost"
-        } else {
-          "{game.claws_lost().with_noun("claw", "claws")} lost"
-        }
-      </Goal>
-      <Goal is_met={game.meets(:punctual)}>"Day {game.day()} of {game.chapter.days}"</Goal>
-      <Goal is_met={game.meets(:collector)}>
-        "{game.shells_displayed()} of {game.chapter.shells} shells kept"
-      </Goal>
+      for star in Star.all {
+        is_met = game.meets(star)
+        <li class.met={is_met}>
+          <Icon name={icons.star} class="star" class.won={is_met}/>{standing(game, star)}
+        </li>
+      }
     </ul>
     <nav aria-label="Controls">
       <button class="clock" on.click={session.set_running(not session.is_running)}>
@@ -41,10 +37,18 @@ pub view TopBar() {
       >
         <Icon name={icons.fast_forward}/>
       </button>
+      <button on.click={session.open(:chapters)}>"Tanks"</button>
     </nav>
   </header>
 }
 
-view Goal(is_met: Bool, children: view()) {
-  <li class.met={is_met}><Icon name={icons.star} class="star" class.won={is_met}/>children()</li>
+fn standing(game: Game, star: Star) -> Text {
+  match (star, game.meets(star)) {
+    (:unhurt, true) => "No claws lost"
+    (:unhurt, false) => "{game.claws_lost().with_noun("claw", "claws")} lost"
+    (:punctual, true) => "Day {game.day()} of {game.chapter.days}"
+    (:punctual, false) => "Day {game.day()}, {game.day() - game.chapter.days} over"
+    (:collector, true) => "{game.shells_displayed()} shells kept"
+    (:collector, false) => "{game.shells_displayed()} of {game.chapter.shells} shells kept"
+  }
 }

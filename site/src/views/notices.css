@@ -1,0 +1,26 @@
+.notice {
+  position: absolute;
+  top: 20px;
+  left: 50%;
+  display: grid;
+  justify-items: center;
+  gap: 7px;
+  width: min(34rem, 92%);
+  padding: 14px 22px 16px;
+  border: 1px solid #ffffff26;
+  border-radius: 14px;
+  background: #08191ee0;
+  text-align: center;
+  translate: -50%;
+}
+
+.notice h2 { margin: 0; color: #f6e9c8; font-size: 1.5rem; }
+.notice p { margin: 0; font-size: 0.92rem; line-height: 1.35; }
+
+ul { display: flex; flex-wrap: wrap; justify-content: center; gap: 8px 26px; margin: 0 0 4px; padding: 0; }
+li { display: grid; justify-items: center; gap: 2px; margin: 0; font-size: 0.88rem; }
+li .star { width: 2.2rem; height: 2.2rem; }
+
+@media (max-width: 900px) {
+  .notice { position: static; width: auto; translate: none; }
+}

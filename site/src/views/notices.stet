@@ -1,0 +1,60 @@
+// The cards that hang in the water before a chapter and after it.
+import icons { Icon }
+import ../rules/body
+import ../rules/game { Game, Star }
+import ../session
+
+pub view Notices() {
+  if session.game.finished_on is some(day) {
+    <Result game={session.game} day={day}/>
+  } else if not session.has_begun {
+    <Welcome/>
+  }
+}
+
+view Welcome() {
+  chapter = session.game.chapter
+
+  <div class="notice">
+    <h2>{chapter.title}</h2>
+    <p>{chapter.story()}</p>
+    <p class="muted">
+      "Raise every crayfish to size {body.adult_size}. Each molt leaves one a size bigger and helplessly soft, so it needs a cave with a doorway at least one size up."
+    </p>
+    <button class="primary" on.click={session.set_running(true)}>"Begin"</button>
+  </div>
+}
+
+view Result(game: Game, day: Int) {
+  <div class="notice" role="status">
+    <h2>"All grown, on day {day}"</h2>
+    <ul>
+      for star in Star.all {
+        is_won = game.meets(star)
+        <li>
+          <Icon name={icons.star} class="star" class.won={is_won}/>
+          <span class="sr-only">
+            if is_won { "Won: " } else { "Missed: " }
+          </span>
+          {condition(game, star)}
+        </li>
+      }
+    </ul>
+    <div class="row">
+      <button on.click={session.start(game.chapter)}>"Try again"</button>
+      if game.chapter.next() is some(next) {
+        <button class="primary" on.click={session.start(next)}>"Next: {next.title}"</button>
+      } else {
+        <button class="primary" on.click={session.open(:chapters)}>"See all your stars"</button>
+      }
+    </div>
+  </div>
+}
+
+fn condition(game: Game, star: Star) -> Text {
+  match star {
+    :unhurt => "Lose no claws"
+    :punctual => "Finish by day {game.chapter.days}"
+    :collector => "Keep {game.chapter.shells} shells"
+  }
+}
