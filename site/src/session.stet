@@ -1,4 +1,5 @@
 // The game that's being played, its clock, and the keeper's moves.
+import storage
 import widgets/toasts
 import ./art/pen { point }
 import ./art/stage
@@ -18,7 +19,10 @@ const fast_speed = 3.0
 
 pub type Sheet = chapters
 
-pub var game = Game(:lodgers)
+// If another tab plays on, this one follows it and stops its own clock.
+live saved = storage.slot("game", Game(:lodgers), on.outside_change: follow_other_tab())
+
+pub var game = @saved.value
 pub var is_running = false
 pub var is_fast = false
 
@@ -54,6 +58,7 @@ fn pass_time(seconds: F64) {
     was_finished = @game.finished_on is not none
     for event in @game.tick() { react_to(event) }
     if @game.finished_on is not none and not was_finished { finish() }
+    if @tank.ticks % ticks_per_second == 0 { save() }
   }
 }
 
@@ -67,37 +72,62 @@ fn react_to(event: Event) {
 fn finish() {
   @is_fast = false
   medals.record_stars(@game.chapter, @game.stars().size)
+  save()
 }
 
 pub fn start(chapter: Chapter) {
-  @game = Game(chapter)
+  take_up(Game(chapter))
+  @sheet = none
+  save()
+}
+
+fn follow_other_tab() { take_up(@saved.value) }
+
+fn save() { @saved.set(@game) }
+
+fn take_up(take other: Game) {
+  @game = other
   @game_number += 1
   @is_running = false
   @is_fast = false
-  @sheet = none
   @tick_share = 0.0
   show.start_over(@game.aquarium)
 }
 
 pub fn open(sheet: Sheet) { @sheet = sheet }
 pub fn close_sheet() { @sheet = none }
-pub fn set_running(is_running: Bool) { @is_running = is_running }
 pub fn set_fast(is_fast: Bool) { @is_fast = is_fast }
+
+pub fn set_running(is_running: Bool) {
+  @is_running = is_running
+  save()
+}
 
 fn refuse(reason: Str) { toasts.show(reason, duration: 3s) }
 
+// Takes a move's answer and passes it on, having saved the game if the move was made.
+fn saving(was_made: Bool) -> ignorable Bool {
+  if was_made { save() }
+  was_made
+}
+
 pub fn feed(who: Size) {
-  if not @game.aquarium.tank.feed(who) { return refuse(words.why_not_hungry(@tank.crayfish[who])) }
+  if not saving(@game.aquarium.tank.feed(who)) {
+    return refuse(words.why_not_hungry(@tank.crayfish[who]))
+  }
+
   show.add_over(who, :morsel)
   react_to(:ate(who))
 }
 
 pub fn drop_pellet(spot: Spot) {
-  if not @game.aquarium.drop_pellet(spot) { refuse("There are enough pellets lying about.") }
+  if not saving(@game.aquarium.drop_pellet(spot)) {
+    refuse("There are enough pellets lying about.")
+  }
 }
 
 pub fn add_cuttlebone() {
-  if not @game.aquarium.add_cuttlebone() {
+  if not saving(@game.aquarium.add_cuttlebone()) {
     return refuse("The next cuttlebone comes in the morning.")
   }
 
@@ -105,13 +135,15 @@ pub fn add_cuttlebone() {
 }
 
 pub fn swap_cave(which: Size, den: Den) {
-  if @game.aquarium.swap_cave(which, den) { show.add(:silt, stage.cave_foot(@tank.caves[which])) }
+  if saving(@game.aquarium.swap_cave(which, den)) {
+    show.add(:silt, stage.cave_foot(@tank.caves[which]))
+  }
 }
 
-pub fn slide_cave(which: Size, x: Int) { _ = @game.aquarium.slide_cave(which, x) }
+pub fn slide_cave(which: Size, x: Int) { saving(@game.aquarium.slide_cave(which, x)) }
 
 pub fn display_shell(which: Size) {
-  if @game.display_shell(which) { react_to(:shell_displayed(which)) }
+  if saving(@game.display_shell(which)) { react_to(:shell_displayed(which)) }
 }
 
-pub fn leave_shell(which: Size) { _ = @game.aquarium.tank.settle_shell(which, :left) }
+pub fn leave_shell(which: Size) { saving(@game.aquarium.tank.settle_shell(which, :left)) }

@@ -1,5 +1,6 @@
 // One crayfish's body: how it fills its shell, when it chooses to shed, and what a molt does to it.
 // Time is counted in ticks, of which there are ten to a second.
+import json { Json }
 
 pub const adult_size = 5
 pub const molts_to_regrow = 3
@@ -48,6 +49,8 @@ pub type Body {
   claim @size + @molts_until_whole() <= largest_size
   // Only a molt changes the size of the shell, or gives back any of a claw.
   claim every method except [molt] { has_not_grown(old self, self) }
+
+pub Body is Json
 
 pub spec fn has_not_grown(was: Body, now: Body) -> Bool {
   now.size == was.size and now.left_claw <= was.left_claw and now.right_claw <= was.right_claw

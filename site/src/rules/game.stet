@@ -1,4 +1,5 @@
 // One try at a chapter: its aquarium, its diary and its stars.
+import json { Json }
 import ./aquarium { Aquarium, day_at }
 import ./chapter { Chapter }
 import ./event { Event }
@@ -14,6 +15,8 @@ pub data Game {
   diary: List<DiaryEntry> = [],
   finished_on: Int? = none,
 }
+
+pub Game is Json
 
 pub fn Game.new(chapter: Chapter) -> Game { Game { chapter, aquarium: chapter.aquarium() } }
 

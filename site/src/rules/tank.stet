@@ -1,5 +1,6 @@
 // The tank. Other files can only read its crayfish, caves, shells and water, so whatever the keeper
 // or the animals do goes through the methods here, and has to keep the claims on the type.
+import json { Json }
 import ./body { Shelter }
 import ./cave { Cave, Den }
 import ./crayfish { Crayfish, Fate, Shell }
@@ -21,13 +22,17 @@ pub type Tank {
   pub readonly ticks: Size = 0,
 }
   claim laws.everyone_fits(@crayfish, @caves)
+  // allow(slow-guard): a tank has five crayfish at most.
   claim laws.nobody_shares(@crayfish)
+  // allow(slow-guard): and each of them sheds seven shells at most.
   claim laws.one_shell_for_each_size(@crayfish, @shells)
   claim laws.minerals_in_tank(@water, @crayfish, @shells) == @supplied - laws.on_display(@shells)
   claim every method except [shed_if_ready] { laws.nobody_grew(old @crayfish, @crayfish) }
   claim every method { laws.caves_protected(old @crayfish, @crayfish) }
   claim every method { laws.display_is_kept(old @shells, @shells) }
   claim every method except [dissolve_cuttlebone] { @supplied == old @supplied }
+
+pub Tank is Json
 
 pub fn Tank.new(arrivals: [Crayfish], take caves: List<Cave>, water: Size) -> Tank {
   crayfish = arrivals.map(it => Crayfish(it.name, it.morph, it.body, it.spot))

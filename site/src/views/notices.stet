@@ -1,4 +1,4 @@
-// The cards that hang in the water before a chapter and after it.
+// The cards that hang in the water before a chapter, after it, and while it's paused.
 import icons { Icon }
 import ../rules/body
 import ../rules/game { Game, Star }
@@ -9,6 +9,10 @@ pub view Notices() {
     <Result game={session.game} day={day}/>
   } else if not session.has_begun {
     <Welcome/>
+  } else if not session.is_running {
+    <button class="paused" on.click={session.set_running(true)}>
+      <Icon name={icons.play}/>"Paused. Carry on"
+    </button>
   }
 }
 

@@ -1,0 +1,57 @@
+import json
+import test_tabs { css, wait }
+import ./playing { begin_safely, card, goals, open_tank }
+import ./rules/keepers
+
+test "a game that has been played to its end reads back as it was saved" {
+  played = keepers.play(each(Chapter.all), each(keepers.Keeper.all))
+  expect json.try_decode<Game>(json.encode(played)) == played
+}
+
+test "a reload keeps the game, down to the last move, and pauses it" with test_tabs {
+  tab = open_tank()
+  begin_safely(tab)
+  wait(20s)
+  tab.click("Keep Pip's size 3 shell")
+  tab.reload()
+  wait(5s)
+  expect card(tab, "Pip") == ["Size 4", "Soft, and safe in the coconut", "Hard in 14 s"]
+  expect goals(tab)[3] == "1 of 2 shells kept"
+  tab.click("Paused. Carry on")
+  wait(1s)
+  expect card(tab, "Pip")[2] == "Hard in 13 s"
+}
+
+test "only the tab that was used last runs the clock" with test_tabs {
+  first = open_tank()
+  first.click("Begin")
+  wait(4s)
+  second = open_tank()
+  second.click("Play")
+  wait(10s)
+  expect first.is_visible("Paused. Carry on") and second.is_visible("Pause")
+  expect card(first, "Pip")[2] == card(second, "Pip")[2]
+  first.click("Feed Bruno")
+  wait(1s)
+  expect second.is_visible("Paused. Carry on") and card(second, "Bruno") == card(first, "Bruno")
+}
+
+test "a saved game that breaks the rules is set aside" with test_tabs {
+  tab = open_tank()
+  tab.click("Add cuttlebone")
+  honest = tab.stored(:local, "game") else panic("the move wasn't saved")
+  for (truth, lie) in [(`"water":80`, `"water":900`), (`"size":3`, `"size":4`), ("\{", "[")] {
+    expect honest.contains(truth)
+    tab.store(:local, "game", honest.replace(truth, lie), is_heard: false)
+    tab.reload()
+    expect tab.texts(css(".water b")) == ["50"] and card(tab, "Pip")[0] == "Size 3"
+  }
+}
+
+test "the game goes on when the browser has no room to save it" with test_tabs {
+  tab = open_tank()
+  tab.set_storage_full(true)
+  tab.click("Begin")
+  wait(10s)
+  expect card(tab, "Pip")[2] == "45% full · sheds in 90 s"
+}
