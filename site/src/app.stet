@@ -1,6 +1,7 @@
 import widgets/dialog
 import widgets/toasts
 import widgets/tooltips
+import ./keys
 import ./session
 import ./views/advice { Advice }
 import ./views/bench { Bench }
@@ -8,12 +9,13 @@ import ./views/cabinet { Cabinet }
 import ./views/chapters { Chapters }
 import ./views/diary { Diary }
 import ./views/glass { Glass }
+import ./views/help { Help }
 import ./views/notices { Notices }
 import ./views/roster { Roster }
 import ./views/top_bar { TopBar }
 
 view Page() {
-  <div class="page dark">
+  <div class="page dark" on.keydown={keys.press(event)}>
     <TopBar/>
     <main>
       <div class="tank-side">
@@ -26,6 +28,7 @@ view Page() {
       <Cabinet key={session.game_number}/>
     </main>
     if session.sheet == :chapters { <Chapters/> }
+    if session.sheet == :help { <Help/> }
     <dialog.ConfirmDialog/>
     <toasts.ToastList/>
     <tooltips.Tooltips/>

@@ -17,7 +17,7 @@ import ./words
 const longest_frame = 0.5
 const fast_speed = 3.0
 
-pub type Sheet = chapters
+pub type Sheet = chapters | help
 
 // If another tab plays on, this one follows it and stops its own clock.
 live saved = storage.slot("game", Game(:lodgers), on.outside_change: follow_other_tab())

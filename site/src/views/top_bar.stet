@@ -38,6 +38,14 @@ pub view TopBar() {
         <Icon name={icons.fast_forward}/>
       </button>
       <button on.click={session.open(:chapters)}>"Tanks"</button>
+      <button
+        class="icon"
+        aria-label="How to play"
+        data-tip="How to play"
+        on.click={session.open(:help)}
+      >
+        <Icon name={icons.circle_question_mark}/>
+      </button>
     </nav>
   </header>
 }

@@ -1,0 +1,42 @@
+// The rules in full. The figures come from the rules' own constants.
+import widgets/dialog
+import widgets/shortcuts
+import ../keys
+import ../rules/body { Shelter }
+import ../session
+import ../words { percent_of, seconds }
+
+pub view Help() {
+  <dialog.Dialog class="help" aria-label="How to play" on.close={session.close_sheet()}>
+    <h2 tabindex="-1" autofocus>"How to keep crayfish"</h2>
+    <p>
+      "Raise every crayfish to size {body.adult_size}, with both its claws. You can pause whenever you like, and still feed and move things."
+    </p>
+    <dl class="topics">
+      <Topic title="Filling out">
+        "A crayfish fills its shell slowly by grazing, and a meal adds {percent_of(body.meal)}%. Click one to feed it, or click the gravel to drop a pellet for whoever gets there first. At {percent_of(body.restless_fullness)}% it stops eating and heads for home."
+      </Topic>
+      <Topic title="Shedding">
+        "It sheds at {percent_of(Shelter.roomy.sheds_at)}% in a cave with room to grow, at {percent_of(Shelter.tight.sheds_at)}% in one that only just fits, and at {percent_of(Shelter.open.sheds_at)}% anywhere. It's then a size bigger, and soft for {seconds(body.ticks_soft)}."
+      </Topic>
+      <Topic title="Caves">
+        "The number on a cave is the largest size that fits. The strongest crayfish chooses first, and takes the snuggest cave with room to grow, so a narrow doorway is how you save one for somebody small. Adults need none. Drag a cave to move it."
+      </Topic>
+      <Topic title="Claws">
+        "Soft in a cave is safe. Soft in the open, a crayfish can lose a claw, which costs it rank and takes {body.molts_to_regrow} molts to come back, even if that means growing past size {body.adult_size}."
+      </Topic>
+      <Topic title="Minerals">
+        "From {percent_of(body.storing_fullness)}%, a crayfish takes minerals from the water: {body.shell_minerals(1)} for each size of its next shell. It won't shed without them. An eaten shell is a meal, and gives its minerals back. A shell in the cabinet gives back nothing."
+      </Topic>
+    </dl>
+    <shortcuts.Sheet commands={keys.commands}/>
+    <footer>
+      <button class="primary" on.click={session.close_sheet()}>"Back to the tank"</button>
+    </footer>
+  </dialog.Dialog>
+}
+
+view Topic(title: Str, children: view()) {
+  <dt>{title}</dt>
+  <dd>children()</dd>
+}
