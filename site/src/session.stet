@@ -11,6 +11,7 @@ import ./rules/floor { Spot }
 import ./rules/game { Game }
 import ./rules/passing_time { ticks_per_second }
 import ./show
+import ./sound
 import ./words
 
 // A hidden tab gets no frames, and the tank mustn't run on without its keeper.
@@ -64,6 +65,7 @@ fn pass_time(seconds: F64) {
 
 fn react_to(event: Event) {
   show.mark(event, @tank)
+  sound.announce(event)
 
   // A keeper who's hurrying would have no time to come to the rescue.
   if event is :molted(who, _, _) and @tank.crayfish[who].is_exposed() { @is_fast = false }

@@ -1,5 +1,6 @@
 // The title, the chapter's goals and the clock's controls.
 import icons { Icon }
+import ../sound
 import ../rules/game { Game, Star }
 import ../session
 
@@ -36,6 +37,15 @@ pub view TopBar() {
         on.click={session.set_fast(not session.is_fast)}
       >
         <Icon name={icons.fast_forward}/>
+      </button>
+      <button
+        class="icon"
+        aria-label="Sound"
+        data-tip="Sound"
+        aria-pressed={sound.is_on}
+        on.click={sound.toggle()}
+      >
+        <Icon name={if sound.is_on { icons.volume_2 } else { icons.volume_x }}/>
       </button>
       <button on.click={session.open(:chapters)}>"Tanks"</button>
       <button
