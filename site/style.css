@@ -21,7 +21,9 @@ body { background: radial-gradient(120rem 50rem at 30% -10rem, #133840, #08191e)
   --muted-foreground: #9fb9b8;
   display: grid;
   gap: 12px;
-  max-width: 1480px;
+
+  /* The tank is as wide as it can be while the bench still fits under it. */
+  max-width: clamp(1100px, (100vh - 290px) * 1.765 + 402px, 1700px);
   margin: 0 auto;
   padding: 12px 18px 40px;
 }
@@ -57,7 +59,12 @@ section h2 {
 .morph-violet { --morph: #cb9cf0; }
 .morph-olive { --morph: #a8d16f; }
 
+/* In one column, the cards come before the bench, whose list of shells would push them about. */
 @media (max-width: 900px) {
-  .page { padding: 10px 10px 30px; }
-  main { grid-template-columns: minmax(0, 1fr); }
+  .page { max-width: none; padding: 10px 10px 70px; }
+  main { position: relative; display: flex; flex-direction: column; align-items: stretch; }
+  .tank-side, .notes-side { display: contents; }
+  .bench { order: 1; }
+  .cabinet, .diary { order: 2; }
+  .toasts { --toasts-inset: auto 1rem 4rem auto; }
 }

@@ -10,12 +10,17 @@ import ./rules/tank { Tank }
 pub var puppets = List<Puppet>()
 pub var flourishes = List<Flourish>()
 
+// The clock by which plants sway and feelers wave. It stands still for anyone who has asked their
+// device for less motion.
+pub var idle_seconds = 0.0
+
 pub fn start_over(aquarium: Aquarium) {
   @puppets = puppet.cast_for(aquarium)
   @flourishes = []
 }
 
 pub fn advance(aquarium: Aquarium, seconds: F64) {
+  if not Window.matches_media("(prefers-reduced-motion: reduce)") { @idle_seconds += seconds }
   for who in 0..@puppets.size { @puppets[who].follow(aquarium, who, seconds) }
   for edit each_one in @flourishes { each_one.seconds += seconds }
   @flourishes.retain(it => not it.is_over())

@@ -123,8 +123,8 @@ fn draw_tail(pen: Pen, look: Look, pose: Pose, plate: Int) {
   placed(pen, point(-plate_length, 0), () => draw_tail(pen, look, pose, plate + 1))
 
   half_width = 10.8 - 0.85 * F64(plate)
-  seam = look.strain * (if plate == 0 { 3.6 } else { 2.3 })
-  if look.strain > 0.0 { fill_oval(pen, look.flesh(), -1.5, 0, 3.6, half_width - 0.3) }
+  seam = mix(1.2, if plate == 0 { 5.2 } else { 3.9 }, look.strain)
+  if look.strain > 0.0 { fill_oval(pen, look.flesh(), -1.8, 0, 4.2, half_width - 0.3) }
   pen.begin_path()
   pen.round_rect(-plate_length - 0.6, -half_width, plate_length + 1.0 - seam, 2.0 * half_width, 2.8)
   fill_plate(pen, look, half_width)

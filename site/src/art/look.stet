@@ -36,7 +36,7 @@ pub fn of_body(morph: Morph, of: Body) -> Look {
     size: F64(of.size),
     left_claw: of.left_claw,
     right_claw: of.right_claw,
-    strain: ramp(F64(of.fullness) / F64(body.full), 0.2, 1.0),
+    strain: ramp(F64(of.fullness) / F64(body.full), 0.0, 0.95),
     pallor: if of.is_soft() {
       0.35 + 0.65 * F64(of.soft_ticks) / F64(body.ticks_soft)
     } else {
@@ -51,7 +51,7 @@ pub fn of_shell(morph: Morph, shell: Shell) -> Look {
     size: F64(shell.size),
     left_claw: shell.left_claw,
     right_claw: shell.right_claw,
-    pallor: 0.45,
+    pallor: 0.55,
     is_empty: true,
   }
 }
@@ -61,7 +61,7 @@ pub fn Look.armor(self, shade: F64 = 0.0) -> Text {
   dye = dye_of(@morph)
   saturation = dye.saturation * (if @is_empty { 0.45 } else { 1.0 })
   lightness = mix(dye.lightness, 86.0, @pallor * 0.85) + shade * (1.0 - 0.45 * @pallor)
-  hsl(dye.hue, saturation, lightness.clamp(4.0, 97.0), if @is_empty { 0.72 } else { 1.0 })
+  hsl(dye.hue, saturation, lightness.clamp(4.0, 97.0), if @is_empty { 0.8 } else { 1.0 })
 }
 
 // What shows between the plates. It goes from cream to a hot pink as the shell gets tight.

@@ -49,7 +49,7 @@ fn elbow_room(one: Crayfish, other: Crayfish, is_first: Bool) -> Point {
   apart = stage.point_of(one.spot)
     - stage.point_of(other.spot)
     + point(0, if is_first { 0.5 } else { -0.5 })
-  overlap = 0.36 * (length_of(one) + length_of(other)) - apart.length()
+  overlap = 0.46 * (length_of(one) + length_of(other)) - apart.length()
   if overlap > 0.0 { apart * (0.45 * overlap / apart.length()) } else { Point {} }
 }
 

@@ -84,12 +84,8 @@ fn draw_name(pen: Pen, one: Crayfish, puppet: Puppet) {
   reach = mix(0.36, 0.8, max(puppet.heading.sin(), 0.0))
   below = puppet.position.y + reach * stage.slant * stage.body_length(puppet.size) + 16.0
   text = if one.body.is_soft() { "{one.name} · soft" } else { one.name }
-  tag(
-    pen,
-    text,
-    point(puppet.position.x, below),
-    if one.is_exposed() { "#b3261e" } else { "rgb(8 28 32 / 0.62)" },
-  )
+  color = if one.is_exposed() { "#b3261e" } else { "rgb(8 28 32 / 0.62)" }
+  tag(pen, text, point(puppet.position.x, below), color)
 }
 
 // A short label on a rounded plate, moved in from the edges if it would be cut off.

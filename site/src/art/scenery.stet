@@ -2,7 +2,7 @@
 import browser
 import random
 import ./pen {
-  Pen, fill_oval, gradient, hsl, mix, point, stroke, stroke_curve, trace_lines, trace_oval,
+  Pen, Point, fill_oval, gradient, hsl, mix, point, stroke, stroke_curve, trace_lines, trace_oval,
 }
 import ./stage { height, horizon, width }
 
@@ -35,12 +35,23 @@ fn paint_far_weeds(pen: Pen) {
   }
 }
 
+// A branch is a run of overlapping discs, which shrink toward its tip.
+fn paint_branch(pen: Pen, color: Str, thickness: F64, from: Point, by_way_of: Point, to: Point) {
+  for step in 0..=200 {
+    along = F64(step) / 200.0
+    at = (from * (1.0 - along) + by_way_of * along) * (1.0 - along)
+      + (by_way_of * (1.0 - along) + to * along) * along
+    radius = mix(thickness, 1.5, along) * (1.0 + 0.09 * (along * 31.0).sin())
+    fill_oval(pen, color, at.x, at.y + 4.0 * (along * 13.0).sin(), radius, radius)
+  }
+}
+
 fn paint_driftwood(pen: Pen) {
-  color = "#123c44"
-  stroke_curve(pen, color, 46, point(1130, 360), point(1010, 250), point(830, 215))
-  stroke_curve(pen, color, 26, point(840, 218), point(740, 200), point(690, 130))
-  stroke_curve(pen, color, 18, point(990, 265), point(965, 170), point(1010, 105))
-  stroke_curve(pen, color, 12, point(770, 195), point(690, 215), point(620, 195))
+  color = "#134049"
+  paint_branch(pen, color, 32, point(1150, 370), point(960, 200), point(640, 175))
+  paint_branch(pen, color, 15, point(1010, 275), point(930, 180), point(965, 75))
+  paint_branch(pen, color, 10, point(870, 218), point(790, 170), point(755, 95))
+  paint_branch(pen, color, 6, point(962, 185), point(1010, 160), point(1040, 110))
   for (x, across, down) in [(90.0, 130.0, 70.0), (250.0, 90.0, 42.0), (1120.0, 140.0, 55.0)] {
     fill_oval(pen, color, x, horizon + 5.0, across, down)
   }
@@ -88,7 +99,7 @@ pub fn draw_plants(pen: Pen, seconds: F64) {
 }
 
 fn draw_blade(pen: Pen, x: F64, tall: F64, lean: F64, color: Str) {
-  foot = horizon + 32.0
+  foot = horizon + 30.0 + 9.0 * x.sin()
   pen.begin_path()
   pen.move_to(x - 3.0, foot)
   pen.bezier_curve_to(

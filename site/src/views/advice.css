@@ -13,3 +13,7 @@
 
 .advice :global(svg) { flex: none; }
 .advice.urgent { border-color: var(--destructive); background: #3a1d20; color: #ffe1dc; }
+
+@media (max-width: 560px) {
+  .advice { min-height: 3.9rem; font-size: 0.82rem; }
+}

@@ -27,9 +27,8 @@ ol {
 
 li { display: grid; justify-items: center; margin: 0; font-size: 0.76rem; line-height: 1.25; }
 small { color: #b5a8b0; font-size: 0.7rem; }
-canvas { display: block; width: 100%; }
-.mount { margin-bottom: 3px; }
-.bare { border: 1px dashed #ffffff2b; border-radius: 50% 50% 30% 30%; scale: 0.72; }
+canvas { display: block; margin-bottom: 3px; }
+.silhouette { filter: brightness(0) invert(1); opacity: 0.07; }
 
 figcaption {
   margin: 0;

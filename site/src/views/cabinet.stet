@@ -3,6 +3,7 @@ import browser
 import ../art/look { Look }
 import ../art/portrait
 import ../rules/aquarium { day_at }
+import ../rules/body
 import ../rules/crayfish { Crayfish }
 import ../rules/life { Relic, Stage }
 import ../session
@@ -31,33 +32,33 @@ table caption(relic: Relic) -> Text {
   :to_come     => "to come"
 }
 
+// A place with nothing to show has the animal's silhouette at that size.
 view Place(one: Crayfish, stage: Stage) {
   (across, down) = portrait.specimen_pixels(stage.size)
-  specimen: Look? = match stage.relic {
+  whole = Look {
+    morph: one.morph,
+    size: F64(stage.size),
+    left_claw: body.whole_claw,
+    right_claw: body.whole_claw,
+  }
+
+  specimen = match stage.relic {
     :kept(shell) => look.of_shell(one.morph, shell)
-    :still_worn => Look { ..look.of_body(one.morph, one.body), strain: 0.0, pallor: 0.0 }
-    else => none
+    :still_worn => Look { ..whole, left_claw: one.body.left_claw, right_claw: one.body.right_claw }
+    else => whole
   }
 
   <li>
-    <div
-      class="mount"
-      class.bare={specimen is none}
+    // A canvas is painted only when it appears, so the key brings a new one when the look changes.
+    <canvas
+      key={(specimen.is_empty, specimen.left_claw, specimen.right_claw)}
+      class.silhouette={stage.relic is :eaten | :in_the_tank | :to_come}
+      width={across}
+      height={down}
       style.width="{across / 2}px"
-      style.height="{down / 2}px"
-    >
-      if specimen is some(shown) {
-        // A canvas is painted only when it appears, so the key brings a new one when the look
-        // changes.
-        <canvas
-          key={(shown.is_empty, shown.left_claw, shown.right_claw)}
-          width={across}
-          height={down}
-          aria-hidden="true"
-          on.mount={paint(element, shown)}
-        ></canvas>
-      }
-    </div>
+      aria-hidden="true"
+      on.mount={paint(element, specimen)}
+    ></canvas>
     <span>"Size {stage.size}"</span>
     <small>{caption(stage.relic)}</small>
   </li>

@@ -21,7 +21,7 @@ test "a kept shell goes on its owner's shelf, beside the larger animal" {
   expect diary(tab)
     == ["Day 2", "You kept Pip's size 3 shell.", "Day 1", "Pip shed safely, and is now size 4."]
 
-  boxes = tab.bounding_boxes(css("figure[aria-label^=Pip] canvas"))
+  boxes = tab.bounding_boxes(css("figure[aria-label^=Pip] canvas:not(.silhouette)"))
   expect boxes.size == 2 and boxes[0].height < boxes[1].height
   shell = tab.color_at(css("figure[aria-label^=Pip] li:first-child canvas"), 27.0, 52.0)
   expect shell.a > 150 and shell.b > shell.r

@@ -11,3 +11,7 @@ canvas { display: block; width: 100%; }
 /* A finger can still scroll the page up and down, since caves only slide sideways. */
 #tank { position: absolute; inset: 0; cursor: pointer; touch-action: pan-y; }
 #tank.over-cave { cursor: ew-resize; }
+
+@media (max-width: 900px) and (orientation: portrait) {
+  .glass { position: sticky; top: 0; z-index: 1; }
+}

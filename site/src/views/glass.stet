@@ -22,18 +22,17 @@ fn pen_for(canvas: HTMLCanvasElement) -> Pen? {
 fn animate(canvas: HTMLCanvasElement) {
   pen = pen_for(canvas) else return
   loop {
-    now = await Window.next_frame()
-    scene.draw(pen, session.game.aquarium, show.puppets, session.tick_share, now / 1000.0)
+    _ = await Window.next_frame()
+    scene.draw(pen, session.game.aquarium, show.puppets, session.tick_share, show.idle_seconds)
     for flourish in show.flourishes { flourish.draw(pen) }
-    if hand.hover is some(at) and hand.aimed_at is some(aim) {
-      scene.tag(
-        pen,
-        words.pointer_hint(session.tank, aim),
-        at - point(0, 30),
-        "rgb(8 25 30 / 0.85)",
-      )
-    }
+    draw_hint(pen)
   }
+}
+
+fn draw_hint(pen: Pen) {
+  pointer = hand.hover else return
+  hint = words.pointer_hint(session.tank, hand.aimed_at else return)
+  scene.tag(pen, hint, pointer - point(0, 30), "rgb(8 25 30 / 0.85)")
 }
 
 pub view Glass() {

@@ -21,7 +21,7 @@ ul { display: flex; flex-wrap: wrap; justify-content: center; gap: 8px 26px; mar
 li { display: grid; justify-items: center; gap: 2px; margin: 0; font-size: 0.88rem; }
 li .star { width: 2.2rem; height: 2.2rem; }
 
-.paused { position: absolute; top: 14px; left: 14px; background: #08191ed9; }
+.paused { position: absolute; z-index: 2; top: 14px; left: 14px; background: #08191ed9; }
 
 @media (max-width: 900px) {
   .notice { position: static; width: auto; translate: none; }

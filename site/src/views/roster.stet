@@ -6,6 +6,7 @@ import ../rules/body { Body }
 import ../rules/outlook { Outlook }
 import ../rules/pecking
 import ../session
+import ../show
 import ../words
 
 pub view Roster() {
@@ -89,8 +90,8 @@ view Gauge(of: Body, sheds_at: Int) {
 fn animate(canvas: HTMLCanvasElement, who: Size) {
   pen = canvas.get_context("2d") else return
   loop {
-    now = await Window.next_frame()
+    _ = await Window.next_frame()
     one = session.tank.crayfish.get(who) else continue
-    portrait.draw_living(pen, one, now / 1000.0 + 1.7 * F64(who))
+    portrait.draw_living(pen, one, show.idle_seconds + 1.7 * F64(who))
   }
 }

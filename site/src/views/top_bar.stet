@@ -30,7 +30,7 @@ pub view TopBar() {
         }
       </button>
       <button
-        class="icon"
+        class="icon hurry"
         aria-label="Fast forward"
         data-tip="Fast forward"
         aria-pressed={session.is_fast}
