@@ -10,6 +10,7 @@ pub type Concern =
   | fresh_shell(which: Size)
   | worth_feeding(who: Size)
   | calm
+  | all_grown
 
 // A crayfish without a roomy cave becomes urgent when its molt is this near.
 const urgent_ticks = 400
@@ -25,6 +26,7 @@ pub fn chief_concern(tank: Tank) -> Concern {
     return :fresh_shell(which)
   }
 
+  if tank.crayfish.all(one => one.body.is_grown()) { return :all_grown }
   if outlook.mineral_shortfall(tank) > 0 { return :short_of_minerals }
   if nearest_molt(tank, who => needs_a_meal(tank, who)) is some(who) { return :worth_feeding(who) }
   :unsheltered(unsheltered else return :calm)

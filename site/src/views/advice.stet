@@ -29,6 +29,7 @@ fn advice_on(worry: Concern, tank: Tank, cuttlebones: Size) -> Text {
     :fresh_shell(which) => "{words.shell_name(tank, which)} is lying on the gravel. Keep it for the cabinet, or leave it and get its {tank.shells[which].minerals()} minerals back."
     :worth_feeding(who) => "{tank.crayfish[who].name} has a cave with room to molt in, so this is a good time for a meal."
     :calm => "All is well. Watch the seams."
+    :all_grown => "Everyone is grown. The cabinet below tells each of their lives."
   }
 }
 
@@ -39,7 +40,7 @@ fn shelter_advice(tank: Tank, who: Size) -> Text {
   if one.home is not none { return widen }
   rival = tank.crayfish[outlook.rival_of(tank, who) else return widen]
   if rival.body.is_soft() {
-    return "{one.name} needs the cave that {rival.name} is hardening in. Hold back its meals, or find it another."
+    return "{one.name} needs the cave that {rival.name} is hardening in. Don't hurry it with meals, and give it a doorway of {needed} elsewhere if you can."
   }
 
   if rival.body.size > needed {

@@ -67,3 +67,16 @@ test "a shell that's left is eaten, and its minerals go back into the water" {
   wait(20s)
   expect shells(tab).is_empty() and water(tab) == ["50"] and goals(tab)[3] == "0 of 2 shells kept"
 }
+
+test "a double click keeps one shell, and not the one that moves up to its place" {
+  tab = open_tank()
+  tab.click("Add cuttlebone")
+  tab.click("Add cuttlebone")
+  begin_safely(tab)
+  wait(8s)
+  tab.click("Feed Bruno")
+  wait(24s)
+  expect tab.texts(css(".shed b")) == ["Pip, size 3", "Bruno, size 4"]
+  tab.double_click("Keep Pip's size 3 shell")
+  expect tab.texts(css(".shed b")) == ["Bruno, size 4"]
+}

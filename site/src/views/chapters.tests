@@ -14,6 +14,7 @@ test "a finished chapter shows its stars, and leads on to the next" {
   expect tab.is_visible("All grown, on day 3")
   expect tab.texts(css(".notice .sr-only")) == ["Won:", "Won:", "Won:"]
   expect goals(tab) == ["2 of 2 grown", "No claws lost", "Day 3 of 5", "3 shells kept"]
+  expect tab.has_text(css(".advice"), "Everyone is grown.")
   tab.click("Next: Lefty")
   expect card(tab, "Lefty")[0] == "Size 2 · claw back in 3 molts" and tab.is_visible("Begin")
   expect tab.texts(css(".pecking li")) == ["Duchess", "Moss", "Lefty"]

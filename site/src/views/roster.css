@@ -10,6 +10,7 @@ article {
   grid-template-columns: 96px 1fr auto;
   align-items: center;
   gap: 3px 10px;
+  min-height: 109px;
   padding: 7px 12px 8px;
 }
 
