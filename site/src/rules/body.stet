@@ -46,9 +46,12 @@ pub type Body {
   pub readonly soft_ticks: Int where 0 <= it <= ticks_soft = 0,
 }
   // There are always enough molts left for a lost claw to come back.
-  claim @size + @molts_until_whole() <= largest_size
+  claim @size + molts_to_regrow - min(@left_claw, @right_claw) <= largest_size
   // Only a molt changes the size of the shell, or gives back any of a claw.
   claim every method except [molt] { has_not_grown(old self, self) }
+  claim every method except [molt, lose_claw] {
+    @left_claw == old @left_claw and @right_claw == old @right_claw
+  }
 
 pub Body is Json
 
@@ -94,12 +97,13 @@ pub fn Body.wants_minerals(self) -> Bool {
 }
 
 pub fn Body.chooses_to_shed(self, shelter: Shelter) -> Bool {
-  claim if result {
-    @fullness >= 1600 and @stored >= 10 * (@size + 1) and @soft_ticks == 0
-  }
+  spec has_molts_left = @size < 5 or @left_claw < 3 or @right_claw < 3
+  spec is_able = has_molts_left and @soft_ticks == 0 and @stored >= 10 * (@size + 1)
+  spec percent = if shelter == :roomy { 80 } else if shelter == :tight { 90 } else { 100 }
+  claim result == (is_able and 100 * @fullness >= percent * full)
 
-  // It never gives up the chance of a better shelter while there's still room in its shell.
-  claim if result and shelter == :open { @fullness == 2000 }
+  // It never gives up the chance of a cave while there's still room in its shell.
+  claim if result and shelter == :open { @fullness == full }
 
   @is_growing() and not @is_soft() and @has_minerals() and @fullness >= shelter.sheds_at
 }

@@ -29,5 +29,8 @@ pub fn Cave.doorstep(self) -> Spot { Spot { x: @x, y: 0 } }
 pub fn Cave.admits(self, size: Int) -> Bool { size <= @den.doorway }
 
 pub fn Cave.shelter_for(self, size: Int) -> Shelter {
+  claim (result == :roomy) == (@den.doorway > size)
+  claim (result == :tight) == (@den.doorway == size)
+
   if @admits(size + 1) { :roomy } else if @admits(size) { :tight } else { :open }
 }

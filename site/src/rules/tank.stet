@@ -47,6 +47,11 @@ pub fn Tank.is_locked(self, cave: Size) -> Bool {
 }
 
 pub fn Tank.shelter_of(self, who: Size) -> Shelter {
+  claim (result == :open) == (@crayfish[who].inside is none)
+  claim if @crayfish[who].inside is some(cave) {
+    (result == :roomy) == (@caves[cave].den.doorway > @crayfish[who].body.size)
+  }
+
   cave = @crayfish[who].inside else return :open
   @caves[cave].shelter_for(@crayfish[who].body.size)
 }
@@ -128,6 +133,7 @@ pub fn Tank.count_tick(edit self) { @ticks += 1 }
 
 // This is the only way to a molt, and the choice is the crayfish's own.
 pub fn Tank.shed_if_ready(edit self, who: Size) -> Bool {
+  require who < @crayfish.size
   spec was = old @crayfish[who]
   claim result == was.body.chooses_to_shed(old @shelter_of(who))
   claim if result {
