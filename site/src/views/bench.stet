@@ -108,14 +108,7 @@ view ShellRow(which: Size, shell: Shell) {
     <div class="about">
       <b>"{owner.name}, size {shell.size}"</b><small>"{shell.minerals()} minerals · {fate}"</small>
     </div>
-    // The next row moves up when this one goes, so the second half of a double click is ignored.
-    <button
-      class="small primary"
-      aria-label="Keep {name}"
-      on.click={if event.click_count <= 1 { session.display_shell(which) }}
-    >
-      "Keep"
-    </button>
+    <button class="small primary" aria-label="Keep {name}" on.click={keep(which)}>"Keep"</button>
     <button
       class="small"
       aria-label="Leave {name}"
@@ -125,4 +118,12 @@ view ShellRow(which: Size, shell: Shell) {
       "Leave"
     </button>
   </li>
+}
+
+// The next row moves up when this one goes, so the second half of a double click is ignored.
+action keep(which: Size) {
+  skip if running
+
+  session.display_shell(which)
+  await sleep(400ms)
 }

@@ -77,6 +77,15 @@ test "a double click keeps one shell, and not the one that moves up to its place
   tab.click("Feed Bruno")
   wait(24s)
   expect tab.texts(css(".shed b")) == ["Pip, size 3", "Bruno, size 4"]
-  tab.double_click("Keep Pip's size 3 shell")
+  tab.hover("Keep Pip's size 3 shell")
+  for _ in 0..2 {
+    tab.pointer_down()
+    tab.pointer_up()
+    wait(200ms)
+  }
+
   expect tab.texts(css(".shed b")) == ["Bruno, size 4"]
+  wait(100ms)
+  tab.click("Keep Bruno's size 4 shell")
+  expect goals(tab)[3] == "2 shells kept"
 }
