@@ -1,4 +1,6 @@
+import ./body { Body }
 import ./cave { Den }
+import ./fixtures { tank_of }
 import ./floor { Spot }
 import ./keepers { play }
 
@@ -29,6 +31,18 @@ test "the star for time is still there on the last day, and gone the morning aft
   expect game.day() == 5 and game.meets(:punctual)
   _ = game.tick()
   expect not game.meets(:punctual)
+}
+
+test "the game isn't over until the last shell has been kept or eaten" {
+  var game = Game {
+    chapter: :lodgers,
+    aquarium: Aquarium(tank_of([Body(4, 1600)], [:flowerpot]), 0),
+  }
+
+  while game.adults() == 0 { _ = game.tick() }
+  expect game.finished_on is none and game.display_shell(0)
+  _ = game.tick()
+  expect game.finished_on == 1
 }
 
 type Few = Int where 0 <= it <= 14

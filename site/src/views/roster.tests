@@ -62,3 +62,13 @@ test "fast forward stops when someone molts without shelter" {
   wait(1s)
   expect tab.attribute("Fast forward", "aria-pressed") == "false"
 }
+
+test "the notch on a gauge moves to where the crayfish will shed" {
+  tab = open_tank()
+  notch = css("article[aria-label=Pip] .notch")
+  expect tab.attribute(notch, "style") == "left: 90%;"
+  tab.click("Widen cave 1")
+  expect tab.attribute(notch, "style") == "left: 80%;"
+  for _ in 0..2 { tab.click("Narrow cave 1") }
+  expect tab.attribute(notch, "style") == "left: 100%;"
+}
