@@ -61,7 +61,7 @@ grown back. The drawings are tested only at a few pixels, and no test listens to
   to notice it, and go for a pellet first.
 - A cave can't be swapped or moved while someone soft is inside. Doing so turns out anyone hard.
 - A shed shell is spared for 25 seconds, and is then food. If no crayfish eats it, the snails do.
-- Nobody dies, and a cuttlebone comes each morning, so a tank can always be finished.
+- Nobody dies, and a cuttlebone comes each morning, so no tank runs out of minerals for good.
 - The clock stops while the tab is hidden or a dialog is open. With two tabs, the one that was used
   last has the game.
 

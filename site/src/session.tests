@@ -55,3 +55,14 @@ test "the game goes on when the browser has no room to save it" with test_tabs {
   wait(10s)
   expect card(tab, "Pip")[2] == "45% full · sheds in 90 s"
 }
+
+test "the tank waits while its tab is hidden" with test_tabs {
+  tab = open_tank()
+  tab.click("Begin")
+  wait(10s)
+  tab.hide()
+  wait(10m)
+  tab.show()
+  wait(2s)
+  expect card(tab, "Pip")[2] == "46% full · sheds in 88 s"
+}
