@@ -1,5 +1,5 @@
 import test_tabs { BrowserTab, css, wait }
-import ../playing { open_tank }
+import ../playing { card, open_tank }
 import ../rules/body { Body }
 import ../rules/cave { Den }
 import ../rules/fixtures { tank_of }
@@ -44,4 +44,65 @@ test "following the advice saves a crayfish that has outgrown its cave" with tes
   expect advice(tab).starts_with("Pip's size 3 shell is lying on the gravel.")
   wait(15s)
   expect tab.is_visible("No claws lost")
+}
+
+fn open_chapter(title: Str, fed_twice: [Str]) -> BrowserTab {
+  tab = open_tank()
+  click_each(tab, ["Tanks", title])
+  for name in fed_twice { click_each(tab, ["Feed {name}", "Feed {name}"]) }
+  tab
+}
+
+fn click_each(tab: BrowserTab, targets: [Str]) {
+  for target in targets { tab.click(target) }
+}
+
+fn has_room(tab: BrowserTab, name: Str) -> Bool { card(tab, name)[1].starts_with("Room to molt") }
+
+test "the advice names the cave to change, and the doorway to set it to" with test_tabs {
+  tab = open_tank()
+  expect advice(tab) == "Pip needs room to molt. Use − and + to set the left cave to 4."
+  tab.click("Widen cave 1")
+  expect has_room(tab, "Pip")
+}
+
+test "the advice changes two caves where a rival would take the one" with test_tabs {
+  tab = open_tank()
+  click_each(tab, ["Narrow cave 1", "Narrow cave 2", "Narrow cave 2"])
+  expect advice(tab)
+    == "Pip needs room to molt. Use − and + to set the left cave to 4 and the right cave to 4."
+  click_each(tab, ["Widen cave 1", "Widen cave 1", "Widen cave 2", "Widen cave 2"])
+  expect has_room(tab, "Pip")
+}
+
+test "the advice passes over a crayfish that no change helps" with test_tabs {
+  tab = open_chapter("Lefty", fed_twice: ["Duchess"])
+  expect advice(tab) == "Moss needs room to molt. Use − and + to set the left cave to 3."
+  tab.click("Widen cave 1")
+  expect has_room(tab, "Moss") and has_room(tab, "Duchess")
+}
+
+test "the advice asks for no doorway that a stronger crayfish would take" with test_tabs {
+  one_cave = open_chapter("The Only Cave", fed_twice: ["Goliath", "Clementine"])
+  expect advice(one_cave) == "No doorway will help Clementine yet, so don't feed it."
+  one_cave.close()
+  brood = open_chapter("The Brood", fed_twice: ["Eeny", "Meeny", "Miny"])
+  expect advice(brood) == "No doorway will help Moe yet, so don't feed it."
+}
+
+test "the only cave goes to whoever is fuller, and is left alone while it's soft" with test_tabs {
+  tab = open_chapter("The Only Cave", fed_twice: ["Goliath"])
+  expect advice(tab) == "No doorway will help Button yet, so don't feed it."
+
+  click_each(tab, ["Feed Button", "Feed Button"])
+  expect advice(tab)
+    == "Button needs room to molt. Use − and + to set the cave to 2. Goliath will lose its room."
+  for _ in 0..4 { tab.click("Narrow cave 1") }
+  expect has_room(tab, "Button") and not has_room(tab, "Goliath")
+
+  click_each(tab, ["Add cuttlebone", "Begin"])
+  wait(25s)
+  click_each(tab, ["Pause", "Keep Button's size 1 shell"])
+  expect tab.is_visible("Button is soft inside")
+  expect advice(tab) == "No doorway will help Goliath yet, so don't feed it."
 }
