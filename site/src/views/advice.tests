@@ -1,9 +1,13 @@
+import random { Rng }
 import test_tabs { BrowserTab, css, wait }
 import ../playing { card, open_tank }
 import ../rules/body { Body }
 import ../rules/cave { Den }
+import ../rules/chapter { Chapter }
 import ../rules/fixtures { tank_of }
+import ../rules/game { Game }
 import ../rules/pecking
+import ./advice_judge { expect_right_advice, lacking_room }
 
 fn advice_for(bodies: [Body], dens: [Den], water: Size = 500, cuttlebones: Size = 0) -> Text {
   var tank = tank_of(bodies, dens, water)
@@ -28,6 +32,60 @@ test "cuttlebone is suggested only if there's some left" {
     .ends_with("Add a cuttlebone.")
   expect advice_for([Body(3, 900)], [:coconut], water: 39).ends_with("each morning.")
   expect advice_for([Body(3, 1400)], [:coconut], water: 40) == "All is well. Watch the seams."
+}
+
+// The crayfish are of any size, some are soft or short of a claw, and many are equally full.
+fn draw_tank(edit dice: Rng) -> Tank {
+  bodies = List.filled_by(1 + dice.below(5), _ => {
+    left_claw = if dice.chance(0.3) { dice.below(3) } else { body.whole_claw }
+    Body(1 + dice.below(5), 200 * dice.below(11), left_claw)
+  })
+
+  var tank = tank_of(bodies, List.filled_by(1 + dice.below(3), _ => Den.all[dice.below(7)]))
+  for who in 0..bodies.size {
+    _ = tank.enter(who, dice.below(tank.caves.size))
+    if dice.chance(0.25) { molt(edit tank, who) }
+    if dice.chance(0.1) { molt(edit tank, who) }
+    if dice.chance(0.3) { tank.nourish(who) }
+    for _ in 0..dice.below(3) { _ = tank.feed(who) }
+  }
+
+  pecking.choose_homes(edit tank)
+  tank
+}
+
+fn molt(edit tank: Tank, who: Size) {
+  while tank.crayfish[who].body.is_growing() and not tank.shed_if_ready(who) { tank.nourish(who) }
+}
+
+test "in any tank, the advice asks for the best change that helps, or says that none does" (
+  seed: u32,
+) {
+  var dice = random.new(seed)
+  for _ in 0..20 {
+    tank = draw_tank(edit dice)
+    nearest = lacking_room(tank).min_by(who => outlook.ticks_until_molt(tank, who)) else continue
+    expect_right_advice(advice_on(:unsheltered(nearest), tank, 0), tank)
+  }
+}
+
+test "the advice on doorways is right all through a game" (chapter: Chapter, seed: u32) {
+  var dice = random.new(seed), game = Game(chapter)
+  for _ in 0..20 {
+    edit aquarium = game.aquarium
+    _ = aquarium.add_cuttlebone()
+    _ = aquarium.swap_cave(dice.below(aquarium.tank.caves.size), Den.all[dice.below(7)])
+    for _ in 0..3 {
+      _ = aquarium.tank.feed(dice.below(aquarium.tank.crayfish.size))
+    }
+
+    worry = concern.chief_concern(aquarium.tank)
+    if worry is :unsheltered(_) {
+      expect_right_advice(advice_on(worry, aquarium.tank, 0), aquarium.tank)
+    }
+
+    for _ in 0..dice.below(200) { _ = game.tick() }
+  }
 }
 
 fn advice(tab: BrowserTab) -> Text { tab.texts(css(".advice")).join("") }
