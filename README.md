@@ -26,6 +26,24 @@ experimental, and this one has been tried only in Chromium.
 The line under the tank says what most needs doing, and `?` shows the rules and the keys. You can
 make moves while it's paused. The game and your stars are saved in the browser.
 
+## The advice on doorways
+
+When the line turns to crayfish that lack room to molt, it names one of them, each cave to change
+(left, middle or right), and the doorway to set it to.
+
+- A change *helps* a crayfish if it gives it room to molt, touches no cave with someone soft inside,
+  and takes room from nobody who is as full or fuller. Meals that are still being digested count in
+  full, even past 100%.
+- The line speaks for the crayfish nearest its molt that some change helps. That's the one that
+  would be full enough to shed soonest in the home that it has now, with minerals left aside.
+- It picks the change that takes room from the fewest others, and then the one that needs the fewest
+  presses of − and +. It names anyone who would lose their room.
+- If no change helps any of them, it names the one nearest its molt, says that no doorway will help
+  it yet, and says not to feed it.
+
+It judges only the tank as it stands now, and doesn't look ahead to the next molt or meal. So it's
+worked out afresh after each press, and can change when you're partway through following it.
+
 ## The rules that it keeps
 
 These are proved, for every way that a tank can be changed (site/src/rules/body.stet, tank.stet and

@@ -27,7 +27,7 @@ pub fn home_shelter(tank: Tank, who: Size) -> Shelter {
 }
 
 // Whoever has the snuggest of the caves in which this crayfish could have molted safely.
-pub fn rival_of(tank: Tank, who: Size) -> Size? {
+fn rival_of(tank: Tank, who: Size) -> Size? {
   size = tank.crayfish[who].body.size
   List<Size>
     .filled_by(tank.caves.size, cave => cave)

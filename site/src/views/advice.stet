@@ -1,7 +1,7 @@
 // A line under the tank that says what most needs doing. It's also how the game is taught.
 import icons { Icon }
 import ../rules/concern { Concern }
-import ../rules/outlook
+import ../rules/remedy
 import ../rules/tank { Tank }
 import ../session
 import ../words
@@ -33,19 +33,36 @@ fn advice_on(worry: Concern, tank: Tank, cuttlebones: Size) -> Text {
   }
 }
 
-fn shelter_advice(tank: Tank, who: Size) -> Text {
-  one = tank.crayfish[who]
-  needed = one.body.size + 1
-  widen = "{one.name} will be size {needed} after its molt. Widen a doorway to {needed} with the + beside a cave."
-  if one.home is not none { return widen }
-  rival = tank.crayfish[outlook.rival_of(tank, who) else return widen]
-  if rival.body.is_soft() {
-    return "{one.name} needs the cave that {rival.name} is hardening in. Don't hurry it with meals, and give it a doorway of {needed} elsewhere if you can."
+// Of those who lack room, `nearest` is the nearest to its molt.
+fn shelter_advice(tank: Tank, nearest: Size) -> Text {
+  best = remedy.best_remedy(tank)
+    else return "No doorway will help {tank.crayfish[nearest].name} yet, so don't feed it."
+
+  var settings = List<Text>()
+  for which, den in best.dens {
+    if den != tank.caves[which].den { settings.push("{cave_name(tank, which)} to {den.doorway}") }
   }
 
-  if rival.body.size > needed {
-    return "{one.name} needs a doorway of just {needed}, which {rival.name} is too big to get through."
+  losers = best.losers.map(who => tank.crayfish[who].name)
+  warning = match losers {
+    [] => ""
+    [loser] => " {loser} will lose its room."
+    else => " {listed(losers)} will lose their room."
   }
 
-  "{rival.name} outranks {one.name}, and has the cave that it needs. Give them a doorway of {needed} each, or feed {rival.name} until it's too big to get in."
+  // With three caves to name, a phone has no space left to say how.
+  verb = if settings.size < 3 { "Use − and + to set" } else { "Set" }
+  "{tank.crayfish[best.who].name} needs room to molt. {verb} {listed(settings)}.{warning}"
+}
+
+// A tank has three caves at most, and they can't be moved past each other.
+fn cave_name(tank: Tank, which: Size) -> Str {
+  if tank.caves.size == 1 { return "the cave" }
+  if which == 0 { return "the left cave" }
+  if which == tank.caves.size - 1 { "the right cave" } else { "the middle cave" }
+}
+
+fn listed(items: [Text]) -> Text {
+  if items.size <= 2 { return items.join(" and ") }
+  "{items[..items.size - 1].join(", ")} and {items[items.size - 1]}"
 }

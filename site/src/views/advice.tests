@@ -1,11 +1,15 @@
+import json
 import random { Rng }
 import test_tabs { BrowserTab, css, wait }
 import ../playing { card, open_tank }
+import ../rules/aquarium { Aquarium }
 import ../rules/body { Body }
-import ../rules/cave { Den }
+import ../rules/cave { Cave, Den }
 import ../rules/chapter { Chapter }
+import ../rules/crayfish { Crayfish }
 import ../rules/fixtures { tank_of }
 import ../rules/game { Game }
+import ../rules/outlook
 import ../rules/pecking
 import ./advice_judge { expect_right_advice, lacking_room }
 
@@ -17,14 +21,27 @@ fn advice_for(bodies: [Body], dens: [Den], water: Size = 500, cuttlebones: Size 
 
 test "the advice says how to get a cave away from a rival" {
   expect advice_for([Body(4, 1400), Body(2, 1700)], [:flowerpot])
-    == "B needs a doorway of just 3, which A is too big to get through."
+    == "B needs room to molt. Use − and + to set the cave to 3. A will lose its room."
 
-  expect advice_for([Body(3, 1400), Body(2, 1700)], [:coconut]).starts_with("A outranks B")
+  expect advice_for([Body(3, 1400), Body(2, 1700)], [:coconut])
+    == "No doorway will help B yet, so don't feed it."
 }
 
 test "a molt that's far off is mentioned only when there's nothing else to do" {
   expect advice_for([Body(3, 0), Body(2, 1500)], [:coconut]).starts_with("A has a cave with room")
-  expect advice_for([Body(3, 0), Body(2, 1600)], [:coconut]).starts_with("A outranks B")
+  expect advice_for([Body(3, 0), Body(2, 1600)], [:coconut]).starts_with("No doorway will help B")
+}
+
+test "room is never taken from a crayfish that's just as full" {
+  expect advice_for([Body(4, 1700), Body(2, 1700)], [:flowerpot]).starts_with("No doorway")
+  expect advice_for([Body(4, 1699), Body(2, 1700)], [:flowerpot]).ends_with("A will lose its room.")
+}
+
+test "meals that are being digested count in full, even past 100%" {
+  var tank = tank_of([Body(4, 2000), Body(2, 1300)], [:flowerpot])
+  pecking.choose_homes(edit tank)
+  expect tank.feed(1) and shelter_advice(tank, 1).starts_with("No doorway")
+  expect tank.feed(1) and shelter_advice(tank, 1).ends_with("A will lose its room.")
 }
 
 test "cuttlebone is suggested only if there's some left" {
@@ -92,7 +109,7 @@ fn advice(tab: BrowserTab) -> Text { tab.texts(css(".advice")).join("") }
 
 test "following the advice saves a crayfish that has outgrown its cave" with test_tabs {
   tab = open_tank()
-  expect advice(tab).starts_with("Pip will be size 4 after its molt. Widen a doorway to 4")
+  expect advice(tab) == "Pip needs room to molt. Use − and + to set the left cave to 4."
   for target in ["Feed Pip", "Feed Pip", "Begin"] { tab.click(target) }
   wait(22s)
   expect advice(tab)
@@ -163,4 +180,22 @@ test "the only cave goes to whoever is fuller, and is left alone while it's soft
   click_each(tab, ["Pause", "Keep Button's size 1 shell"])
   expect tab.is_visible("Button is soft inside")
   expect advice(tab) == "No doorway will help Goliath yet, so don't feed it."
+}
+
+test "the longest advice on doorways fits the space that's kept for it on a phone" with test_tabs {
+  tab = open_tank()
+  tab.resize(360, 740)
+  kept = tab.bounding_box(css(".advice")).height
+
+  brood = Chapter.brood.aquarium().tank
+  bodies = [Body(2, 0), Body(2, 0), Body(3, 0), Body(5, 0), Body(1, 1700)]
+  crayfish = List.filled_by(5, who => Crayfish { ..brood.crayfish[who], body: bodies[who] })
+  caves = brood.caves.map(cave => Cave { ..cave, den: :coconut })
+  game = Game { chapter: :brood, aquarium: Aquarium(Tank(crayfish, caves, 100), 0) }
+  tab.store(:local, "game", json.encode(game))
+  wait(1s)
+  expect advice(tab)
+    == "Ghost needs room to molt. Set the left cave to 2, the middle cave to 2 and the right cave to 2. Eeny, Meeny and Miny will lose their room."
+  expect tab.bounding_box(css(".advice")).height == kept
+  expect not tab.overflows_horizontally(css("html"))
 }
