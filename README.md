@@ -46,8 +46,8 @@ worked out afresh after each press, and can change when you're partway through f
 
 ## The rules that it keeps
 
-These are proved, for every way that a tank can be changed (site/src/rules/body.stet, tank.stet and
-laws.stet):
+These are proved, for every way that a tank can be changed (site/src/rules/body.stet, tank.stet,
+laws.stet and remedy.stet):
 
 - **A shell's size changes only at a molt,** and then by exactly one. Each molt leaves one shell.
 - **A lost claw returns over three molts.** Each molt gives back a third, and nothing else gives
@@ -63,11 +63,16 @@ laws.stet):
 - **A cave is safe.** It holds one crayfish, which fits its doorway. Only a soft crayfish in the open
   can lose a claw, and a soft one is never turned out of a cave. One that molts in a cave stays
   inside if and only if its new size fits.
+- **The change that's picked for the advice helps,** and the search comes back empty only when no
+  change would help anyone. Both are proved of a trial copy of the tank, with its doorways all set at
+  once. It's only tested that the copy ends up with the same cards as pressing − and + would give,
+  that the pick is the best one, and that the line reports it and its losers truly.
 
 The rest is only tested: the pecking order and who gets which cave, how the crayfish move, eat and
-hunt, the forecasts and advice, the stars, saving, and what the page shows. Scripted keepers check
-that every star can be won in every tank, and that a neglected tank still finishes with every claw
-grown back. The drawings are tested only at a few pixels, and no test listens to the sound.
+hunt, the forecasts and the other advice, the stars, saving, and what the page shows. Scripted
+keepers check that every star can be won in every tank, and that a neglected tank still finishes with
+every claw grown back. The drawings are tested only at a few pixels, and no test listens to the
+sound.
 
 ## Where the brief was silent
 

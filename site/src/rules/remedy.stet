@@ -5,51 +5,110 @@ import ./outlook { outlook_of }
 import ./pecking
 import ./tank { Tank }
 
-// `dens` has a den for every cave, changed or not, and `losers` are those who would lose their room.
+// `dens` has a den for every cave, changed or not. The `losers` would lose their room to molt.
 pub data Remedy { who: Size, dens: List<Den>, losers: List<Size> }
 
-pub fn best_remedy(tank: Tank) -> Remedy? {
-  remedies(tank).min_by(
-    it => (outlook.ticks_until_molt(tank, it.who), it.losers.size, presses(tank, it.dens))
-  )
+// The change gives this crayfish room to molt, and takes room from nobody who is as full or fuller.
+spec fn gains_fairly(tank: Tank, who: Size, dens: [Den]) -> Bool {
+  had_room = those_with_room(tank)
+  have_room = those_with_room(refitted(tank, dens))
+  have_room.has(who) and not had_room.has(who) and every other in had_room {
+    if is_as_full(tank, other, who) { have_room.has(other) }
+  }
 }
 
-// Every change that gives someone room, and takes it only from those who are less full.
-fn remedies(tank: Tank) -> List<Remedy> {
-  var found = List<Remedy>()
-  had_room = those_with_room(tank)
-  for dens in layouts(tank) {
-    have_room = those_with_room(refitted(copy tank, dens))
-    losers = had_room.filter(who => not have_room.has(who))
-    for who in have_room {
-      if not had_room.has(who) and losers.all(loser => fill(tank, loser) < fill(tank, who)) {
-        found.push(Remedy { who, dens, losers })
-      }
+spec fn is_as_full(tank: Tank, one: Size, other: Size) -> Bool {
+  (a, b) = (tank.crayfish[one].body, tank.crayfish[other].body)
+  a.fullness + a.belly >= b.fullness + b.belly
+}
+
+// These are dens for the first `count` caves, and the locked ones are as they were.
+spec fn spares_locked(tank: Tank, dens: [Den], count: Size) -> Bool {
+  dens.size == count and every which in 0..count {
+    is_someone_soft_inside =
+      tank.crayfish.any(one => one.inside == which and one.body.soft_ticks > 0)
+    if is_someone_soft_inside { dens[which] == tank.caves[which].den }
+  }
+}
+
+spec fn helps(tank: Tank, who: Size, dens: [Den]) -> Bool {
+  spares_locked(tank, dens, tank.caves.size) and gains_fairly(tank, who, dens)
+}
+
+// Whoever is nearest its molt comes first, then the fewest losers, and then the fewest presses.
+pub fn best_remedy(tank: Tank) -> Remedy? {
+  claim if result is some(best) { helps(tank, best.who, best.dens) }
+  claim if result is none {
+    every who: Size {
+      every dens: List<Den> { not helps(tank, who, dens) }
     }
   }
 
-  found
+  layouts(tank, tank.caves.size)
+    .flat_map(dens => remedies_by(tank, dens))
+    .min_by(it => (outlook.ticks_until_molt(tank, it.who), it.losers.size, presses(tank, it.dens)))
 }
 
-// Every choice of dens that leaves the locked caves as they are.
-fn layouts(tank: Tank) -> List<List<Den>> {
-  var so_far: List<List<Den>> = [[]]
-  for which, cave in tank.caves {
-    choices = Den.all.filter(den => den == cave.den or not tank.is_locked(which))
-    so_far = so_far.flat_map(start => choices.map(den => start + [den]))
+// A remedy for each crayfish that these dens would help.
+fn remedies_by(tank: Tank, dens: [Den]) -> List<Remedy> {
+  claim every it in result { it.dens == dens and gains_fairly(tank, it.who, dens) }
+  claim every who: Size {
+    if gains_fairly(tank, who, dens) { result.any(it => it.who == who) }
   }
 
-  so_far
+  had_room = those_with_room(tank)
+  have_room = those_with_room(refitted(tank, dens))
+  losers = had_room.filter(who => not have_room.has(who))
+  have_room
+    .filter(
+      who => not had_room.has(who) and losers.all(loser => fill(tank, loser) < fill(tank, who))
+    )
+    .map(who => Remedy { who, dens, losers })
 }
 
+// Every choice of dens for the first `count` caves that leaves the locked ones as they are.
+fn layouts(tank: Tank, count: Size) -> List<List<Den>> {
+  require count <= tank.caves.size
+  claim every dens in result { spares_locked(tank, dens, count) }
+  claim every dens: List<Den> {
+    if spares_locked(tank, dens, count) { result.has(dens) }
+  }
+
+  if count == 0 { return [[]] }
+  last = count - 1
+  choices = Den.all.filter(den => den == tank.caves[last].den or not tank.is_locked(last))
+  starts = layouts(tank, last)
+
+  // Any such choice is a shorter one with one more den.
+  prove every dens: List<Den> {
+    if spares_locked(tank, dens, count) {
+      starts.has(dens[..last]) and choices.has(dens[last]) and dens == dens[..last] + [dens[last]]
+    }
+  }
+
+  starts.flat_map(start => choices.map(den => start + [den]))
+}
+
+// The tank as it would be with these dens, once everyone had chosen a home again.
 fn refitted(take tank: Tank, dens: [Den]) -> Tank {
-  for which, den in dens { _ = tank.replace_cave(which, Cave { ..tank.caves[which], den }) }
+  claim result.crayfish.size == old tank.crayfish.size
+
+  for which, den in dens {
+    _ = tank.replace_cave(which, Cave { ..tank.caves[which], den })
+  }
+
   pecking.choose_homes(edit tank)
   tank
 }
 
 fn those_with_room(tank: Tank) -> List<Size> {
-  List<Size>.filled_by(tank.crayfish.size, who => who).filter(who => outlook_of(tank, who) is :safe(_))
+  claim every who: Size {
+    result.has(who) == (who < tank.crayfish.size and outlook_of(tank, who) is :safe(_))
+  }
+
+  List<Size>
+    .filled_by(tank.crayfish.size, who => who)
+    .filter(who => outlook_of(tank, who) is :safe(_))
 }
 
 // Meals that are still being digested count in full, even past 100%.
@@ -58,5 +117,7 @@ fn fill(tank: Tank, who: Size) -> Int {
 }
 
 fn presses(tank: Tank, dens: [Den]) -> Int {
-  List.filled_by(dens.size, which => (dens[which].doorway - tank.caves[which].den.doorway).abs()).sum()
+  List
+    .filled_by(dens.size, which => (dens[which].doorway - tank.caves[which].den.doorway).abs())
+    .sum()
 }

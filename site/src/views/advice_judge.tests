@@ -59,7 +59,11 @@ fn all_help(tank: Tank) -> List<List<Help>> {
 
 // The crayfish that a line names, in the order that it names them.
 fn named_in(line: Str, tank: Tank) -> List<Size> {
-  line.replace(",", "").replace(".", "").split(' ').list()
+  line
+    .replace(",", "")
+    .replace(".", "")
+    .split(' ')
+    .list()
     .filter_map(word => tank.crayfish.find_where(one => one.name == word))
 }
 
