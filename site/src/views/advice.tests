@@ -44,6 +44,15 @@ test "meals that are being digested count in full, even past 100%" {
   expect tank.feed(1) and shelter_advice(tank, 1).ends_with("A will lose its room.")
 }
 
+test "sparing another's room comes before saving presses" {
+  // Two presses on the right cave would do, but would take B's room too. Two changes tie at three.
+  best = ["the left cave to 5", "the left cave to 3 and the right cave to 5"]
+  line = advice_for([Body(1, 1400), Body(2, 1400), Body(4, 1700)], [:pipe, :teacup])
+  expect best.any(
+    it => line == "C needs room to molt. Use − and + to set {it}. A will lose its room."
+  )
+}
+
 test "cuttlebone is suggested only if there's some left" {
   expect advice_for([Body(3, 900)], [:coconut], water: 39, cuttlebones: 1)
     .ends_with("Add a cuttlebone.")
