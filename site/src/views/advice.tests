@@ -208,3 +208,69 @@ test "the longest advice on doorways fits the space that's kept for it on a phon
   expect tab.bounding_box(css(".advice")).height == kept
   expect not tab.overflows_horizontally(css("html"))
 }
+
+const for_button = "Button needs room to molt. Use − and + to set the cave to 2."
+const for_goliath = "Goliath needs room to molt. Use − and + to set the cave to 5."
+
+// Starts on the change that's asked for Button, which takes the only cave from 6 to 2.
+fn narrow_for_button(down_to: Int) -> BrowserTab {
+  tab = open_chapter("The Only Cave", fed_twice: ["Goliath"])
+  tab.click("Feed Button")
+  expect advice(tab) == "{for_button} Goliath will lose its room."
+  for _ in down_to..6 { tab.click("Narrow cave 1") }
+  tab
+}
+
+test "the advice sees a change through, and warns only of what's still to lose" with test_tabs {
+  tab = narrow_for_button(down_to: 5)
+  expect advice(tab) == "{for_button} Goliath will lose its room."
+  for _ in 0..2 {
+    tab.click("Narrow cave 1")
+    expect advice(tab) == for_button
+  }
+
+  tab.click("Narrow cave 1")
+  expect advice(tab) == "Button has a cave with room to molt in, so this is a good time for a meal."
+}
+
+test "a press the other way makes the advice think afresh" with test_tabs {
+  tab = narrow_for_button(down_to: 3)
+  expect advice(tab) == for_button
+  tab.click("Widen cave 1")
+  expect advice(tab).starts_with(for_goliath)
+}
+
+test "a meal makes the advice think afresh, and a cuttlebone doesn't" with test_tabs {
+  tab = narrow_for_button(down_to: 4)
+  expect advice(tab) == for_button
+  tab.click("Feed Clementine")
+  expect advice(tab).starts_with(for_goliath)
+  tab.close()
+
+  again = narrow_for_button(down_to: 4)
+  again.click("Add cuttlebone")
+  expect advice(again) == for_button
+}
+
+test "the advice waits ten seconds for the next press" with test_tabs {
+  tab = narrow_for_button(down_to: 4)
+  tab.click("Begin")
+  wait(5s)
+  expect advice(tab) == for_button
+  wait(7s)
+  expect advice(tab).starts_with("There aren't enough minerals")
+}
+
+test "the caves of a change can be taken in either order" with test_tabs {
+  (first, second, still_to_change) =
+    each(("Widen cave 2", "Widen cave 1", "left"), ("Widen cave 1", "Widen cave 2", "right"))
+  tab = open_tank()
+  click_each(tab, ["Narrow cave 2", "Feed Bruno", "Feed Bruno"])
+  expect advice(tab)
+    == "Pip needs room to molt. Use − and + to set the left cave to 4 and the right cave to 4."
+  tab.click(first)
+  expect advice(tab)
+    == "Pip needs room to molt. Use − and + to set the {still_to_change} cave to 4."
+  tab.click(second)
+  expect has_room(tab, "Pip")
+}
