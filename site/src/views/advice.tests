@@ -11,7 +11,9 @@ import ../rules/fixtures { tank_of }
 import ../rules/game { Game }
 import ../rules/outlook
 import ../rules/pecking
-import ./advice_judge { expect_right_advice, lacking_room }
+import ./advice_judge {
+  doorways_asked_for, doorways_of, expect_right_advice, lacking_room, named_in,
+}
 
 fn advice_for(bodies: [Body], dens: [Den], water: Size = 500, cuttlebones: Size = 0) -> Text {
   var tank = tank_of(bodies, dens, water)
@@ -111,6 +113,42 @@ test "the advice on doorways is right all through a game" (chapter: Chapter, see
     }
 
     for _ in 0..dice.below(200) { _ = game.tick() }
+  }
+}
+
+// Reads the line after each press, and makes any one of the presses that it then asks for.
+fn follow_the_line(take aquarium: Aquarium, edit dice: Rng) {
+  start = aquarium.tank
+  first_line = advice_on(concern.chief_concern(start), start, 0)
+  if not first_line.contains("needs room") { return }
+  who = named_in(first_line, start)[0]
+  goal = doorways_asked_for(first_line, start)
+  while doorways_of(aquarium.tank) != goal {
+    tank = aquarium.tank
+    line = advice_on(concern.chief_concern(tank), tank, 0)
+    expect named_in(line, tank).first() == who and doorways_asked_for(line, tank) == goal
+    (which, den) = press_toward(goal, tank, edit dice)
+    expect aquarium.swap_cave(which, den)
+  }
+
+  expect advice_judge.is_helped(who, start, aquarium.tank)
+}
+
+// A press of − or + on any cave whose doorway isn't yet the goal's.
+fn press_toward(goal: [Int], tank: Tank, edit dice: Rng) -> (Size, Den) {
+  now = doorways_of(tank)
+  unfinished = List<Size>.filled_by(now.size, it => it).filter(it => now[it] != goal[it])
+  which = unfinished[dice.below(unfinished.size)]
+  den = tank.caves[which].den
+  next = if now[which] < goal[which] { den.wider() } else { den.narrower() }
+  (which, next else panic("the button is disabled"))
+}
+
+test "in any tank, the presses that the line asks for lead to what it first promised" (seed: u32) {
+  var dice = random.new(seed)
+  for _ in 0..50 {
+    tank = draw_tank(edit dice)
+    follow_the_line(Aquarium { tank, cuttlebones: 0 }, edit dice)
   }
 }
 

@@ -9,7 +9,7 @@ import ../words
 data Help { doorways: List<Int>, losers: List<Size>, presses: Int }
 
 fn everyone(tank: Tank) -> List<Size> { List<Size>.filled_by(tank.crayfish.size, who => who) }
-fn doorways_of(tank: Tank) -> List<Int> { tank.caves.map(cave => Int(cave.den.doorway)) }
+pub fn doorways_of(tank: Tank) -> List<Int> { tank.caves.map(cave => Int(cave.den.doorway)) }
 
 fn has_room(tank: Tank, who: Size) -> Bool {
   words.prospects(tank, who).starts_with("Room to molt")
@@ -58,7 +58,7 @@ fn all_help(tank: Tank) -> List<List<Help>> {
 }
 
 // The crayfish that a line names, in the order that it names them.
-fn named_in(line: Str, tank: Tank) -> List<Size> {
+pub fn named_in(line: Str, tank: Tank) -> List<Size> {
   line
     .replace(",", "")
     .replace(".", "")
@@ -74,7 +74,7 @@ table places_of(caves: Size) -> List<Text> {
 }
 
 // The doorways as they'd be if the keeper did what the line says.
-fn doorways_asked_for(line: Str, tank: Tank) -> List<Int> {
+pub fn doorways_asked_for(line: Str, tank: Tank) -> List<Int> {
   var doorways = doorways_of(tank)
   for which, place in places_of(tank.caves.size) {
     rest = line.cut_text("{place} to ").1 else continue
@@ -108,4 +108,12 @@ pub fn expect_right_advice(line: Str, tank: Tank) {
   chosen = help[who].first_where(it => it.doorways == asked) else return
   expect named[1..] == chosen.losers
   expect help[who].all(it => (chosen.losers.size, chosen.presses) <= (it.losers.size, it.presses))
+}
+
+// The named crayfish has room to molt, and so has everyone as full or fuller who had it before.
+pub fn is_helped(who: Size, before: Tank, after: Tank) -> Bool {
+  fullness = after.crayfish.map(one => one.body.fullness + one.body.belly)
+  has_room(after, who) and everyone(before).all(other => {
+    has_room(after, other) or not has_room(before, other) or fullness[other] < fullness[who]
+  })
 }
