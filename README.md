@@ -41,8 +41,21 @@ When the line turns to crayfish that lack room to molt, it names one of them, ea
 - If no change helps any of them, it names the one nearest its molt, says that no doorway will help
   it yet, and says not to feed it.
 
-It judges only the tank as it stands now, and doesn't look ahead to the next molt or meal. So it's
-worked out afresh after each press, and can change when you're partway through following it.
+It judges only the tank as it stands now, and doesn't look ahead to the next molt or meal.
+
+Once you start on a change, the line sees it through.
+
+- A press is *on the way* if it moves a doorway one nearer to what the line asks for. You can take
+  the caves in any order.
+- After such a press, the line keeps to the same crayfish and the same final doorways, and no other
+  advice interrupts it. It lists only the caves still to change, and its warning leaves out anyone
+  who has already lost their room.
+- It lets go, and thinks afresh, when the change is done, when you press − or + any other way, when
+  anyone gets a meal, molts or hardens, or after ten seconds on the tank's clock with no press of −
+  or +. A pellet or a shell is a meal when a crayfish eats it.
+- It also lets go if the change would no longer help, judged by who had room before your first press
+  and by how full they are now.
+- Starting a tank clears it, and so does a reload or a move in another tab.
 
 ## The rules that it keeps
 

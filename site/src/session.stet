@@ -4,6 +4,7 @@ import widgets/toasts
 import ./art/pen { point }
 import ./art/stage
 import ./medals
+import ./rules/adviser { Adviser }
 import ./rules/cave { Den }
 import ./rules/chapter { Chapter }
 import ./rules/event { Event }
@@ -26,6 +27,9 @@ live saved = storage.slot("game", Game(:lodgers), on.outside_change: follow_othe
 pub var game = @saved.value
 pub var is_running = false
 pub var is_fast = false
+
+// This isn't saved, so a reload forgets a change of doorways that was under way.
+pub var adviser = Adviser()
 
 // The clock stands still while a sheet covers the tank.
 pub var sheet: Sheet? = none
@@ -58,6 +62,7 @@ fn pass_time(seconds: F64) {
     @tick_share -= 1.0
     was_finished = @game.finished_on is not none
     for event in @game.tick() { react_to(event) }
+    @adviser.look_again(@tank)
     if @game.finished_on is not none and not was_finished { finish() }
     if @tank.ticks % ticks_per_second == 0 { save() }
   }
@@ -66,6 +71,7 @@ fn pass_time(seconds: F64) {
 fn react_to(event: Event) {
   show.mark(event, @tank)
   sound.announce(event)
+  @adviser.hear(event)
 
   // A keeper who's hurrying would have no time to come to the rescue.
   if event is :molted(who, _, _) and @tank.crayfish[who].is_exposed() { @is_fast = false }
@@ -90,6 +96,7 @@ fn save() { @saved.set(@game) }
 fn take_up(take other: Game) {
   @game = other
   @game_number += 1
+  @adviser = Adviser()
   @is_running = false
   @is_fast = false
   @tick_share = 0.0
@@ -137,7 +144,7 @@ pub fn add_cuttlebone() {
 }
 
 pub fn swap_cave(which: Size, den: Den) {
-  if saving(@game.aquarium.swap_cave(which, den)) {
+  if saving(@adviser.swap_cave(edit @game.aquarium, which, den)) {
     show.add(:silt, stage.cave_foot(@tank.caves[which]))
   }
 }

@@ -1,9 +1,12 @@
 // The one thing that the keeper would do best to see to next.
 import ./body
 import ./outlook { Outlook, outlook_of }
+import ./remedy { Remedy }
 import ./tank { Tank }
 
+// Only the adviser knows of a change of doorways that's `under_way`.
 pub type Concern =
+  | under_way(Remedy)
   | in_danger(who: Size)
   | unsheltered(who: Size)
   | short_of_minerals

@@ -5,12 +5,12 @@ import ./outlook { outlook_of }
 import ./pecking
 import ./tank { Tank }
 
-// `dens` has a den for every cave, changed or not. The `losers` would lose their room to molt.
-pub data Remedy { who: Size, dens: List<Den>, losers: List<Size> }
+// `dens` has a den for every cave, changed or not. `had_room` is who had room to molt when the
+// change was picked, and the `losers` are those of them who would end up without it.
+pub data Remedy { who: Size, dens: List<Den>, had_room: List<Size>, losers: List<Size> }
 
 // The change gives this crayfish room to molt, and takes room from nobody who is as full or fuller.
-spec fn gains_fairly(tank: Tank, who: Size, dens: [Den]) -> Bool {
-  had_room = those_with_room(tank)
+spec fn gains_fairly(tank: Tank, had_room: [Size], who: Size, dens: [Den]) -> Bool {
   have_room = those_with_room(refitted(tank, dens))
   have_room.has(who) and not had_room.has(who) and every other in had_room {
     if is_as_full(tank, other, who) { have_room.has(other) }
@@ -31,39 +31,56 @@ spec fn spares_locked(tank: Tank, dens: [Den], count: Size) -> Bool {
   }
 }
 
-spec fn helps(tank: Tank, who: Size, dens: [Den]) -> Bool {
-  spares_locked(tank, dens, tank.caves.size) and gains_fairly(tank, who, dens)
+spec fn helps(tank: Tank, had_room: [Size], who: Size, dens: [Den]) -> Bool {
+  spares_locked(tank, dens, tank.caves.size) and gains_fairly(tank, had_room, who, dens)
 }
 
 // Whoever is nearest its molt comes first, then the fewest losers, and then the fewest presses.
 pub fn best_remedy(tank: Tank) -> Remedy? {
-  claim if result is some(best) { helps(tank, best.who, best.dens) }
+  claim if result is some(best) {
+    best.had_room == those_with_room(tank) and helps(tank, best.had_room, best.who, best.dens)
+  }
+
   claim if result is none {
     every who: Size {
-      every dens: List<Den> { not helps(tank, who, dens) }
+      every dens: List<Den> { not helps(tank, those_with_room(tank), who, dens) }
     }
   }
 
+  had_room = those_with_room(tank)
   layouts(tank, tank.caves.size)
-    .flat_map(dens => remedies_by(tank, dens))
+    .flat_map(dens => remedies_by(tank, had_room, dens))
     .min_by(it => (outlook.ticks_until_molt(tank, it.who), it.losers.size, presses(tank, it.dens)))
 }
 
-// A remedy for each crayfish that these dens would help.
-fn remedies_by(tank: Tank, dens: [Den]) -> List<Remedy> {
-  claim every it in result { it.dens == dens and gains_fairly(tank, it.who, dens) }
-  claim every who: Size {
-    if gains_fairly(tank, who, dens) { result.any(it => it.who == who) }
+// The same change in the tank as it is now, or none if it would no longer help.
+pub fn Remedy.judged_again(self, tank: Tank) -> Remedy? {
+  for which, den in @dens {
+    if den != tank.caves[which].den and tank.is_locked(which) { return none }
   }
 
-  had_room = those_with_room(tank)
+  remedies_by(tank, @had_room, @dens).first_where(it => it.who == @who)
+}
+
+pub fn Remedy.is_done(self, tank: Tank) -> Bool { tank.caves.map(cave => cave.den) == @dens }
+
+// A remedy for each crayfish that these dens would help.
+fn remedies_by(tank: Tank, had_room: [Size], dens: [Den]) -> List<Remedy> {
+  claim every it in result {
+    it.dens == dens and it.had_room == had_room and gains_fairly(tank, had_room, it.who, dens)
+  }
+
+  claim every who: Size {
+    if gains_fairly(tank, had_room, who, dens) { result.any(it => it.who == who) }
+  }
+
   have_room = those_with_room(refitted(tank, dens))
   losers = had_room.filter(who => not have_room.has(who))
   have_room
     .filter(
       who => not had_room.has(who) and losers.all(loser => fill(tank, loser) < fill(tank, who))
     )
-    .map(who => Remedy { who, dens, losers })
+    .map(who => Remedy { who, dens, had_room, losers })
 }
 
 // Every choice of dens for the first `count` caves that leaves the locked ones as they are.

@@ -1,13 +1,14 @@
 // A line under the tank that says what most needs doing. It's also how the game is taught.
 import icons { Icon }
 import ../rules/concern { Concern }
-import ../rules/remedy
+import ../rules/outlook { outlook_of }
+import ../rules/remedy { Remedy }
 import ../rules/tank { Tank }
 import ../session
 import ../words
 
 pub view Advice() {
-  worry = concern.chief_concern(session.tank)
+  worry = session.adviser.chief_concern(session.tank)
   is_urgent = worry is :in_danger(_)
 
   <p class="advice panel" class.urgent={is_urgent} role="status">
@@ -18,6 +19,7 @@ pub view Advice() {
 
 fn advice_on(worry: Concern, tank: Tank, cuttlebones: Size) -> Text {
   match worry {
+    :under_way(change) => steps_of(change, tank)
     :in_danger(who) => {
       one = tank.crayfish[who]
       "{one.name} is soft in the open! Give it an empty cave with a doorway of {one.body.size} or more, or drop pellets to draw the others off."
@@ -38,12 +40,19 @@ fn shelter_advice(tank: Tank, nearest: Size) -> Text {
   best = remedy.best_remedy(tank)
     else return "No doorway will help {tank.crayfish[nearest].name} yet, so don't feed it."
 
+  steps_of(best, tank)
+}
+
+// Says what's still to be changed, and who still has room to lose.
+fn steps_of(change: Remedy, tank: Tank) -> Text {
   var settings = List<Text>()
-  for which, den in best.dens {
+  for which, den in change.dens {
     if den != tank.caves[which].den { settings.push("{cave_name(tank, which)} to {den.doorway}") }
   }
 
-  losers = best.losers.map(who => tank.crayfish[who].name)
+  losers = change.losers
+    .filter(who => outlook_of(tank, who) is :safe(_))
+    .map(who => tank.crayfish[who].name)
   warning = match losers {
     [] => ""
     [loser] => " {loser} will lose its room."
@@ -52,7 +61,7 @@ fn shelter_advice(tank: Tank, nearest: Size) -> Text {
 
   // With three caves to name, a phone has no space left to say how.
   verb = if settings.size < 3 { "Use − and + to set" } else { "Set" }
-  "{tank.crayfish[best.who].name} needs room to molt. {verb} {listed(settings)}.{warning}"
+  "{tank.crayfish[change.who].name} needs room to molt. {verb} {listed(settings)}.{warning}"
 }
 
 // A tank has three caves at most, and they can't be moved past each other.

@@ -2,6 +2,7 @@ import json
 import random { Rng }
 import test_tabs { BrowserTab, css, wait }
 import ../playing { card, open_tank }
+import ../rules/adviser { Adviser }
 import ../rules/aquarium { Aquarium }
 import ../rules/body { Body }
 import ../rules/cave { Cave, Den }
@@ -9,7 +10,6 @@ import ../rules/chapter { Chapter }
 import ../rules/crayfish { Crayfish }
 import ../rules/fixtures { tank_of }
 import ../rules/game { Game }
-import ../rules/outlook
 import ../rules/pecking
 import ./advice_judge {
   doorways_asked_for, doorways_of, expect_right_advice, lacking_room, named_in,
@@ -116,19 +116,22 @@ test "the advice on doorways is right all through a game" (chapter: Chapter, see
   }
 }
 
+fn line_of(adviser: Adviser, tank: Tank) -> Text { advice_on(adviser.chief_concern(tank), tank, 0) }
+
 // Reads the line after each press, and makes any one of the presses that it then asks for.
 fn follow_the_line(take aquarium: Aquarium, edit dice: Rng) {
+  var adviser = Adviser()
   start = aquarium.tank
-  first_line = advice_on(concern.chief_concern(start), start, 0)
+  first_line = line_of(adviser, start)
   if not first_line.contains("needs room") { return }
   who = named_in(first_line, start)[0]
   goal = doorways_asked_for(first_line, start)
   while doorways_of(aquarium.tank) != goal {
     tank = aquarium.tank
-    line = advice_on(concern.chief_concern(tank), tank, 0)
+    line = line_of(adviser, tank)
     expect named_in(line, tank).first() == who and doorways_asked_for(line, tank) == goal
     (which, den) = press_toward(goal, tank, edit dice)
-    expect aquarium.swap_cave(which, den)
+    expect adviser.swap_cave(edit aquarium, which, den)
   }
 
   expect advice_judge.is_helped(who, start, aquarium.tank)

@@ -1,0 +1,64 @@
+// Halfway through a change of doorways, another one can look better, and then the first again. So
+// once the keeper starts on the change that's asked for, the adviser sees it through.
+import ./aquarium { Aquarium }
+import ./cave { Den }
+import ./concern { Concern }
+import ./event { Event }
+import ./passing_time { ticks_per_second }
+import ./remedy { Remedy }
+import ./tank { Tank }
+
+const ticks_of_patience = 10 * ticks_per_second
+
+// `pressed_at` is the tick of the latest press of − or +.
+data Errand { remedy: Remedy, pressed_at: Size }
+
+pub type Adviser { errand: Errand? = none }
+
+pub fn Adviser.new() -> Adviser { Adviser {} }
+
+pub fn Adviser.chief_concern(self, tank: Tank) -> Concern {
+  if @errand is some(errand) { :under_way(errand.remedy) } else { concern.chief_concern(tank) }
+}
+
+// The change of doorways that the line asks for, if it asks for one.
+fn Adviser.request(self, tank: Tank) -> Remedy? {
+  match @chief_concern(tank) {
+    :under_way(begun) => begun
+    :unsheltered(_) => remedy.best_remedy(tank)
+    else => none
+  }
+}
+
+// Makes a press of − or +, and returns false if the cave is locked.
+pub fn Adviser.swap_cave(edit self, edit aquarium: Aquarium, which: Size, den: Den) -> Bool {
+  asked = @request(aquarium.tank)
+  was = aquarium.tank.caves[which].den
+  if not aquarium.swap_cave(which, den) { return false }
+  @errand = none
+  if asked is some(change) and is_one_nearer(was, den, change.dens[which]) {
+    if not change.is_done(aquarium.tank) {
+      @errand = Errand { remedy: change, pressed_at: aquarium.tank.ticks }
+    }
+  }
+
+  true
+}
+
+fn is_one_nearer(was: Den, now: Den, goal: Den) -> Bool {
+  if was.doorway < goal.doorway { return now == was.wider() }
+  was != goal and now == was.narrower()
+}
+
+pub fn Adviser.hear(edit self, event: Event) {
+  is_meal = event is :ate(_) | :shell_eaten(_, some(_))
+  if is_meal or event is :molted(_, _, _) | :hardened(_) | :grew_up(_) { @errand = none }
+}
+
+// This is called after each tick. A press can't stop a change from helping, since who has room
+// depends on the doorways and not on the order in which they were set.
+pub fn Adviser.look_again(edit self, tank: Tank) {
+  errand = @errand.take() else return
+  if tank.ticks - errand.pressed_at >= ticks_of_patience { return }
+  @errand = errand.remedy.judged_again(tank).map(remedy => Errand { ..errand, remedy })
+}
