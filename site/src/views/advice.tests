@@ -315,3 +315,20 @@ test "the caves of a change can be taken in either order" with test_tabs {
   tab.click(second)
   expect has_room(tab, "Pip")
 }
+
+test "starting a tank clears the change that was under way" with test_tabs {
+  tab = narrow_for_button(down_to: 4)
+  click_each(tab, ["Tanks", "Two Lodgers"])
+  expect advice(tab) == "Pip needs room to molt. Use − and + to set the left cave to 4."
+}
+
+test "a refused meal is no meal, and nor is a pellet until it's eaten" with test_tabs {
+  tab = narrow_for_button(down_to: 4)
+  tab.press("1")
+  expect tab.is_visible("Goliath is still digesting.")
+  click_each(tab, ["Move cave 1 left", "Begin"])
+  playing.click_in_tank(tab, 760, 600)
+  expect advice(tab) == for_button
+  wait(5s)
+  expect advice(tab).starts_with(for_goliath)
+}
