@@ -12,8 +12,9 @@ import ../rules/fixtures { tank_of }
 import ../rules/game { Game }
 import ../rules/pecking
 import ./advice_judge {
-  doorways_asked_for, doorways_of, expect_right_advice, lacking_room, named_in,
+  Promise, doorways_asked_for, doorways_of, expect_right_advice, lacking_room, named_in,
 }
+import ../rules/passing_time
 
 fn advice_for(bodies: [Body], dens: [Den], water: Size = 500, cuttlebones: Size = 0) -> Text {
   var tank = tank_of(bodies, dens, water)
@@ -152,6 +153,56 @@ test "in any tank, the presses that the line asks for lead to what it first prom
   for _ in 0..50 {
     tank = draw_tank(edit dice)
     follow_the_line(Aquarium { tank, cuttlebones: 0 }, edit dice)
+  }
+}
+
+// A game with its adviser, beside what the judge says that the line has promised.
+data Sitting { aquarium: Aquarium, adviser: Adviser = Adviser(), promise: Promise? = none }
+
+fn Sitting.line(self) -> Text { line_of(@adviser, @aquarium.tank) }
+
+fn Sitting.press(edit self, which: Size, den: Den) {
+  (line, before) = (@line(), @aquarium.tank)
+  if not @adviser.swap_cave(edit @aquarium, which, den) { return }
+  @promise = advice_judge.promise_after_press(@promise, line, before, @aquarium.tank)
+  @expect_as_promised()
+}
+
+fn Sitting.tick(edit self) {
+  before = @aquarium.tank
+  for event in passing_time.tick(edit @aquarium) { @adviser.hear(event) }
+  @adviser.look_again(@aquarium.tank)
+  @promise = advice_judge.promise_after(@promise, before, @aquarium.tank)
+  @expect_as_promised()
+}
+
+fn Sitting.expect_as_promised(self) {
+  tank = @aquarium.tank
+  match @promise {
+    some(promise) => advice_judge.expect_promise_kept(promise, @line(), tank)
+    none => expect @adviser.chief_concern(tank) == concern.chief_concern(tank)
+  }
+}
+
+test "while the clock runs, the line holds on and lets go just when it should" (seed: u32) {
+  var dice = random.new(seed)
+  for _ in 0..10 {
+    var sitting = Sitting { aquarium: Aquarium(draw_tank(edit dice), 0) }
+    for _ in 0..12 {
+      (line, tank) = (sitting.line(), sitting.aquarium.tank)
+      follows = line.contains("needs room") and dice.chance(0.8)
+      whim = tank.caves.map(_ => 2 + dice.below(7))
+      goal = if follows { doorways_asked_for(line, tank) } else { whim }
+      if goal != doorways_of(tank) {
+        (which, den) = press_toward(goal, tank, edit dice)
+        sitting.press(which, den)
+      }
+
+      if dice.chance(0.1) { _ = sitting.aquarium.drop_pellet(tank.caves[0].doorstep()) }
+      if dice.chance(0.5) {
+        for _ in 0..dice.below(130) { sitting.tick() }
+      }
+    }
   }
 }
 

@@ -36,6 +36,12 @@ fn after_presses(tank: Tank, doorways: [Int]) -> Tank? {
   aquarium.tank
 }
 
+fn presses_to(doorways: [Int], tank: Tank) -> Int {
+  var presses = 0
+  for which, was in doorways_of(tank) { presses += (doorways[which] - was).abs() }
+  presses
+}
+
 // For each crayfish, all the settings that help it.
 fn all_help(tank: Tank) -> List<List<Help>> {
   var found = tank.crayfish.map(_ => List<Help>())
@@ -45,8 +51,7 @@ fn all_help(tank: Tank) -> List<List<Help>> {
     doorways = List.filled_by(tank.caves.size, which => 2 + setting / 7.pow(which) % 7)
     after = after_presses(tank, doorways) else continue
     losers = everyone(tank).filter(who => has_room(tank, who) and not has_room(after, who))
-    var presses = 0
-    for which, was in doorways_of(tank) { presses += (doorways[which] - was).abs() }
+    presses = presses_to(doorways, tank)
     for who in lacking {
       if has_room(after, who) and losers.all(loser => fullness[loser] < fullness[who]) {
         found[who].push(Help { doorways, losers, presses })
@@ -116,4 +121,44 @@ pub fn is_helped(who: Size, before: Tank, after: Tank) -> Bool {
   has_room(after, who) and everyone(before).all(other => {
     has_room(after, other) or not has_room(before, other) or fullness[other] < fullness[who]
   })
+}
+
+// A change that the keeper has started on, and the tank as it was before the first press.
+pub data Promise { who: Size, goal: List<Int>, start: Tank, pressed_at: Size }
+
+// What the line owes the keeper after a press of − or + that was made while it read `line`.
+pub fn promise_after_press(held: Promise?, line: Str, before: Tank, after: Tank) -> Promise? {
+  if not line.contains("needs room") { return none }
+  goal = doorways_asked_for(line, before)
+  if presses_to(goal, after) != presses_to(goal, before) - 1 { return none }
+  if doorways_of(after) == goal { return none }
+  start = held?.start else before
+  Promise { who: named_in(line, before)[0], goal, start, pressed_at: after.ticks }
+}
+
+// The same after anything else. Meals, molts and hardening are told from the bodies, not by events.
+pub fn promise_after(held: Promise?, before: Tank, after: Tank) -> Promise? {
+  promise = try held
+  for who in everyone(before) {
+    (was, now) = (before.crayfish[who].body, after.crayfish[who].body)
+    if now.belly > was.belly or now.size > was.size { return none }
+    if was.is_soft() and not now.is_soft() { return none }
+  }
+
+  if after.ticks - promise.pressed_at >= 100 { return none }
+  if not is_helped(promise.who, promise.start, try after_presses(after, promise.goal)) {
+    return none
+  }
+
+  promise
+}
+
+pub fn expect_promise_kept(promise: Promise, line: Str, tank: Tank) {
+  done = after_presses(tank, promise.goal) else panic("a button that's needed is disabled")
+  still_to_lose = everyone(tank).filter(
+    who => has_room(promise.start, who) and has_room(tank, who) and not has_room(done, who)
+  )
+
+  expect named_in(line, tank) == [promise.who] + still_to_lose
+  expect doorways_asked_for(line, tank) == promise.goal
 }
