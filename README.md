@@ -19,7 +19,8 @@ experimental, and this one has been tried only in Chromium.
   Meals bring its molt nearer, and its card says how near.
 - **Change a cave's doorway** with − and +, and drag a cave to move it. A crayfish needs a doorway
   at least one size up to molt safely. The strongest chooses first, so a narrow doorway is how you
-  save a cave for somebody small.
+  save a cave for somebody small. Where there are several caves, each row says left, middle or
+  right.
 - **Add cuttlebone** when the water runs short of minerals.
 - **Keep a shed shell** for the cabinet, or leave it to be eaten and get its minerals back.
 

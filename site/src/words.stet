@@ -48,6 +48,13 @@ pub fn progress(tank: Tank, who: Size) -> Text {
   "{percent_of(of.fullness)}% full · {next}"
 }
 
+// A tank has three caves at most, and they can't be moved past each other. An only cave needs no
+// place to tell it by.
+pub fn cave_place(tank: Tank, cave: Size) -> Text? {
+  if tank.caves.size == 1 { return none }
+  if cave == 0 { "left" } else if cave == tank.caves.size - 1 { "right" } else { "middle" }
+}
+
 pub fn tenancy(tank: Tank, cave: Size) -> Text {
   tenant = tank.crayfish.first_where(one => one.home == cave) else return "Vacant"
   if tank.is_locked(cave) { "{tenant.name} is soft inside" } else { "{tenant.name}'s home" }

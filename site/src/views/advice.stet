@@ -64,11 +64,8 @@ fn steps_of(change: Remedy, tank: Tank) -> Text {
   "{tank.crayfish[change.who].name} needs room to molt. {verb} {listed(settings)}.{warning}"
 }
 
-// A tank has three caves at most, and they can't be moved past each other.
-fn cave_name(tank: Tank, which: Size) -> Str {
-  if tank.caves.size == 1 { return "the cave" }
-  if which == 0 { return "the left cave" }
-  if which == tank.caves.size - 1 { "the right cave" } else { "the middle cave" }
+fn cave_name(tank: Tank, which: Size) -> Text {
+  if words.cave_place(tank, which) is some(place) { "the {place} cave" } else { "the cave" }
 }
 
 fn listed(items: [Text]) -> Text {

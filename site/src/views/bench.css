@@ -12,6 +12,9 @@ p { margin: 0; }
 .about b::first-letter { text-transform: uppercase; }
 .about small, .hint { color: var(--muted-foreground); font-size: 0.78rem; font-variant-numeric: tabular-nums; }
 
+.title { display: flex; flex-wrap: wrap; align-items: baseline; column-gap: 6px; }
+.place { color: #f6e9c8; font-size: 0.78rem; font-style: italic; }
+
 /* This matches the plate over each doorway in the picture. */
 .doorway {
   display: grid;

@@ -40,7 +40,13 @@ view CaveRow(which: Size, cave: Cave) {
 
   <li class="cave">
     <div class="about">
-      <b>{cave.den.label}</b><small>{words.tenancy(session.tank, which)}</small>
+      <div class="title">
+        <b>{cave.den.label}</b>
+        if words.cave_place(session.tank, which) is some(place) {
+          <span class="place">" {place}"</span>
+        }
+      </div>
+      <small>{words.tenancy(session.tank, which)}</small>
     </div>
     <button
       class="small icon"

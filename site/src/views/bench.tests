@@ -1,4 +1,4 @@
-import test_tabs { BrowserTab, css, wait }
+import test_tabs { BrowserTab, css, open_blank_tab, wait }
 import ../playing { begin_safely, card, goals, open_tank }
 
 with test_tabs
@@ -18,6 +18,34 @@ test "changing a doorway changes who lives where, even before the clock starts" 
   for _ in 0..6 { tab.click("Widen cave 1") }
   expect caves(tab) == ["Grotto", "Bruno's home", "8", "Teacup", "Pip's home", "3"]
   expect card(tab, "Bruno")[1] == "Room to molt in the grotto" and tab.is_disabled("Widen cave 1")
+}
+
+test "where there are several caves, each row says which it is" {
+  tab = open_tank()
+  for (title, places) in [
+    ("The Brood", "left middle right"), ("Lefty", "left right"), ("The Only Cave", ""),
+  ] {
+    tab.click("Tanks")
+    tab.click(title)
+    expect tab.texts(css(".cave .place")).join(" ") == places
+  }
+}
+
+test "on a phone, no den's name makes its row taller or pushes a button off" {
+  // A touch screen has larger buttons, which leave less room for the words.
+  tab = open_blank_tab()
+  tab.add_touch_screen()
+  tab.resize(360, 740)
+  tab.visit("/")
+  height = tab.bounding_boxes(css(".cave"))[0].height
+  for target in ["Tanks", "The Brood", "Narrow cave 2"] { tab.click(target) }
+  for doorway in 2..=8 {
+    name = tab.bounding_boxes(css(".cave b"))[1]
+    expect tab.bounding_boxes(css(".cave .place"))[1].x > name.x + name.width
+    expect tab.bounding_boxes(css(".cave")).all(row => row.height == height)
+    expect not tab.overflows_horizontally(css("html"))
+    if doorway < 8 { tab.click("Widen cave 2") }
+  }
 }
 
 test "a cave is locked for as long as someone is soft inside it" {
