@@ -61,7 +61,7 @@ Once you start on a change, the line sees it through.
 ## The rules that it keeps
 
 These are proved, for every way that a tank can be changed (site/src/rules/body.stet, tank.stet,
-laws.stet and remedy.stet):
+laws.stet, remedy.stet and adviser.stet):
 
 - **A shell's size changes only at a molt,** and then by exactly one. Each molt leaves one shell.
 - **A lost claw returns over three molts.** Each molt gives back a third, and nothing else gives
@@ -81,6 +81,14 @@ laws.stet and remedy.stet):
   change would help anyone. Both are proved of a trial copy of the tank, with its doorways all set at
   once. It's only tested that the copy ends up with the same cards as pressing − and + would give,
   that the pick is the best one, and that the line reports it and its losers truly.
+- **A press on the way keeps the change that was asked for,** with the same crayfish and the same
+  final doorways, until they're all set. Any other press of − or + drops it, and no press locks a
+  cave. So with the clock stopped, the presses that it asks for reach those doorways in any order.
+  It's only tested that the line words the change truly, and that the named crayfish then has room,
+  along with everyone as full or fuller who had it at the start.
+- **A change that's judged again is kept if and only if it still helps,** by the same trial copy.
+  It's only tested that this happens at every tick, and that meals, molts, hardening, ten seconds
+  and a new tank make the line let go.
 
 The rest is only tested: the pecking order and who gets which cave, how the crayfish move, eat and
 hunt, the forecasts and the other advice, the stars, saving, and what the page shows. Scripted

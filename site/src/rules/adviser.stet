@@ -30,8 +30,43 @@ fn Adviser.request(self, tank: Tank) -> Remedy? {
   }
 }
 
+spec fn distance(one: Den, other: Den) -> Int { (Int(one.doorway) - other.doorway).abs() }
+
+spec fn is_on_the_way(was: Den, now: Den, goal: Den) -> Bool {
+  distance(was, now) == 1 and distance(now, goal) < distance(was, goal)
+}
+
+spec fn has_one_new_den(was: Tank, now: Tank, which: Size, den: Den) -> Bool {
+  now.caves.size == was.caves.size and every i, cave in was.caves {
+    now.caves[i].den == (if i == which { den } else { cave.den })
+  }
+}
+
 // Makes a press of − or +, and returns false if the cave is locked.
 pub fn Adviser.swap_cave(edit self, edit aquarium: Aquarium, which: Size, den: Den) -> Bool {
+  spec before = old aquarium.tank
+  spec wanted = old @request(aquarium.tank)
+
+  claim result == not before.is_locked(which)
+  claim if result { has_one_new_den(before, aquarium.tank, which, den) }
+
+  // No press locks a cave, so none can bar the rest of the way.
+  claim every cave in 0..before.caves.size {
+    aquarium.tank.is_locked(cave) == before.is_locked(cave)
+  }
+
+  // After a press on the way, the very same change is asked for, unless it's done. After any other
+  // press, nothing is held.
+  claim if result {
+    if wanted is some(it)
+        and is_on_the_way(before.caves[which].den, den, it.dens[which])
+        and not it.is_done(aquarium.tank) {
+      @chief_concern(aquarium.tank) == :under_way(it)
+    } else {
+      @errand is none
+    }
+  }
+
   asked = @request(aquarium.tank)
   was = aquarium.tank.caves[which].den
   if not aquarium.swap_cave(which, den) { return false }
@@ -60,5 +95,5 @@ pub fn Adviser.hear(edit self, event: Event) {
 pub fn Adviser.look_again(edit self, tank: Tank) {
   errand = @errand.take() else return
   if tank.ticks - errand.pressed_at >= ticks_of_patience { return }
-  @errand = errand.remedy.judged_again(tank).map(remedy => Errand { ..errand, remedy })
+  @errand = errand.remedy.judged_again(tank).map(it => Errand { ..errand, remedy: it })
 }

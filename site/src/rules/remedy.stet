@@ -55,6 +55,10 @@ pub fn best_remedy(tank: Tank) -> Remedy? {
 
 // The same change in the tank as it is now, or none if it would no longer help.
 pub fn Remedy.judged_again(self, tank: Tank) -> Remedy? {
+  require @dens.size == tank.caves.size and @had_room.all(who => who < tank.crayfish.size)
+  claim (result is not none) == helps(tank, @had_room, @who, @dens)
+  claim if result is some(it) { identical(it, Remedy { ..self, losers: it.losers }) }
+
   for which, den in @dens {
     if den != tank.caves[which].den and tank.is_locked(which) { return none }
   }
@@ -62,10 +66,17 @@ pub fn Remedy.judged_again(self, tank: Tank) -> Remedy? {
   remedies_by(tank, @had_room, @dens).first_where(it => it.who == @who)
 }
 
-pub fn Remedy.is_done(self, tank: Tank) -> Bool { tank.caves.map(cave => cave.den) == @dens }
+pub fn Remedy.is_done(self, tank: Tank) -> Bool {
+  claim result
+    == (@dens.size == tank.caves.size
+      and every which, den in @dens { tank.caves[which].den == den })
+
+  tank.caves.map(cave => cave.den) == @dens
+}
 
 // A remedy for each crayfish that these dens would help.
 fn remedies_by(tank: Tank, had_room: [Size], dens: [Den]) -> List<Remedy> {
+  require had_room.all(who => who < tank.crayfish.size)
   claim every it in result {
     it.dens == dens and it.had_room == had_room and gains_fairly(tank, had_room, it.who, dens)
   }

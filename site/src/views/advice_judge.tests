@@ -155,9 +155,8 @@ pub fn promise_after(held: Promise?, before: Tank, after: Tank) -> Promise? {
 
 pub fn expect_promise_kept(promise: Promise, line: Str, tank: Tank) {
   done = after_presses(tank, promise.goal) else panic("a button that's needed is disabled")
-  still_to_lose = everyone(tank).filter(
-    who => has_room(promise.start, who) and has_room(tank, who) and not has_room(done, who)
-  )
+  still_to_lose = everyone(tank)
+    .filter(who => has_room(promise.start, who) and has_room(tank, who) and not has_room(done, who))
 
   expect named_in(line, tank) == [promise.who] + still_to_lose
   expect doorways_asked_for(line, tank) == promise.goal
