@@ -120,7 +120,7 @@ test "the advice on doorways is right all through a game" (chapter: Chapter, see
 fn line_of(adviser: Adviser, tank: Tank) -> Text { advice_on(adviser.chief_concern(tank), tank, 0) }
 
 // Reads the line after each press, and makes any one of the presses that it then asks for.
-fn follow_the_line(take aquarium: Aquarium, edit dice: Rng) {
+fn follow_the_line(edit aquarium: Aquarium, edit dice: Rng) {
   var adviser = Adviser()
   start = aquarium.tank
   first_line = line_of(adviser, start)
@@ -151,8 +151,26 @@ fn press_toward(goal: [Int], tank: Tank, edit dice: Rng) -> (Size, Den) {
 test "in any tank, the presses that the line asks for lead to what it first promised" (seed: u32) {
   var dice = random.new(seed)
   for _ in 0..50 {
-    tank = draw_tank(edit dice)
-    follow_the_line(Aquarium { tank, cuttlebones: 0 }, edit dice)
+    var aquarium = Aquarium { tank: draw_tank(edit dice), cuttlebones: 0 }
+    follow_the_line(edit aquarium, edit dice)
+  }
+}
+
+test "a keeper who follows the line through a game is never sent in circles" (
+  chapter: Chapter,
+  seed: u32,
+) {
+  var dice = random.new(seed), game = Game(chapter)
+  for _ in 0..60 {
+    follow_the_line(edit game.aquarium, edit dice)
+    match concern.chief_concern(game.aquarium.tank) {
+      :worth_feeding(who) => _ = game.aquarium.tank.feed(who)
+      :short_of_minerals => _ = game.aquarium.add_cuttlebone()
+      :fresh_shell(which) => _ = game.display_shell(which)
+      else => {}
+    }
+
+    for _ in 0..dice.below(80) { _ = game.tick() }
   }
 }
 
@@ -323,6 +341,12 @@ test "the advice sees a change through, and warns only of what's still to lose" 
 
   tab.click("Narrow cave 1")
   expect advice(tab) == "Button has a cave with room to molt in, so this is a good time for a meal."
+}
+
+test "a double click is two presses on the way" with test_tabs {
+  tab = narrow_for_button(down_to: 6)
+  tab.double_click("Narrow cave 1")
+  expect tab.texts(css(".doorway")) == ["4"] and advice(tab) == for_button
 }
 
 test "a press the other way makes the advice think afresh" with test_tabs {
