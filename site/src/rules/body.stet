@@ -52,11 +52,34 @@ pub type Body {
   claim every method except [molt, lose_claw] {
     @left_claw == old @left_claw and @right_claw == old @right_claw
   }
+  claim every method except [molt] { lost_one_claw_at_most(old self, self) }
 
 pub Body is Json
 
 pub spec fn has_not_grown(was: Body, now: Body) -> Bool {
   now.size == was.size and now.left_claw <= was.left_claw and now.right_claw <= was.right_claw
+}
+
+pub spec fn has_same_claws(was: Body, now: Body) -> Bool {
+  now.left_claw == was.left_claw and now.right_claw == was.right_claw
+}
+
+// One whole claw has gone, from a crayfish of size 5 or less that had some of each.
+pub spec fn lost_a_claw(was: Body, now: Body) -> Bool {
+  lost_left = was.left_claw == 3 and now.left_claw == 0 and now.right_claw == was.right_claw
+  lost_right = was.right_claw == 3 and now.right_claw == 0 and now.left_claw == was.left_claw
+  was.size <= 5 and was.left_claw > 0 and was.right_claw > 0 and (lost_left or lost_right)
+}
+
+pub spec fn lost_one_claw_at_most(was: Body, now: Body) -> Bool {
+  has_same_claws(was, now) or lost_a_claw(was, now)
+}
+
+// What holds for one change holds for any run of them, and so from one molt to the next.
+pub proof fn no_second_claw_is_lost(first: Body, second: Body, third: Body) {
+  require has_not_grown(first, second) and lost_one_claw_at_most(first, second)
+  require lost_one_claw_at_most(second, third)
+  claim lost_one_claw_at_most(first, third)
 }
 
 // A molt adds one size, and a third of each claw that isn't whole, and leaves the crayfish soft.
@@ -111,6 +134,10 @@ pub fn Body.chooses_to_shed(self, shelter: Shelter) -> Bool {
 // A crayfish loses at most one claw for each molt, and past adult size they're too thick to pull
 // off.
 pub fn Body.can_lose_claw(self) -> Bool {
+  spec has_a_whole_claw = @left_claw == 3 or @right_claw == 3
+  spec has_just_lost_one = @left_claw == 0 or @right_claw == 0
+  claim result == (@soft_ticks > 0 and @size <= 5 and has_a_whole_claw and not has_just_lost_one)
+
   @is_soft()
     and @size <= adult_size
     and min(@left_claw, @right_claw) > 0
@@ -162,7 +189,7 @@ pub fn Body.molt(edit self) {
 
 pub fn Body.lose_claw(edit self) {
   proved require @can_lose_claw()
-  claim @molts_until_whole() == 3
+  claim lost_a_claw(old self, self) and @molts_until_whole() == 3
 
   // A claw that's on its way back is never lost again, so nothing can put off its return.
   claim if old @left_claw < 3 { @left_claw == old @left_claw }

@@ -28,7 +28,7 @@ pub fn Den.narrower(self) -> Den? { Den.all.first_where(den => den.doorway == @d
 pub fn Cave.doorstep(self) -> Spot { Spot { x: @x, y: 0 } }
 pub fn Cave.admits(self, size: Int) -> Bool { size <= @den.doorway }
 
-pub fn Cave.shelter_for(self, size: Int) -> Shelter {
+pub fn Cave.shelter_for(self, size: ShellSize) -> Shelter {
   claim (result == :roomy) == (@den.doorway > size)
   claim (result == :tight) == (@den.doorway == size)
 

@@ -1,5 +1,5 @@
 // What must always be true of a tank. tank.stet claims these, and no code calls them.
-import ./body
+import ./body { Body }
 import ./cave { Cave }
 import ./crayfish { Crayfish, Shell }
 
@@ -40,6 +40,11 @@ pub spec fn nobody_grew(was: [Crayfish], now: [Crayfish]) -> Bool {
   now.size == was.size and every who, one in was { body.has_not_grown(one.body, now[who].body) }
 }
 
+pub spec fn nobody_lost_two_claws(was: [Crayfish], now: [Crayfish]) -> Bool {
+  now.size == was.size
+    and every who, one in was { body.lost_one_claw_at_most(one.body, now[who].body) }
+}
+
 // A crayfish loses a claw only while it's soft and in the open, and a soft one is never turned out.
 pub spec fn caves_protected(was: [Crayfish], now: [Crayfish]) -> Bool {
   now.size == was.size and every who, one in was {
@@ -55,5 +60,24 @@ pub spec fn caves_protected(was: [Crayfish], now: [Crayfish]) -> Bool {
 pub spec fn display_is_kept(was: [Shell], now: [Shell]) -> Bool {
   now.size >= was.size and every which, shell in was {
     if shell.fate == :displayed { now[which] == shell }
+  }
+}
+
+// A shell has its owner's size and claws, as they were just before the molt.
+pub spec fn is_cast_of(shell: Shell, owner: Size, was: Body) -> Bool {
+  shell.owner == owner
+    and shell.size == was.size
+    and shell.left_claw == was.left_claw
+    and shell.right_claw == was.right_claw
+}
+
+// Nothing about a shed shell ever changes but its fate.
+pub spec fn casts_are_kept(was: [Shell], now: [Shell]) -> Bool {
+  now.size >= was.size and every which, shell in was {
+    now[which].owner == shell.owner
+      and now[which].size == shell.size
+      and now[which].left_claw == shell.left_claw
+      and now[which].right_claw == shell.right_claw
+      and now[which].shed_at == shell.shed_at
   }
 }

@@ -28,8 +28,10 @@ pub type Tank {
   claim laws.one_shell_for_each_size(@crayfish, @shells)
   claim laws.minerals_in_tank(@water, @crayfish, @shells) == @supplied - laws.on_display(@shells)
   claim every method except [shed_if_ready] { laws.nobody_grew(old @crayfish, @crayfish) }
+  claim every method except [shed_if_ready] { laws.nobody_lost_two_claws(old @crayfish, @crayfish) }
   claim every method { laws.caves_protected(old @crayfish, @crayfish) }
   claim every method { laws.display_is_kept(old @shells, @shells) }
+  claim every method { laws.casts_are_kept(old @shells, @shells) }
   claim every method except [dissolve_cuttlebone] { @supplied == old @supplied }
 
 pub Tank is Json
@@ -47,6 +49,8 @@ pub fn Tank.is_locked(self, cave: Size) -> Bool {
 }
 
 pub fn Tank.shelter_of(self, who: Size) -> Shelter {
+  require who < @crayfish.size
+  claim never panics
   claim (result == :open) == (@crayfish[who].inside is none)
   claim if @crayfish[who].inside is some(cave) {
     (result == :roomy) == (@caves[cave].den.doorway > @crayfish[who].body.size)
@@ -113,6 +117,14 @@ pub fn Tank.walk(edit self, who: Size, spot: Spot) {
 
 // Returns false if the victim is sheltered or hard, or has no claw that can be pulled off.
 pub fn Tank.pinch(edit self, victim: Size) -> Bool {
+  spec was = old @crayfish[victim]
+  claim result == (was.inside is none and was.body.can_lose_claw())
+  claim if result {
+    body.lost_a_claw(was.body, @crayfish[victim].body)
+  } else {
+    identical(self, old self)
+  }
+
   if not @crayfish[victim].is_exposed() { return false }
   @crayfish[victim].body.lose_claw()
   true
@@ -140,6 +152,11 @@ pub fn Tank.shed_if_ready(edit self, who: Size) -> Bool {
     body.has_molted(was.body, @crayfish[who].body)
   } else {
     identical(self, old self)
+  }
+
+  claim if result {
+    @shells.size == old @shells.size + 1
+      and laws.is_cast_of(@shells[old @shells.size], who, was.body)
   }
 
   claim @crayfish.size == old @crayfish.size

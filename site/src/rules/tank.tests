@@ -76,3 +76,16 @@ test "swapping a cave turns out its hard occupant" {
   expect tank.replace_cave(1, Cave { den: :teacup, x: 800 })
   expect tank.occupant(1) is none
 }
+
+test "a claw is lost to each of two molts, and each shell has the claws that its owner had" {
+  var tank = small_tank(water: 200)
+  for _ in 0..3 {
+    while not tank.shed_if_ready(0) { tank.nourish(0) }
+    _ = tank.pinch(0)
+    expect not tank.pinch(0)
+  }
+
+  expect tank.shells.map(shell => (shell.size, shell.left_claw, shell.right_claw))
+    == [(2, 3, 3), (3, 0, 3), (4, 1, 0)]
+  expect (tank.crayfish[0].body.left_claw, tank.crayfish[0].body.right_claw) == (2, 1)
+}
