@@ -18,6 +18,17 @@ pub spec fn nobody_shares(crayfish: [Crayfish]) -> Bool {
   }
 }
 
+pub spec fn homes_of(crayfish: [Crayfish]) -> [Size?] { crayfish.map(one => one.home) }
+
+// A home is a cave that exists, and is nobody else's.
+pub spec fn are_separate_caves(homes: [Size?], caves: [Cave]) -> Bool {
+  every who, home in homes {
+    if home is some(cave) {
+      cave < caves.size and every other in 0..homes.size { other == who or homes[other] != home }
+    }
+  }
+}
+
 // A crayfish has left one shell for each size that it has gained.
 pub spec fn one_shell_for_each_size(crayfish: [Crayfish], shells: [Shell]) -> Bool {
   (every shell in shells { shell.owner < crayfish.size }) and every who, one in crayfish {

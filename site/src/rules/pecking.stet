@@ -1,6 +1,8 @@
 // The pecking order, and who gets which cave because of it.
 import ./body { Body }
+import ./cave { Cave }
 import ./crayfish { Crayfish }
+import ./laws
 import ./tank { Tank }
 
 // A whole claw counts for more than a size, and a soft crayfish can't stand up to anyone.
@@ -8,27 +10,131 @@ pub fn might(body: Body) -> Int {
   if body.is_soft() { 0 } else { 2 * body.size + body.left_claw + body.right_claw }
 }
 
-// The crayfish's positions in their list, from the top of the order down. A tie goes to the one
-// that's earlier in the list.
+pub proof fn rank_goes_by_size_and_claws(one: Body, other: Body) {
+  require one.soft_ticks == 0
+
+  spec more_size = one.size - other.size
+  spec more_claw = one.left_claw + one.right_claw - other.left_claw - other.right_claw
+  claim if other.soft_ticks > 0 { might(one) > might(other) }
+  claim if more_size >= 0 and more_claw >= 0 and more_size + more_claw > 0 {
+    might(one) > might(other)
+  }
+
+  claim if more_size == -1 and more_claw == 3 { might(one) > might(other) }
+}
+
+// A tie goes to the one that's earlier in the list.
+pub spec fn outranks(crayfish: [Crayfish], one: Int, other: Int) -> Bool {
+  0 <= one < crayfish.size and 0 <= other < crayfish.size and {
+    (its, others) = (might(crayfish[one].body), might(crayfish[other].body))
+    its > others or (its == others and one < other)
+  }
+}
+
+// The crayfish's positions in their list, from the top of the order down.
 pub fn order(crayfish: [Crayfish]) -> List<Size> {
+  claim result.size == crayfish.size and every who in result { who < crayfish.size }
+  claim every who in 0..crayfish.size { result.has(who) }
+  claim every below in 0..result.size {
+    every above in 0..below { outranks(crayfish, result[above], result[below]) }
+  }
+
   List<Size>.filled_by(crayfish.size, who => who).sorted_by(who => -might(crayfish[who].body))
+}
+
+pub spec fn wants_a_cave(one: Crayfish) -> Bool { one.body.is_growing() and not one.body.is_soft() }
+
+// Of two doorways that admit it, a crayfish likes the snuggest that leaves it room to grow.
+pub spec fn suits_as_well(size: Int, doorway: Int, other: Int) -> Bool {
+  other == size or size < doorway <= other
+}
+
+// The cave is the home of someone who is soft inside it, or who outranks this crayfish.
+pub spec fn is_spoken_for(crayfish: [Crayfish], homes: [Size?], cave: Int, who: Int) -> Bool {
+  any other, home in homes {
+    home == cave
+      and other < crayfish.size
+      and (crayfish[other].is_hiding() or outranks(crayfish, other, who))
+  }
+}
+
+// One that wants a cave has a home that it fits, and that suits it as well as any which isn't
+// spoken for. It goes without only if all that it fits are. The others have a home only while they
+// hide.
+pub spec fn has_its_due(crayfish: [Crayfish], caves: [Cave], homes: [Size?], who: Int) -> Bool {
+  require 0 <= who < crayfish.size and homes.size == crayfish.size
+
+  one = crayfish[who]
+  size = one.body.size
+  if not wants_a_cave(one) {
+    return homes[who] == if one.is_hiding() { one.inside } else { none }
+  }
+
+  (if homes[who] is some(home) { home < caves.size and size <= caves[home].den.doorway })
+    and every which, cave in caves {
+      if size <= cave.den.doorway and not is_spoken_for(crayfish, homes, which, who) {
+        homes[who] is some(home) and suits_as_well(size, caves[home].den.doorway, cave.den.doorway)
+      }
+    }
+}
+
+pub spec fn is_fairly_housed(tank: Tank) -> Bool {
+  every who in 0..tank.crayfish.size {
+    has_its_due(tank.crayfish, tank.caves, laws.homes_of(tank.crayfish), who)
+  }
 }
 
 // Whoever is soft in a cave keeps it. The others choose in pecking order, apart from the fully
 // grown, who have nothing left to hide from.
 pub fn choose_homes(edit tank: Tank) {
+  claim is_fairly_housed(tank)
+  claim identical(tank.caves, old tank.caves) and tank.shells == old tank.shells
+  claim tank.crayfish.size == old tank.crayfish.size
+  claim every who, one in old tank.crayfish {
+    tank.crayfish[who] == Crayfish { ..one, home: tank.crayfish[who].home }
+  }
+
+  tank.set_homes(fair_homes(tank))
+}
+
+fn fair_homes(tank: Tank) -> List<Size?> {
+  claim result.size == tank.crayfish.size and laws.are_separate_caves(result, tank.caves)
+  claim every who in 0..result.size { has_its_due(tank.crayfish, tank.caves, result, who) }
+
   var homes = tank.crayfish.map(one => if one.is_hiding() { one.inside } else { none })
-  for who in order(tank.crayfish) {
+  turns = order(tank.crayfish)
+  for turn, who in turns {
+    invariant homes.size == tank.crayfish.size and laws.are_separate_caves(homes, tank.caves)
+    invariant every other, one in tank.crayfish {
+      if wants_a_cave(one) and turns[..turn].has(other) {
+        has_its_due(tank.crayfish, tank.caves, homes, other)
+      } else {
+        homes[other] == if one.is_hiding() { one.inside } else { none }
+      }
+    }
+
     body = tank.crayfish[who].body
     if body.is_growing() and not body.is_soft() { homes[who] = favorite_cave(tank, who, homes) }
   }
 
-  for who, home in homes { tank.set_home(who, home) }
+  homes
 }
 
 // A crayfish likes the snuggest cave that leaves it room to grow, and settles for one that just
 // fits. Between two alike, it stays where it lives, or else picks one where nobody does.
 fn favorite_cave(tank: Tank, who: Size, taken: [Size?]) -> Size? {
+  require who < tank.crayfish.size
+  spec size = tank.crayfish[who].body.size
+  claim if result is some(home) {
+    home < tank.caves.size and size <= tank.caves[home].den.doorway and not taken.has(home)
+  }
+
+  claim every which, cave in tank.caves {
+    if size <= cave.den.doorway and not taken.has(which) {
+      result is some(home) and suits_as_well(size, tank.caves[home].den.doorway, cave.den.doorway)
+    }
+  }
+
   one = tank.crayfish[who]
   List<Size>
     .filled_by(tank.caves.size, cave => cave)

@@ -45,6 +45,14 @@ test "a soft crayfish keeps its cave from a stronger one, and an adult wants non
   expect homes_in(edit tank) == [0, none, none]
 }
 
+test "between two caves alike, a crayfish stays where it lives, or picks one where nobody does" {
+  var tank = tank_of([Body(3, 0), Body(2, 0)], [:coconut, :coconut, :coconut])
+  tank.set_homes([2, 1])
+  expect homes_in(edit tank) == [2, 1]
+  tank.set_homes([none, 0])
+  expect homes_in(edit tank) == [1, 0]
+}
+
 type YoungSize = Int where 1 <= it <= 4
 
 test "nobody goes without while a weaker one has a cave that would do" (

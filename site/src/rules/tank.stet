@@ -24,6 +24,8 @@ pub type Tank {
   claim laws.everyone_fits(@crayfish, @caves)
   // allow(slow-guard): a tank has five crayfish at most.
   claim laws.nobody_shares(@crayfish)
+  // allow(slow-guard): as above.
+  claim laws.are_separate_caves(laws.homes_of(@crayfish), @caves)
   // allow(slow-guard): and each of them sheds seven shells at most.
   claim laws.one_shell_for_each_size(@crayfish, @shells)
   claim laws.minerals_in_tank(@water, @crayfish, @shells) == @supplied - laws.on_display(@shells)
@@ -97,7 +99,14 @@ pub fn Tank.replace_cave(edit self, which: Size, replacement: Cave) -> Bool {
   true
 }
 
-pub fn Tank.set_home(edit self, who: Size, home: Size?) { @crayfish[who].home = home }
+// The homes are given out all at once, so that two crayfish can trade.
+pub fn Tank.set_homes(edit self, homes: [Size?]) {
+  proved require homes.size == @crayfish.size and laws.are_separate_caves(homes, @caves)
+  claim identical(self, Tank { ..old self, crayfish: @crayfish })
+  claim every who, one in old @crayfish { @crayfish[who] == Crayfish { ..one, home: homes[who] } }
+
+  for who, edit one in @crayfish { one.home = homes[who] }
+}
 
 // Returns false if the cave is taken, or its doorway is too narrow.
 pub fn Tank.enter(edit self, who: Size, cave: Size) -> Bool {
