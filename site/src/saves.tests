@@ -17,6 +17,12 @@ test "a game that an earlier version saved is read whole" {
   expect json.try_decode<Game>(sample()).map(game => json.encode(game)) == sample()
 }
 
+test "a saved game is refused if a home isn't the one that the pecking order gives" {
+  expect not is_read_with(`"home":0,`, "")
+  expect not is_read_with(`"den":"log"`, `"den":"pipe"`)
+  expect is_read_with(`"den":"log"`, `"den":"teacup"`)
+}
+
 test "a saved game is refused if a home is no cave, or is someone else's" {
   expect not is_read_with(`"home":0`, `"home":1`)
   expect not is_read_with(`"first_size":4`, `"first_size":4,"home":0`)

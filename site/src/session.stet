@@ -121,22 +121,18 @@ fn saving(was_made: Bool) -> ignorable Bool {
 }
 
 pub fn feed(who: Size) {
-  if not saving(@game.aquarium.tank.feed(who)) {
-    return refuse(words.why_not_hungry(@tank.crayfish[who]))
-  }
+  if not saving(@game.make(:feed(who))) { return refuse(words.why_not_hungry(@tank.crayfish[who])) }
 
   show.add_over(who, :morsel)
   react_to(:ate(who))
 }
 
 pub fn drop_pellet(spot: Spot) {
-  if not saving(@game.aquarium.drop_pellet(spot)) {
-    refuse("There are enough pellets lying about.")
-  }
+  if not saving(@game.make(:drop_pellet(spot))) { refuse("There are enough pellets lying about.") }
 }
 
 pub fn add_cuttlebone() {
-  if not saving(@game.aquarium.add_cuttlebone()) {
+  if not saving(@game.make(:add_cuttlebone)) {
     return refuse("The next cuttlebone comes in the morning.")
   }
 
@@ -144,15 +140,15 @@ pub fn add_cuttlebone() {
 }
 
 pub fn swap_cave(which: Size, den: Den) {
-  if saving(@adviser.swap_cave(edit @game.aquarium, which, den)) {
+  if saving(@adviser.swap_cave(edit @game, which, den)) {
     show.add(:silt, stage.cave_foot(@tank.caves[which]))
   }
 }
 
-pub fn slide_cave(which: Size, x: Int) { saving(@game.aquarium.slide_cave(which, x)) }
+pub fn slide_cave(which: Size, x: Int) { saving(@game.make(:slide_cave(which, x))) }
 
 pub fn display_shell(which: Size) {
-  if saving(@game.display_shell(which)) { react_to(:shell_displayed(which)) }
+  if saving(@game.make(:display_shell(which))) { react_to(:shell_displayed(which)) }
 }
 
-pub fn leave_shell(which: Size) { saving(@game.aquarium.tank.settle_shell(which, :left)) }
+pub fn leave_shell(which: Size) { saving(@game.make(:leave_shell(which))) }

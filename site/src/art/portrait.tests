@@ -1,16 +1,14 @@
 import json
 import test_tabs { BrowserTab, TestColor, css, wait }
 import ../playing { open_tank }
-import ../rules/aquarium { Aquarium }
 import ../rules/body { Body }
-import ../rules/fixtures { tank_of }
-import ../rules/game { Game }
+import ../rules/fixtures { game_of, tank_of }
 
 with test_tabs
 
 fn open_with(bodies: [Body]) -> BrowserTab {
   tab = open_tank()
-  game = Game { chapter: :lodgers, aquarium: Aquarium(tank_of(bodies, [:log]), 0) }
+  game = game_of(tank_of(bodies, [:log]))
   tab.store(:local, "game", json.encode(game))
   wait(1s)
   tab

@@ -1,9 +1,9 @@
 // Halfway through a change of doorways, another one can look better, and then the first again. So
 // once the keeper starts on the change that's asked for, the adviser sees it through.
-import ./aquarium { Aquarium }
 import ./cave { Den }
 import ./concern { Concern }
 import ./event { Event }
+import ./game { Game }
 import ./passing_time { ticks_per_second }
 import ./remedy { Remedy }
 import ./tank { Tank }
@@ -43,16 +43,16 @@ spec fn has_one_new_den(was: Tank, now: Tank, which: Size, den: Den) -> Bool {
 }
 
 // Makes a press of − or +, and returns false if the cave is locked.
-pub fn Adviser.swap_cave(edit self, edit aquarium: Aquarium, which: Size, den: Den) -> Bool {
-  spec before = old aquarium.tank
-  spec wanted = old @request(aquarium.tank)
+pub fn Adviser.swap_cave(edit self, edit game: Game, which: Size, den: Den) -> Bool {
+  spec before = old game.aquarium.tank
+  spec wanted = old @request(game.aquarium.tank)
 
   claim result == not before.is_locked(which)
-  claim if result { has_one_new_den(before, aquarium.tank, which, den) }
+  claim if result { has_one_new_den(before, game.aquarium.tank, which, den) }
 
   // No press locks a cave, so none can bar the rest of the way.
   claim every cave in 0..before.caves.size {
-    aquarium.tank.is_locked(cave) == before.is_locked(cave)
+    game.aquarium.tank.is_locked(cave) == before.is_locked(cave)
   }
 
   // After a press on the way, the very same change is asked for, unless it's done. After any other
@@ -60,20 +60,20 @@ pub fn Adviser.swap_cave(edit self, edit aquarium: Aquarium, which: Size, den: D
   claim if result {
     if wanted is some(it)
         and is_on_the_way(before.caves[which].den, den, it.dens[which])
-        and not it.is_done(aquarium.tank) {
-      @chief_concern(aquarium.tank) == :under_way(it)
+        and not it.is_done(game.aquarium.tank) {
+      @chief_concern(game.aquarium.tank) == :under_way(it)
     } else {
       @errand is none
     }
   }
 
-  asked = @request(aquarium.tank)
-  was = aquarium.tank.caves[which].den
-  if not aquarium.swap_cave(which, den) { return false }
+  asked = @request(game.aquarium.tank)
+  was = game.aquarium.tank.caves[which].den
+  if not game.make(:swap_cave(which, den)) { return false }
   @errand = none
   if asked is some(change) and is_one_nearer(was, den, change.dens[which]) {
-    if not change.is_done(aquarium.tank) {
-      @errand = Errand { remedy: change, pressed_at: aquarium.tank.ticks }
+    if not change.is_done(game.aquarium.tank) {
+      @errand = Errand { remedy: change, pressed_at: game.aquarium.tank.ticks }
     }
   }
 

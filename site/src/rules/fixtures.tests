@@ -1,8 +1,12 @@
 // Tanks for tests, built from just the numbers that matter.
+import json { Json }
+import ./aquarium { Aquarium }
 import ./body { Body }
 import ./cave { Cave, Den }
+import ./chapter { Chapter }
 import ./crayfish { Crayfish }
 import ./floor
+import ./game { Game }
 import ./tank { Tank }
 
 // The crayfish are named A, B and so on, and stand in a row in front of the caves.
@@ -13,4 +17,12 @@ pub fn tank_of(bodies: [Body], dens: [Den], water: Size = 500) -> Tank {
 
   caves = List.filled_by(dens.size, i => Cave { den: dens[i], x: 200 + 250 * i })
   Tank(crayfish, caves, water)
+}
+
+data SavedGame is Json { chapter: Chapter, aquarium: Aquarium }
+
+// A game can begin only with its chapter's own tank, so this one is read as if it had been saved.
+pub fn game_of(tank: Tank, chapter: Chapter = :lodgers) -> Game {
+  saved = json.encode(SavedGame { chapter, aquarium: Aquarium(tank, 0) })
+  json.try_decode<Game>(saved) else panic("no game can have this tank")
 }

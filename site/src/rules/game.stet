@@ -1,20 +1,36 @@
-// One try at a chapter: its aquarium, its diary and its stars.
+// One try at a chapter: its aquarium, its diary and its stars. Other files can only read it, so it
+// changes only by a tick or by one of the keeper's moves.
 import json { Json }
 import ./aquarium { Aquarium, day_at }
+import ./cave { Den }
 import ./chapter { Chapter }
 import ./event { Event }
+import ./floor { Spot }
 import ./passing_time
+import ./pecking
 
 pub type Star = unhurt | punctual | collector
 
 pub data DiaryEntry { day: Int, event: Event }
 
-pub data Game {
-  chapter: Chapter,
-  aquarium: Aquarium,
-  diary: List<DiaryEntry> = [],
-  finished_on: Int? = none,
+pub type Move =
+  | feed(who: Size)
+  | drop_pellet(Spot)
+  | add_cuttlebone
+  | swap_cave(which: Size, den: Den)
+  | slide_cave(which: Size, x: Int)
+  | display_shell(which: Size)
+  | leave_shell(which: Size)
+
+pub type Game {
+  pub readonly chapter: Chapter,
+  pub readonly aquarium: Aquarium,
+  pub readonly diary: List<DiaryEntry> = [],
+  pub readonly finished_on: Int? = none,
 }
+  // Whenever the page can see it, everyone has the home that the pecking order gives.
+  // allow(slow-guard): a tank has five crayfish and three caves at most.
+  claim pecking.is_fairly_housed(@aquarium.tank)
 
 pub Game is Json
 
@@ -51,7 +67,22 @@ pub fn Game.tick(edit self) -> List<Event> {
   events
 }
 
-pub fn Game.display_shell(edit self, which: Size) -> Bool {
+// Returns false if the move can't be made.
+pub fn Game.make(edit self, move: Move) -> Bool {
+  claim if not result { identical(self, old self) }
+
+  match move {
+    :feed(who) => @aquarium.tank.feed(who)
+    :drop_pellet(spot) => @aquarium.drop_pellet(spot)
+    :add_cuttlebone => @aquarium.add_cuttlebone()
+    :swap_cave(which, den) => @aquarium.swap_cave(which, den)
+    :slide_cave(which, x) => @aquarium.slide_cave(which, x)
+    :display_shell(which) => @display_shell(which)
+    :leave_shell(which) => @aquarium.tank.settle_shell(which, :left)
+  }
+}
+
+fn Game.display_shell(edit self, which: Size) -> Bool {
   if not @aquarium.tank.settle_shell(which, :displayed) { return false }
   @note(:shell_displayed(which))
   true

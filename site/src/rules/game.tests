@@ -1,7 +1,5 @@
 import ./body { Body }
-import ./cave { Den }
-import ./fixtures { tank_of }
-import ./floor { Spot }
+import ./fixtures { game_of, tank_of }
 import ./keepers { play }
 
 test "a careful keeper can win every star" {
@@ -34,11 +32,7 @@ test "the star for time is still there on the last day, and gone the morning aft
 }
 
 test "the game isn't over until the last shell has been kept or eaten" {
-  var game = Game {
-    chapter: :lodgers,
-    aquarium: Aquarium(tank_of([Body(4, 1600)], [:flowerpot]), 0),
-  }
-
+  var game = game_of(tank_of([Body(4, 1600)], [:flowerpot]))
   while game.adults() == 0 { _ = game.tick() }
   expect game.finished_on is none and game.display_shell(0)
   _ = game.tick()
@@ -47,7 +41,7 @@ test "the game isn't over until the last shell has been kept or eaten" {
 
 type Few = Int where 0 <= it <= 14
 
-type Move =
+type Whim =
   | feed(Few)
   | drop(Spot)
   | add_cuttlebone
@@ -56,18 +50,17 @@ type Move =
   | display(Few)
   | leave(Few)
 
-fn make(edit game: Game, move: Move) -> Bool {
-  edit aquarium = game.aquarium
-  (crayfish, caves) = (aquarium.tank.crayfish.size, aquarium.tank.caves.size)
-  shells = aquarium.tank.shells.size
-  match move {
-    :feed(who) => aquarium.tank.feed(who % crayfish)
-    :drop(spot) => aquarium.drop_pellet(floor.nearest_spot(spot.x, spot.y))
-    :add_cuttlebone => aquarium.add_cuttlebone()
-    :swap(cave, den) => aquarium.swap_cave(cave % caves, den)
-    :slide(cave, x) => aquarium.slide_cave(cave % caves, x)
-    :display(back) => back < shells and game.display_shell(shells - 1 - back)
-    :leave(back) => back < shells and aquarium.tank.settle_shell(shells - 1 - back, :left)
+fn act_on(edit game: Game, whim: Whim) -> Bool {
+  tank = game.aquarium.tank
+  (crayfish, caves, shells) = (tank.crayfish.size, tank.caves.size, tank.shells.size)
+  match whim {
+    :feed(who) => game.make(:feed(who % crayfish))
+    :drop(spot) => game.make(:drop_pellet(floor.nearest_spot(spot.x, spot.y)))
+    :add_cuttlebone => game.make(:add_cuttlebone)
+    :swap(cave, den) => game.make(:swap_cave(cave % caves, den))
+    :slide(cave, x) => game.make(:slide_cave(cave % caves, x))
+    :display(back) => back < shells and game.make(:display_shell(shells - 1 - back))
+    :leave(back) => back < shells and game.make(:leave_shell(shells - 1 - back))
   }
 }
 
@@ -91,12 +84,12 @@ fn expect_diary_explains(game: Game, who: Size) {
 
 test "whatever the keeper does, the diary explains every size and claw" (
   chapter: Chapter,
-  moves: [Move; 24],
+  whims: [Whim; 24],
 ) {
   var game = Game(chapter)
-  for move in moves {
+  for whim in whims {
     before = copy game
-    if not make(edit game, move) { expect game == before }
+    if not act_on(edit game, whim) { expect game == before }
     for _ in 0..120 { _ = game.tick() }
     tank = game.aquarium.tank
     for who in 0..tank.crayfish.size { expect_diary_explains(game, who) }

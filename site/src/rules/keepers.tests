@@ -20,13 +20,11 @@ pub fn play(chapter: Chapter, keeper: Keeper) -> Game {
 }
 
 fn look_in(edit game: Game, keeper: Keeper) {
-  _ = game.aquarium.add_cuttlebone()
+  _ = game.make(:add_cuttlebone)
   if keeper == :absent { return }
   arrange_caves(edit game)
   for who in 0..game.aquarium.tank.crayfish.size {
-    if keeper == :hasty or has_roomy_home(game.aquarium.tank, who) {
-      _ = game.aquarium.tank.feed(who)
-    }
+    if keeper == :hasty or has_roomy_home(game.aquarium.tank, who) { _ = game.make(:feed(who)) }
   }
 
   if keeper == :careful { collect_shells(edit game) }
@@ -40,9 +38,9 @@ fn collect_shells(edit game: Game) {
     molts_left = tank.crayfish.sum(one => max(5 - one.body.size, 0))
     wanted = game.chapter.shells - game.shells_displayed()
     if wanted > 0 and (tank.shells[which].size <= 2 or molts_left < wanted) {
-      _ = game.display_shell(which)
+      _ = game.make(:display_shell(which))
     } else {
-      _ = game.aquarium.tank.settle_shell(which, :left)
+      _ = game.make(:leave_shell(which))
     }
   }
 }
@@ -65,7 +63,9 @@ fn arrange_caves(edit game: Game) {
     if safety(trial.tank) > safety(best.tank) { best = trial }
   }
 
-  game.aquarium = best
+  for which, cave in best.tank.caves {
+    if game.aquarium.tank.caves[which] != cave { _ = game.make(:swap_cave(which, cave.den)) }
+  }
 }
 
 fn safety(tank: Tank) -> List<Bool> {

@@ -3,18 +3,16 @@ import random { Rng }
 import test_tabs { BrowserTab, css, wait }
 import ../playing { card, open_tank }
 import ../rules/adviser { Adviser }
-import ../rules/aquarium { Aquarium }
 import ../rules/body { Body }
 import ../rules/cave { Cave, Den }
 import ../rules/chapter { Chapter }
 import ../rules/crayfish { Crayfish }
-import ../rules/fixtures { tank_of }
+import ../rules/fixtures { game_of, tank_of }
 import ../rules/game { Game }
 import ../rules/pecking
 import ./advice_judge {
   Promise, doorways_asked_for, doorways_of, expect_right_advice, lacking_room, named_in,
 }
-import ../rules/passing_time
 
 fn advice_for(bodies: [Body], dens: [Den], water: Size = 500, cuttlebones: Size = 0) -> Text {
   var tank = tank_of(bodies, dens, water)
@@ -101,18 +99,14 @@ test "in any tank, the advice asks for the best change that helps, or says that 
 test "the advice on doorways is right all through a game" (chapter: Chapter, seed: u32) {
   var dice = random.new(seed), game = Game(chapter)
   for _ in 0..20 {
-    edit aquarium = game.aquarium
-    _ = aquarium.add_cuttlebone()
-    _ = aquarium.swap_cave(dice.below(aquarium.tank.caves.size), Den.all[dice.below(7)])
-    for _ in 0..3 {
-      _ = aquarium.tank.feed(dice.below(aquarium.tank.crayfish.size))
-    }
+    (crayfish, caves) = (game.aquarium.tank.crayfish.size, game.aquarium.tank.caves.size)
+    _ = game.make(:add_cuttlebone)
+    _ = game.make(:swap_cave(dice.below(caves), Den.all[dice.below(7)]))
+    for _ in 0..3 { _ = game.make(:feed(dice.below(crayfish))) }
 
-    worry = concern.chief_concern(aquarium.tank)
-    if worry is :unsheltered(_) {
-      expect_right_advice(advice_on(worry, aquarium.tank, 0), aquarium.tank)
-    }
-
+    tank = game.aquarium.tank
+    worry = concern.chief_concern(tank)
+    if worry is :unsheltered(_) { expect_right_advice(advice_on(worry, tank, 0), tank) }
     for _ in 0..dice.below(200) { _ = game.tick() }
   }
 }
@@ -120,22 +114,22 @@ test "the advice on doorways is right all through a game" (chapter: Chapter, see
 fn line_of(adviser: Adviser, tank: Tank) -> Text { advice_on(adviser.chief_concern(tank), tank, 0) }
 
 // Reads the line after each press, and makes any one of the presses that it then asks for.
-fn follow_the_line(edit aquarium: Aquarium, edit dice: Rng) {
+fn follow_the_line(edit game: Game, edit dice: Rng) {
   var adviser = Adviser()
-  start = aquarium.tank
+  start = game.aquarium.tank
   first_line = line_of(adviser, start)
   if not first_line.contains("needs room") { return }
   who = named_in(first_line, start)[0]
   goal = doorways_asked_for(first_line, start)
-  while doorways_of(aquarium.tank) != goal {
-    tank = aquarium.tank
+  while doorways_of(game.aquarium.tank) != goal {
+    tank = game.aquarium.tank
     line = line_of(adviser, tank)
     expect named_in(line, tank).first() == who and doorways_asked_for(line, tank) == goal
     (which, den) = press_toward(goal, tank, edit dice)
-    expect adviser.swap_cave(edit aquarium, which, den)
+    expect adviser.swap_cave(edit game, which, den)
   }
 
-  expect advice_judge.is_helped(who, start, aquarium.tank)
+  expect advice_judge.is_helped(who, start, game.aquarium.tank)
 }
 
 // A press of − or + on any cave whose doorway isn't yet the goal's.
@@ -151,8 +145,8 @@ fn press_toward(goal: [Int], tank: Tank, edit dice: Rng) -> (Size, Den) {
 test "in any tank, the presses that the line asks for lead to what it first promised" (seed: u32) {
   var dice = random.new(seed)
   for _ in 0..50 {
-    var aquarium = Aquarium { tank: draw_tank(edit dice), cuttlebones: 0 }
-    follow_the_line(edit aquarium, edit dice)
+    var game = game_of(draw_tank(edit dice))
+    follow_the_line(edit game, edit dice)
   }
 }
 
@@ -162,11 +156,11 @@ test "a keeper who follows the line through a game is never sent in circles" (
 ) {
   var dice = random.new(seed), game = Game(chapter)
   for _ in 0..60 {
-    follow_the_line(edit game.aquarium, edit dice)
+    follow_the_line(edit game, edit dice)
     match concern.chief_concern(game.aquarium.tank) {
-      :worth_feeding(who) => _ = game.aquarium.tank.feed(who)
-      :short_of_minerals => _ = game.aquarium.add_cuttlebone()
-      :fresh_shell(which) => _ = game.display_shell(which)
+      :worth_feeding(who) => _ = game.make(:feed(who))
+      :short_of_minerals => _ = game.make(:add_cuttlebone)
+      :fresh_shell(which) => _ = game.make(:display_shell(which))
       else => {}
     }
 
@@ -175,27 +169,27 @@ test "a keeper who follows the line through a game is never sent in circles" (
 }
 
 // A game with its adviser, beside what the judge says that the line has promised.
-data Sitting { aquarium: Aquarium, adviser: Adviser = Adviser(), promise: Promise? = none }
+data Sitting { game: Game, adviser: Adviser = Adviser(), promise: Promise? = none }
 
-fn Sitting.line(self) -> Text { line_of(@adviser, @aquarium.tank) }
+fn Sitting.line(self) -> Text { line_of(@adviser, @game.aquarium.tank) }
 
 fn Sitting.press(edit self, which: Size, den: Den) {
-  (line, before) = (@line(), @aquarium.tank)
-  if not @adviser.swap_cave(edit @aquarium, which, den) { return }
-  @promise = advice_judge.promise_after_press(@promise, line, before, @aquarium.tank)
+  (line, before) = (@line(), @game.aquarium.tank)
+  if not @adviser.swap_cave(edit @game, which, den) { return }
+  @promise = advice_judge.promise_after_press(@promise, line, before, @game.aquarium.tank)
   @expect_as_promised()
 }
 
 fn Sitting.tick(edit self) {
-  before = @aquarium.tank
-  for event in passing_time.tick(edit @aquarium) { @adviser.hear(event) }
-  @adviser.look_again(@aquarium.tank)
-  @promise = advice_judge.promise_after(@promise, before, @aquarium.tank)
+  before = @game.aquarium.tank
+  for event in @game.tick() { @adviser.hear(event) }
+  @adviser.look_again(@game.aquarium.tank)
+  @promise = advice_judge.promise_after(@promise, before, @game.aquarium.tank)
   @expect_as_promised()
 }
 
 fn Sitting.expect_as_promised(self) {
-  tank = @aquarium.tank
+  tank = @game.aquarium.tank
   match @promise {
     some(promise) => advice_judge.expect_promise_kept(promise, @line(), tank)
     none => expect @adviser.chief_concern(tank) == concern.chief_concern(tank)
@@ -205,9 +199,9 @@ fn Sitting.expect_as_promised(self) {
 test "while the clock runs, the line holds on and lets go just when it should" (seed: u32) {
   var dice = random.new(seed)
   for _ in 0..10 {
-    var sitting = Sitting { aquarium: Aquarium(draw_tank(edit dice), 0) }
+    var sitting = Sitting { game: game_of(draw_tank(edit dice)) }
     for _ in 0..12 {
-      (line, tank) = (sitting.line(), sitting.aquarium.tank)
+      (line, tank) = (sitting.line(), sitting.game.aquarium.tank)
       follows = line.contains("needs room") and dice.chance(0.8)
       whim = tank.caves.map(_ => 2 + dice.below(7))
       goal = if follows { doorways_asked_for(line, tank) } else { whim }
@@ -216,7 +210,10 @@ test "while the clock runs, the line holds on and lets go just when it should" (
         sitting.press(which, den)
       }
 
-      if dice.chance(0.1) { _ = sitting.aquarium.drop_pellet(tank.caves[0].doorstep()) }
+      if dice.chance(0.1) {
+        _ = sitting.game.make(:drop_pellet(tank.caves[0].doorstep()))
+      }
+
       if dice.chance(0.5) {
         for _ in 0..dice.below(130) { sitting.tick() }
       }
@@ -310,7 +307,7 @@ test "the longest advice on doorways fits the space that's kept for it on a phon
   bodies = [Body(2, 0), Body(2, 0), Body(3, 0), Body(5, 0), Body(1, 1700)]
   crayfish = List.filled_by(5, who => Crayfish { ..brood.crayfish[who], body: bodies[who] })
   caves = brood.caves.map(cave => Cave { ..cave, den: :coconut })
-  game = Game { chapter: :brood, aquarium: Aquarium(Tank(crayfish, caves, 100), 0) }
+  game = game_of(Tank(crayfish, caves, 100), chapter: :brood)
   tab.store(:local, "game", json.encode(game))
   wait(1s)
   expect advice(tab)
