@@ -1,6 +1,10 @@
 // What the page accepts as a saved game.
 import json
+import ./rules/concern
 import ./rules/game { Game }
+import ./rules/life
+import ./rules/remedy
+import ./words
 
 // An earlier version saved this, on day 6 of The Only Cave. Button has the cave for its home.
 const sample_bytes: [u8] = embed "golden/one_cave.json"
@@ -26,4 +30,92 @@ test "a saved game is refused if a home isn't the one that the pecking order giv
 test "a saved game is refused if a home is no cave, or is someone else's" {
   expect not is_read_with(`"home":0`, `"home":1`)
   expect not is_read_with(`"first_size":4`, `"first_size":4,"home":0`)
+}
+
+test "a saved game is refused if its diary names a crayfish or a shell that isn't there" {
+  (truth, lie) = each(
+    (`{"hardened":1}`, `{"ate":3}`),
+    (`{"molted":[0,`, `{"molted":[3,`),
+    (`{"regrew":[2,`, `{"regrew":[3,`),
+    (`{"hardened":1}`, `{"hardened":3}`),
+    (`{"grew_up":0}`, `{"grew_up":3}`),
+    (`{"pinched":[2,0]}`, `{"pinched":[3,0]}`),
+    (`{"pinched":[2,0]}`, `{"pinched":[2,3]}`),
+    (`{"hardened":1}`, `{"evicted":[3,0]}`),
+    (`{"hardened":1}`, `{"evicted":[0,3]}`),
+    (`{"took_the_top":1}`, `{"took_the_top":3}`),
+    (`{"shell_eaten":[4,1]}`, `{"shell_eaten":[5,1]}`),
+    (`{"shell_eaten":[4,1]}`, `{"shell_eaten":[4,3]}`),
+    (`{"hardened":1}`, `{"shell_displayed":5}`),
+  )
+
+  expect not is_read_with(truth, lie)
+  expect is_read_with(truth, lie.replace("3", "2").replace("5", "4"))
+}
+
+test "a saved game is refused if its caves touch, are out of order, or are more than three" {
+  (places, is_read): (List<Int>, Bool) = each(
+    ([125, 355, 585], true),
+    ([125, 354], false),
+    ([355, 125], false),
+    ([125, 355, 585, 815], false),
+  )
+
+  caves = places.map(x => "\{\"den\":\"log\",\"x\":{x}}").join(",")
+  expect is_read_with(`{"den":"log","x":600}`, caves) == is_read
+}
+
+// Where each number in the text starts and ends.
+fn numbers_in(text: Str) -> List<(Int, Int)> {
+  var spans = List<(Int, Int)>()
+  for at in 1..text.size {
+    if text[at].is_digit() and not text[at - 1].is_digit() {
+      spans.push((at, text.bytes.skip(at, ascii_set("0123456789"))))
+    }
+  }
+
+  spans
+}
+
+// Asks for all that the panels show, makes every move, and lets a second go by.
+fn expect_playable(take game: Game) {
+  tank = game.aquarium.tank
+  _ = (concern.chief_concern(tank), remedy.best_remedy(tank))
+  for entry in game.diary { _ = words.account_of(entry.event, tank) }
+  for who, one in tank.crayfish {
+    _ = (words.prospects(tank, who), words.progress(tank, who), game.make(:feed(who)))
+
+    // The cabinet has a place for each shell that has been shed.
+    shed = life.life_of(tank, who).filter(stage => stage.relic is not :still_worn | :to_come)
+    expect shed.size == one.body.size - one.first_size
+  }
+
+  for which in 0..tank.shells.size { _ = game.make(:display_shell(which)) }
+  for which in 0..tank.caves.size {
+    for x in [0, 1200] { _ = game.make(:slide_cave(which, x)) }
+    _ = game.make(:swap_cave(which, :grotto))
+  }
+
+  for _ in 0..10 { _ = game.tick() }
+}
+
+// The Brood on its fifth day, with three caves, and shells on the gravel.
+fn crowded_sample() -> Text {
+  var game = Game(:brood)
+  while game.aquarium.tank.shells.size < 3 { _ = game.tick() }
+  json.encode(game)
+}
+
+test "a saved game with any one number changed is refused, or else can be shown and played" {
+  saved = each(sample(), crowded_sample())
+  var accepted = 0
+  for (from, to) in numbers_in(saved) {
+    for number in [-1, 0, 1, 2, 3, 7, 125, 1075] {
+      damaged = "{saved[..from]}{number}{saved[to..]}"
+      expect_playable(json.try_decode<Game>(damaged) else continue)
+      accepted += 1
+    }
+  }
+
+  expect accepted > 100
 }

@@ -48,6 +48,21 @@ test "a saved game that breaks the rules is set aside" with test_tabs {
   }
 }
 
+test "a saved game with a bad home or diary entry is set aside, and blanks nothing" with test_tabs {
+  (truth, lie) =
+    each((`"home":0`, `"home":2`), (`"diary":[]`, `"diary":[{"day":1,"event":{"hardened":2}}]`))
+
+  tab = open_tank()
+  tab.click("Add cuttlebone")
+  honest = tab.stored(:local, "game") else panic("the move wasn't saved")
+  expect honest.contains(truth)
+  tab.store(:local, "game", honest.replace(truth, lie), is_heard: false)
+  tab.reload()
+  expect tab.texts(css(".water b")) == ["50"]
+  expect card(tab, "Pip")[1] == "The teacup will be a size too tight"
+  expect tab.is_visible("Every molt and scuffle will be written down here.")
+}
+
 test "the game goes on when the browser has no room to save it" with test_tabs {
   tab = open_tank()
   tab.set_storage_full(true)

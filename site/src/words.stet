@@ -80,6 +80,9 @@ pub fn pointer_hint(tank: Tank, aim: Aim) -> Text {
 }
 
 pub fn account_of(event: Event, tank: Tank) -> Text {
+  proved require event.is_about(tank)
+  claim never panics
+
   names = tank.crayfish.map(one => one.name)
   match event {
     :morning => "A cuttlebone came."

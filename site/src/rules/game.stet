@@ -6,6 +6,7 @@ import ./cave { Den }
 import ./chapter { Chapter }
 import ./event { Event }
 import ./floor { Spot }
+import ./laws
 import ./passing_time
 import ./pecking
 
@@ -28,6 +29,10 @@ pub type Game {
   pub readonly diary: List<DiaryEntry> = [],
   pub readonly finished_on: Int? = none,
 }
+  // The page has names and keys for no more than these, and the advice tries every set of doorways.
+  claim @aquarium.tank.crayfish.size <= 5 and @aquarium.tank.caves.size <= 3
+  claim laws.are_spaced_out(@aquarium.tank.caves)
+  claim every entry in @diary { entry.event.is_about(@aquarium.tank) }
   // Whenever the page can see it, everyone has the home that the pecking order gives.
   // allow(slow-guard): a tank has five crayfish and three caves at most.
   claim pecking.is_fairly_housed(@aquarium.tank)
@@ -95,5 +100,7 @@ fn Game.is_all_done(self) -> Bool {
 }
 
 fn Game.note(edit self, event: Event) {
+  proved require event.is_about(@aquarium.tank)
+
   if event is not :morning | :ate(_) { @diary.push(DiaryEntry { day: @day(), event }) }
 }

@@ -12,6 +12,11 @@ pub spec fn everyone_fits(crayfish: [Crayfish], caves: [Cave]) -> Bool {
   }
 }
 
+// The caves stand in order from left to right, and no two touch.
+pub spec fn are_spaced_out(caves: [Cave]) -> Bool {
+  every which in 1..caves.size { caves[which].x - caves[which - 1].x >= 230 }
+}
+
 pub spec fn nobody_shares(crayfish: [Crayfish]) -> Bool {
   every i, one in crayfish {
     every j, other in crayfish { i == j or one.inside is none or one.inside != other.inside }
@@ -33,6 +38,17 @@ pub spec fn are_separate_caves(homes: [Size?], caves: [Cave]) -> Bool {
 pub spec fn one_shell_for_each_size(crayfish: [Crayfish], shells: [Shell]) -> Bool {
   (every shell in shells { shell.owner < crayfish.size }) and every who, one in crayfish {
     one.body.size == one.first_size + shells.count(shell => shell.owner == who)
+  }
+}
+
+// And those shells are of the sizes that it has outgrown, with the smallest first.
+pub spec fn shells_grow_in_order(crayfish: [Crayfish], shells: [Shell]) -> Bool {
+  every which, shell in shells {
+    shell.owner < crayfish.size
+      and crayfish[shell.owner].first_size <= shell.size < crayfish[shell.owner].body.size
+      and every earlier in shells[..which] {
+        earlier.owner != shell.owner or earlier.size < shell.size
+      }
   }
 }
 

@@ -21,7 +21,13 @@ const dash = 9
 
 const mouth_reach = 28
 
+pub spec fn are_about(events: [Event], tank: Tank) -> Bool {
+  every event in events { event.is_about(tank) }
+}
+
 pub fn tick(edit aquarium: Aquarium) -> List<Event> {
+  claim are_about(result, aquarium.tank)
+
   var events = List<Event>()
   was_top = pecking.order(aquarium.tank.crayfish).first()
 
@@ -53,6 +59,9 @@ fn keep_calendar(edit aquarium: Aquarium, edit events: List<Event>) {
 }
 
 fn age_shells(edit tank: Tank, edit events: List<Event>) {
+  proved require are_about(events, tank)
+  claim are_about(events, tank)
+
   for which in 0..tank.shells.size {
     waited = tank.ticks - tank.shells[which].since
     match tank.shells[which].fate {
@@ -66,6 +75,9 @@ fn age_shells(edit tank: Tank, edit events: List<Event>) {
 }
 
 fn live_inwardly(edit tank: Tank, who: Size, edit events: List<Event>) {
+  proved require are_about(events, tank)
+  claim are_about(events, tank)
+
   was_soft = tank.crayfish[who].body.is_soft()
   tank.nourish(who)
   body = tank.crayfish[who].body
@@ -82,6 +94,9 @@ fn live_inwardly(edit tank: Tank, who: Size, edit events: List<Event>) {
 }
 
 fn follow(edit aquarium: Aquarium, who: Size, urge: Urge, edit events: List<Event>) {
+  proved require are_about(events, aquarium.tank)
+  claim are_about(events, aquarium.tank)
+
   edit tank = aquarium.tank
   match urge {
     :stay => {}
@@ -126,6 +141,9 @@ fn approach(edit tank: Tank, who: Size, goal: Spot, stride: Int, reach: Int = 0)
 
 // A crayfish has been evicted if it's left with no home, and someone else has its old one.
 fn settle_homes(edit tank: Tank, edit events: List<Event>) {
+  proved require are_about(events, tank)
+  claim are_about(events, tank)
+
   old_homes = tank.crayfish.map(one => one.home)
   pecking.choose_homes(edit tank)
   for who, one in tank.crayfish {

@@ -28,6 +28,8 @@ pub type Tank {
   claim laws.are_separate_caves(laws.homes_of(@crayfish), @caves)
   // allow(slow-guard): and each of them sheds seven shells at most.
   claim laws.one_shell_for_each_size(@crayfish, @shells)
+  // allow(slow-guard): as above.
+  claim laws.shells_grow_in_order(@crayfish, @shells)
   claim laws.minerals_in_tank(@water, @crayfish, @shells) == @supplied - laws.on_display(@shells)
   claim every method except [shed_if_ready] { laws.nobody_grew(old @crayfish, @crayfish) }
   claim every method except [shed_if_ready] { laws.nobody_lost_two_claws(old @crayfish, @crayfish) }

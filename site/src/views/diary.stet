@@ -3,7 +3,8 @@ import ../session
 import ../words
 
 pub view Diary() {
-  entries = session.game.diary
+  game = session.game
+  entries = game.diary
 
   <section class="panel diary" aria-label="Diary">
     <h2>"Diary"</h2>
@@ -13,7 +14,7 @@ pub view Diary() {
         entry = entries[i]
         <li class.danger={entry.event is :pinched(_, _)}>
           <small>"Day {entry.day}"</small>
-          <span>{words.account_of(entry.event, session.tank)}</span>
+          <span>{words.account_of(entry.event, game.aquarium.tank)}</span>
         </li>
       }
     </ol>
