@@ -47,6 +47,7 @@ pub type Body {
 }
   // There are always enough molts left for a lost claw to come back.
   claim @size + molts_to_regrow - min(@left_claw, @right_claw) <= largest_size
+  claim if @soft_ticks > 0 { @fullness == 0 }
   // Only a molt changes the size of the shell, or gives back any of a claw.
   claim every method except [molt] { has_not_grown(old self, self) }
   claim every method except [molt, lose_claw] {
@@ -89,6 +90,11 @@ pub spec fn has_molted(was: Body, now: Body) -> Bool {
     and now.right_claw == min(was.right_claw + 1, 3)
     and now.fullness == 0
     and now.soft_ticks > 0
+}
+
+pub spec fn fullness_a_tick_later(was: Body) -> Int {
+  is_filling = was.soft_ticks == 0 and was.is_growing()
+  if is_filling { min(was.fullness + 1 + min(was.belly, 5), full) } else { was.fullness }
 }
 
 pub fn Body.new(size: ShellSize, fullness: Fullness, left_claw: Claw = whole_claw) -> Body {
@@ -159,6 +165,7 @@ pub fn Body.store_mineral(edit self) {
 // A soft crayfish only hardens. A hard one grazes and digests, and so fills its shell.
 pub fn Body.live_a_tick(edit self) {
   claim old @fullness <= @fullness <= old @fullness + 6
+  claim @fullness == fullness_a_tick_later(old self) and @soft_ticks == max(old @soft_ticks - 1, 0)
 
   if @is_soft() {
     @soft_ticks -= 1

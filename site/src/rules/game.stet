@@ -9,6 +9,7 @@ import ./floor { Spot }
 import ./laws
 import ./passing_time
 import ./pecking
+import ./steps
 
 pub type Star = unhurt | punctual | collector
 
@@ -66,6 +67,8 @@ pub fn Game.stars(self) -> List<Star> {
 }
 
 pub fn Game.tick(edit self) -> List<Event> {
+  claim steps.is_a_tick(old @aquarium.tank, @aquarium.tank)
+
   events = passing_time.tick(edit @aquarium)
   for event in events { @note(event) }
   if @finished_on is none and @is_all_done() { @finished_on = @day() }
@@ -75,6 +78,9 @@ pub fn Game.tick(edit self) -> List<Event> {
 // Returns false if the move can't be made.
 pub fn Game.make(edit self, move: Move) -> Bool {
   claim if not result { identical(self, old self) }
+  claim steps.is_a_move(old @aquarium.tank, @aquarium.tank)
+  claim @aquarium.tank.supplied
+    == old @aquarium.tank.supplied + (if result and move == :add_cuttlebone { 30 } else { 0 })
 
   match move {
     :feed(who) => @aquarium.tank.feed(who)

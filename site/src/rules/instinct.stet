@@ -16,6 +16,11 @@ pub type Urge =
 
 // Food comes before a fight, so a pellet in the right place can draw a bully off.
 pub fn urge_of(aquarium: Aquarium, who: Size) -> Urge {
+  claim if aquarium.tank.crayfish[who].body.is_climbing_out() { result == :stay }
+  claim if result is :hunt(victim) {
+    victim != who and not aquarium.tank.crayfish[victim].body.is_climbing_out()
+  }
+
   tank = aquarium.tank
   one = tank.crayfish[who]
   if one.body.is_soft() { return urge_when_soft(tank, who) }

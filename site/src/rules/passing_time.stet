@@ -3,7 +3,9 @@ import ./aquarium { Aquarium, ticks_per_day, ticks_sinking }
 import ./event { Event }
 import ./floor { Spot }
 import ./instinct { Urge }
+import ./laws
 import ./pecking
+import ./steps
 import ./tank { Tank }
 
 pub const ticks_per_second = 10
@@ -25,7 +27,14 @@ pub spec fn are_about(events: [Event], tank: Tank) -> Bool {
   every event in events { event.is_about(tank) }
 }
 
+spec fn is_same_moment(was: Tank, now: Tank) -> Bool {
+  steps.is_same_tank(was, now)
+    and (now.ticks, now.supplied) == (was.ticks, was.supplied)
+    and now.caves == was.caves
+}
+
 pub fn tick(edit aquarium: Aquarium) -> List<Event> {
+  claim steps.is_a_tick(old aquarium.tank, aquarium.tank)
   claim are_about(result, aquarium.tank)
 
   var events = List<Event>()
@@ -33,11 +42,7 @@ pub fn tick(edit aquarium: Aquarium) -> List<Event> {
 
   keep_calendar(edit aquarium, edit events)
   age_shells(edit aquarium.tank, edit events)
-  for who in 0..aquarium.tank.crayfish.size {
-    live_inwardly(edit aquarium.tank, who, edit events)
-    follow(edit aquarium, who, instinct.urge_of(aquarium, who), edit events)
-  }
-
+  take_turns(edit aquarium, edit events)
   settle_homes(edit aquarium.tank, edit events)
   top = pecking.order(aquarium.tank.crayfish).first()
   if top != was_top and top is some(who) and not aquarium.tank.crayfish[who].body.is_soft() {
@@ -60,7 +65,8 @@ fn keep_calendar(edit aquarium: Aquarium, edit events: List<Event>) {
 
 fn age_shells(edit tank: Tank, edit events: List<Event>) {
   proved require are_about(events, tank)
-  claim are_about(events, tank)
+  claim are_about(events, tank) and is_same_moment(old tank, tank)
+  claim tank.crayfish == old tank.crayfish and tank.shells.size == old tank.shells.size
 
   for which in 0..tank.shells.size {
     waited = tank.ticks - tank.shells[which].since
@@ -74,9 +80,41 @@ fn age_shells(edit tank: Tank, edit events: List<Event>) {
   }
 }
 
+fn take_turns(edit aquarium: Aquarium, edit events: List<Event>) {
+  proved require are_about(events, aquarium.tank)
+  spec before = old aquarium.tank
+  claim are_about(events, aquarium.tank) and is_same_moment(before, aquarium.tank)
+  claim steps.new_shells_are_casts(before, aquarium.tank)
+  claim every who, was in before.crayfish {
+    steps.had_its_turn(was, aquarium.tank.crayfish[who], before.caves)
+  }
+
+  for who in 0..aquarium.tank.crayfish.size {
+    invariant are_about(events, aquarium.tank) and is_same_moment(before, aquarium.tank)
+    invariant steps.new_shells_are_casts(before, aquarium.tank)
+    invariant every other, was in before.crayfish {
+      now = aquarium.tank.crayfish[other]
+      if other < who {
+        steps.had_its_turn(was, now, before.caves)
+      } else {
+        steps.is_left_alone_or_pinched(was, now)
+      }
+    }
+
+    live_inwardly(edit aquarium.tank, who, edit events)
+    follow(edit aquarium, who, instinct.urge_of(aquarium, who), edit events)
+  }
+}
+
 fn live_inwardly(edit tank: Tank, who: Size, edit events: List<Event>) {
   proved require are_about(events, tank)
-  claim are_about(events, tank)
+  claim are_about(events, tank) and is_same_moment(old tank, tank)
+  claim steps.had_its_turn(old tank.crayfish[who], tank.crayfish[who], tank.caves)
+  claim every other, was in old tank.crayfish { other == who or tank.crayfish[other] == was }
+  claim every which in old tank.shells.size..tank.shells.size {
+    old tank.crayfish[who].body.soft_ticks == 0
+      and laws.is_cast_of(tank.shells[which], who, old tank.crayfish[who].body)
+  }
 
   was_soft = tank.crayfish[who].body.is_soft()
   tank.nourish(who)
@@ -95,7 +133,22 @@ fn live_inwardly(edit tank: Tank, who: Size, edit events: List<Event>) {
 
 fn follow(edit aquarium: Aquarium, who: Size, urge: Urge, edit events: List<Event>) {
   proved require are_about(events, aquarium.tank)
-  claim are_about(events, aquarium.tank)
+  proved require if urge is :hunt(victim) {
+    victim != who and not aquarium.tank.crayfish[victim].body.is_climbing_out()
+  }
+
+  spec before = old aquarium.tank
+  claim are_about(events, aquarium.tank) and is_same_moment(before, aquarium.tank)
+  claim aquarium.tank.shells.size == before.shells.size
+  claim if urge == :stay { aquarium.tank.crayfish == before.crayfish }
+  claim every other, was in before.crayfish {
+    now = aquarium.tank.crayfish[other]
+    if other == who {
+      steps.only_moved_or_ate(was, now)
+    } else {
+      steps.is_left_alone_or_pinched(was, now)
+    }
+  }
 
   edit tank = aquarium.tank
   match urge {
@@ -142,7 +195,8 @@ fn approach(edit tank: Tank, who: Size, goal: Spot, stride: Int, reach: Int = 0)
 // A crayfish has been evicted if it's left with no home, and someone else has its old one.
 fn settle_homes(edit tank: Tank, edit events: List<Event>) {
   proved require are_about(events, tank)
-  claim are_about(events, tank)
+  claim are_about(events, tank) and pecking.is_fairly_housed(tank)
+  claim pecking.only_homes_changed(old tank, tank)
 
   old_homes = tank.crayfish.map(one => one.home)
   pecking.choose_homes(edit tank)

@@ -20,6 +20,13 @@ test "a restless crayfish goes home, sheds there, and comes out unhurt and on to
     == [:molted(1, 4, :roomy), :morning, :hardened(1), :took_the_top(1)]
 }
 
+test "crayfish that are ready together shed in the same tick, as far as the minerals go" {
+  bodies = [Body(1, 2000), Body(1, 2000), Body(1, 2000)]
+  var aquarium = Aquarium(tank_of(bodies, [], water: 59), 0)
+  expect run(edit aquarium, 19).is_empty()
+  expect run(edit aquarium, 1) == [:molted(0, 2, :open), :molted(1, 2, :open), :took_the_top(2)]
+}
+
 test "a crayfish that outgrows its home is pinched" {
   var aquarium = aquarium_of([Body(2, 1600), Body(4, 0)], [:pipe])
   events = run(edit aquarium, 400)

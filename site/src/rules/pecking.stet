@@ -84,15 +84,20 @@ pub spec fn is_fairly_housed(tank: Tank) -> Bool {
   }
 }
 
+pub spec fn only_homes_changed(was: Tank, now: Tank) -> Bool {
+  now.caves == was.caves
+    and now.shells == was.shells
+    and (now.water, now.supplied, now.ticks) == (was.water, was.supplied, was.ticks)
+    and now.crayfish.size == was.crayfish.size
+    and every who, one in was.crayfish {
+      now.crayfish[who] == Crayfish { ..one, home: now.crayfish[who].home }
+    }
+}
+
 // Whoever is soft in a cave keeps it. The others choose in pecking order, apart from the fully
 // grown, who have nothing left to hide from.
 pub fn choose_homes(edit tank: Tank) {
-  claim is_fairly_housed(tank)
-  claim identical(tank.caves, old tank.caves) and tank.shells == old tank.shells
-  claim tank.crayfish.size == old tank.crayfish.size
-  claim every who, one in old tank.crayfish {
-    tank.crayfish[who] == Crayfish { ..one, home: tank.crayfish[who].home }
-  }
+  claim is_fairly_housed(tank) and only_homes_changed(old tank, tank)
 
   tank.set_homes(fair_homes(tank))
 }
