@@ -1,6 +1,7 @@
 import widgets/dialog
 import widgets/toasts
 import widgets/tooltips
+import ./current
 import ./keys
 import ./session
 import ./views/advice { Advice }
@@ -13,6 +14,9 @@ import ./views/help { Help }
 import ./views/notices { Notices }
 import ./views/roster { Roster }
 import ./views/top_bar { TopBar }
+
+// A game is replaced only when the keeper starts a tank, or another tab has played on.
+claim never uses current.replace except [session.start, session.follow_other_tab]
 
 view Page() {
   <div class="page dark" on.keydown={keys.press(event)}>

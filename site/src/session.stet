@@ -1,15 +1,15 @@
-// The game that's being played, its clock, and the keeper's moves.
+// The clock and the saving of the game that's being played, and the keeper's moves.
 import storage
 import widgets/toasts
 import ./art/pen { point }
 import ./art/stage
+import ./current
 import ./medals
-import ./rules/adviser { Adviser }
 import ./rules/cave { Den }
 import ./rules/chapter { Chapter }
 import ./rules/event { Event }
 import ./rules/floor { Spot }
-import ./rules/game { Game }
+import ./rules/game { Game, Move }
 import ./rules/passing_time { ticks_per_second }
 import ./show
 import ./sound
@@ -23,13 +23,10 @@ pub type Sheet = chapters | help
 
 // If another tab plays on, this one follows it and stops its own clock.
 live saved = storage.slot("game", Game(:lodgers), on.outside_change: follow_other_tab())
+pub live saved_game = @saved.value
 
-pub var game = @saved.value
 pub var is_running = false
 pub var is_fast = false
-
-// This isn't saved, so a reload forgets a change of doorways that was under way.
-pub var adviser = Adviser()
 
 // The clock stands still while a sheet covers the tank.
 pub var sheet: Sheet? = none
@@ -40,6 +37,7 @@ pub var game_number = 0
 // The part of a tick that has gone by since the last whole one.
 pub var tick_share = 0.0
 
+pub live game = current.play.game
 pub live tank = @game.aquarium.tank
 pub live has_begun = @is_running or @tank.ticks > 0
 
@@ -61,8 +59,7 @@ fn pass_time(seconds: F64) {
   while @tick_share >= 1.0 {
     @tick_share -= 1.0
     was_finished = @game.finished_on is not none
-    for event in @game.tick() { react_to(event) }
-    @adviser.look_again(@tank)
+    for event in current.tick() { react_to(event) }
     if @game.finished_on is not none and not was_finished { finish() }
     if @tank.ticks % ticks_per_second == 0 { save() }
   }
@@ -71,7 +68,6 @@ fn pass_time(seconds: F64) {
 fn react_to(event: Event) {
   show.mark(event, @tank)
   sound.announce(event)
-  @adviser.hear(event)
 
   // A keeper who's hurrying would have no time to come to the rescue.
   if event is :molted(who, _, _) and @tank.crayfish[who].is_exposed() { @is_fast = false }
@@ -94,9 +90,8 @@ fn follow_other_tab() { take_up(@saved.value) }
 fn save() { @saved.set(@game) }
 
 fn take_up(take other: Game) {
-  @game = other
+  current.replace(other)
   @game_number += 1
-  @adviser = Adviser()
   @is_running = false
   @is_fast = false
   @tick_share = 0.0
@@ -114,41 +109,38 @@ pub fn set_running(is_running: Bool) {
 
 fn refuse(reason: Str) { toasts.show(reason, duration: 3s) }
 
-// Takes a move's answer and passes it on, having saved the game if the move was made.
-fn saving(was_made: Bool) -> ignorable Bool {
+// Returns whether the move was made, and saves the game if it was.
+fn make(move: Move) -> ignorable Bool {
+  was_made = current.make(move)
   if was_made { save() }
   was_made
 }
 
 pub fn feed(who: Size) {
-  if not saving(@game.make(:feed(who))) { return refuse(words.why_not_hungry(@tank.crayfish[who])) }
+  if not make(:feed(who)) { return refuse(words.why_not_hungry(@tank.crayfish[who])) }
 
   show.add_over(who, :morsel)
   react_to(:ate(who))
 }
 
 pub fn drop_pellet(spot: Spot) {
-  if not saving(@game.make(:drop_pellet(spot))) { refuse("There are enough pellets lying about.") }
+  if not make(:drop_pellet(spot)) { refuse("There are enough pellets lying about.") }
 }
 
 pub fn add_cuttlebone() {
-  if not saving(@game.make(:add_cuttlebone)) {
-    return refuse("The next cuttlebone comes in the morning.")
-  }
+  if not make(:add_cuttlebone) { return refuse("The next cuttlebone comes in the morning.") }
 
   show.add(:cuttlebone, point(450.0 + F64(Random.below(300)), 30))
 }
 
 pub fn swap_cave(which: Size, den: Den) {
-  if saving(@adviser.swap_cave(edit @game, which, den)) {
-    show.add(:silt, stage.cave_foot(@tank.caves[which]))
-  }
+  if make(:swap_cave(which, den)) { show.add(:silt, stage.cave_foot(@tank.caves[which])) }
 }
 
-pub fn slide_cave(which: Size, x: Int) { saving(@game.make(:slide_cave(which, x))) }
+pub fn slide_cave(which: Size, x: Int) { make(:slide_cave(which, x)) }
 
 pub fn display_shell(which: Size) {
-  if saving(@game.make(:display_shell(which))) { react_to(:shell_displayed(which)) }
+  if make(:display_shell(which)) { react_to(:shell_displayed(which)) }
 }
 
-pub fn leave_shell(which: Size) { saving(@game.make(:leave_shell(which))) }
+pub fn leave_shell(which: Size) { make(:leave_shell(which)) }

@@ -1,5 +1,6 @@
 // A line under the tank that says what most needs doing. It's also how the game is taught.
 import icons { Icon }
+import ../current
 import ../rules/concern { Concern }
 import ../rules/outlook { outlook_of }
 import ../rules/remedy { Remedy }
@@ -8,7 +9,7 @@ import ../session
 import ../words
 
 pub view Advice() {
-  worry = session.adviser.chief_concern(session.tank)
+  worry = current.play.adviser.chief_concern(session.tank)
   is_urgent = worry is :in_danger(_)
 
   <p class="advice panel" class.urgent={is_urgent} role="status">

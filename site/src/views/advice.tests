@@ -2,7 +2,6 @@ import json
 import random { Rng }
 import test_tabs { BrowserTab, css, wait }
 import ../playing { card, open_tank }
-import ../rules/adviser { Adviser }
 import ../rules/body { Body }
 import ../rules/cave { Cave, Den }
 import ../rules/chapter { Chapter }
@@ -10,6 +9,7 @@ import ../rules/crayfish { Crayfish }
 import ../rules/fixtures { game_of, tank_of }
 import ../rules/game { Game }
 import ../rules/pecking
+import ../rules/play { Play }
 import ./advice_judge {
   Promise, doorways_asked_for, doorways_of, expect_right_advice, lacking_room, named_in,
 }
@@ -111,25 +111,27 @@ test "the advice on doorways is right all through a game" (chapter: Chapter, see
   }
 }
 
-fn line_of(adviser: Adviser, tank: Tank) -> Text { advice_on(adviser.chief_concern(tank), tank, 0) }
+fn line_of(play: Play) -> Text {
+  tank = play.game.aquarium.tank
+  advice_on(play.adviser.chief_concern(tank), tank, 0)
+}
 
 // Reads the line after each press, and makes any one of the presses that it then asks for.
-fn follow_the_line(edit game: Game, edit dice: Rng) {
-  var adviser = Adviser()
-  start = game.aquarium.tank
-  first_line = line_of(adviser, start)
+fn follow_the_line(edit play: Play, edit dice: Rng) {
+  start = play.game.aquarium.tank
+  first_line = line_of(play)
   if not first_line.contains("needs room") { return }
   who = named_in(first_line, start)[0]
   goal = doorways_asked_for(first_line, start)
-  while doorways_of(game.aquarium.tank) != goal {
-    tank = game.aquarium.tank
-    line = line_of(adviser, tank)
+  while doorways_of(play.game.aquarium.tank) != goal {
+    tank = play.game.aquarium.tank
+    line = line_of(play)
     expect named_in(line, tank).first() == who and doorways_asked_for(line, tank) == goal
     (which, den) = press_toward(goal, tank, edit dice)
-    expect adviser.swap_cave(edit game, which, den)
+    expect play.make(:swap_cave(which, den))
   }
 
-  expect advice_judge.is_helped(who, start, game.aquarium.tank)
+  expect advice_judge.is_helped(who, start, play.game.aquarium.tank)
 }
 
 // A press of − or + on any cave whose doorway isn't yet the goal's.
@@ -145,8 +147,8 @@ fn press_toward(goal: [Int], tank: Tank, edit dice: Rng) -> (Size, Den) {
 test "in any tank, the presses that the line asks for lead to what it first promised" (seed: u32) {
   var dice = random.new(seed)
   for _ in 0..50 {
-    var game = game_of(draw_tank(edit dice))
-    follow_the_line(edit game, edit dice)
+    var play = Play(game_of(draw_tank(edit dice)))
+    follow_the_line(edit play, edit dice)
   }
 }
 
@@ -154,54 +156,51 @@ test "a keeper who follows the line through a game is never sent in circles" (
   chapter: Chapter,
   seed: u32,
 ) {
-  var dice = random.new(seed), game = Game(chapter)
+  var dice = random.new(seed), play = Play(Game(chapter))
   for _ in 0..60 {
-    follow_the_line(edit game, edit dice)
-    match concern.chief_concern(game.aquarium.tank) {
-      :worth_feeding(who) => _ = game.make(:feed(who))
-      :short_of_minerals => _ = game.make(:add_cuttlebone)
-      :fresh_shell(which) => _ = game.make(:display_shell(which))
+    follow_the_line(edit play, edit dice)
+    match concern.chief_concern(play.game.aquarium.tank) {
+      :worth_feeding(who) => _ = play.make(:feed(who))
+      :short_of_minerals => _ = play.make(:add_cuttlebone)
+      :fresh_shell(which) => _ = play.make(:display_shell(which))
       else => {}
     }
 
-    for _ in 0..dice.below(80) { _ = game.tick() }
+    for _ in 0..dice.below(80) { _ = play.tick() }
   }
 }
 
-// A game with its adviser, beside what the judge says that the line has promised.
-data Sitting { game: Game, adviser: Adviser = Adviser(), promise: Promise? = none }
-
-fn Sitting.line(self) -> Text { line_of(@adviser, @game.aquarium.tank) }
+// A game in play, beside what the judge says that the line has promised.
+data Sitting { play: Play, promise: Promise? = none }
 
 fn Sitting.press(edit self, which: Size, den: Den) {
-  (line, before) = (@line(), @game.aquarium.tank)
-  if not @adviser.swap_cave(edit @game, which, den) { return }
-  @promise = advice_judge.promise_after_press(@promise, line, before, @game.aquarium.tank)
+  (line, before) = (line_of(@play), @play.game.aquarium.tank)
+  if not @play.make(:swap_cave(which, den)) { return }
+  @promise = advice_judge.promise_after_press(@promise, line, before, @play.game.aquarium.tank)
   @expect_as_promised()
 }
 
 fn Sitting.tick(edit self) {
-  before = @game.aquarium.tank
-  for event in @game.tick() { @adviser.hear(event) }
-  @adviser.look_again(@game.aquarium.tank)
-  @promise = advice_judge.promise_after(@promise, before, @game.aquarium.tank)
+  before = @play.game.aquarium.tank
+  _ = @play.tick()
+  @promise = advice_judge.promise_after(@promise, before, @play.game.aquarium.tank)
   @expect_as_promised()
 }
 
 fn Sitting.expect_as_promised(self) {
-  tank = @game.aquarium.tank
+  tank = @play.game.aquarium.tank
   match @promise {
-    some(promise) => advice_judge.expect_promise_kept(promise, @line(), tank)
-    none => expect @adviser.chief_concern(tank) == concern.chief_concern(tank)
+    some(promise) => advice_judge.expect_promise_kept(promise, line_of(@play), tank)
+    none => expect @play.adviser.chief_concern(tank) == concern.chief_concern(tank)
   }
 }
 
 test "while the clock runs, the line holds on and lets go just when it should" (seed: u32) {
   var dice = random.new(seed)
   for _ in 0..10 {
-    var sitting = Sitting { game: game_of(draw_tank(edit dice)) }
+    var sitting = Sitting { play: Play(game_of(draw_tank(edit dice))) }
     for _ in 0..12 {
-      (line, tank) = (sitting.line(), sitting.game.aquarium.tank)
+      (line, tank) = (line_of(sitting.play), sitting.play.game.aquarium.tank)
       follows = line.contains("needs room") and dice.chance(0.8)
       whim = tank.caves.map(_ => 2 + dice.below(7))
       goal = if follows { doorways_asked_for(line, tank) } else { whim }
@@ -211,7 +210,7 @@ test "while the clock runs, the line holds on and lets go just when it should" (
       }
 
       if dice.chance(0.1) {
-        _ = sitting.game.make(:drop_pellet(tank.caves[0].doorstep()))
+        _ = sitting.play.make(:drop_pellet(tank.caves[0].doorstep()))
       }
 
       if dice.chance(0.5) {

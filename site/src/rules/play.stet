@@ -1,0 +1,41 @@
+// A game in play, with the adviser who watches it. The page changes a game only through this.
+import ./adviser { Adviser }
+import ./event { Event }
+import ./game { Game, Move }
+import ./steps
+
+// Only the game is saved, so a reload forgets a change of doorways that was under way.
+pub type Play { pub readonly game: Game, pub readonly adviser: Adviser = Adviser() }
+  // Nothing here or below can put another tank in this one's place, or go back to an earlier one.
+  claim every method { is_one_step(old @game, @game) }
+
+spec fn is_one_step(was: Game, now: Game) -> Bool {
+  (before, after) = (was.aquarium.tank, now.aquarium.tank)
+  now.chapter == was.chapter and (steps.is_a_move(before, after) or steps.is_a_tick(before, after))
+}
+
+pub fn Play.new(take game: Game) -> Play {
+  claim result.game == old game
+
+  Play { game }
+}
+
+// Returns false if the move can't be made.
+pub fn Play.make(edit self, move: Move) -> Bool {
+  claim steps.is_a_move(old @game.aquarium.tank, @game.aquarium.tank)
+  claim if not result { identical(self, old self) }
+
+  if move is :swap_cave(which, den) { return @adviser.swap_cave(edit @game, which, den) }
+  if not @game.make(move) { return false }
+  if move is :feed(who) { @adviser.hear(:ate(who)) }
+  true
+}
+
+pub fn Play.tick(edit self) -> List<Event> {
+  claim steps.is_a_tick(old @game.aquarium.tank, @game.aquarium.tank)
+
+  events = @game.tick()
+  for event in events { @adviser.hear(event) }
+  @adviser.look_again(@game.aquarium.tank)
+  events
+}
