@@ -12,7 +12,21 @@ pub type Outlook =
   | too_tight(cave: Size)
   | homeless(rival: Size?)
 
+// It's hard, has growing left to do, and has a home whose doorway is at least one size up.
+pub spec fn has_room(tank: Tank, who: Int) -> Bool {
+  if not 0 <= who < tank.crayfish.size { return false }
+  one = tank.crayfish[who]
+  home = one.home else return false
+  one.body.soft_ticks == 0
+    and one.body.is_growing()
+    and tank.caves[home].den.doorway > one.body.size
+}
+
 pub fn outlook_of(tank: Tank, who: Size) -> Outlook {
+  require who < tank.crayfish.size
+  claim (result is :safe(_)) == has_room(tank, who)
+  claim never panics
+
   one = tank.crayfish[who]
   if one.body.is_grown() { return :grown }
   if one.is_exposed() { return :exposed }

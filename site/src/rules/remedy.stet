@@ -1,7 +1,8 @@
 // The change of doorways that the keeper would do best to make, for a crayfish that lacks room to
 // molt. It's found by trying each change on a copy of the tank, and letting the crayfish choose.
 import ./cave { Cave, Den }
-import ./outlook { outlook_of }
+import ./one_outcome { has_same_crayfish }
+import ./outlook { has_room, outlook_of }
 import ./pecking
 import ./tank { Tank }
 
@@ -11,13 +12,22 @@ pub data Remedy { who: Size, dens: List<Den>, had_room: List<Size>, losers: List
 
 // The change gives this crayfish room to molt, and takes room from nobody who is as full or fuller.
 spec fn gains_fairly(tank: Tank, had_room: [Size], who: Size, dens: [Den]) -> Bool {
-  have_room = those_with_room(refitted(tank, dens))
-  have_room.has(who) and not had_room.has(who) and every other in had_room {
-    if is_as_full(tank, other, who) { have_room.has(other) }
+  dens.size == tank.caves.size and has_gained_fairly(refitted(tank, dens), had_room, who)
+}
+
+spec fn has_gained_fairly(tank: Tank, had_room: [Size], who: Size) -> Bool {
+  has_room(tank, who) and not had_room.has(who) and every other in had_room {
+    other < tank.crayfish.size and (if is_as_full(tank, other, who) { has_room(tank, other) })
   }
 }
 
+spec fn has_dens(tank: Tank, dens: [Den]) -> Bool {
+  dens.size == tank.caves.size and every which, den in dens { tank.caves[which].den == den }
+}
+
 spec fn is_as_full(tank: Tank, one: Size, other: Size) -> Bool {
+  require one < tank.crayfish.size and other < tank.crayfish.size
+
   (a, b) = (tank.crayfish[one].body, tank.crayfish[other].body)
   a.fullness + a.belly >= b.fullness + b.belly
 }
@@ -33,6 +43,48 @@ spec fn spares_locked(tank: Tank, dens: [Den], count: Size) -> Bool {
 
 spec fn helps(tank: Tank, had_room: [Size], who: Size, dens: [Den]) -> Bool {
   spares_locked(tank, dens, tank.caves.size) and gains_fairly(tank, had_room, who, dens)
+}
+
+pub spec fn Remedy.would_help(self, tank: Tank) -> Bool { helps(tank, @had_room, @who, @dens) }
+
+// This is about the tank itself, and not a trial copy.
+pub spec fn Remedy.has_helped(self, tank: Tank) -> Bool { has_gained_fairly(tank, @had_room, @who) }
+
+// No body has changed, and nor has a cave with someone soft inside. Other doorways may have.
+pub spec fn differs_by_presses(was: Tank, now: Tank) -> Bool {
+  has_same_crayfish(was, now) and now.caves.size == was.caves.size and every one in was.crayfish {
+    if one.body.soft_ticks > 0 and one.inside is some(cave) {
+      now.caves[cave].den == was.caves[cave].den
+    }
+  }
+}
+
+// However the doorways came to be set, the same crayfish have room as in the trial copy.
+pub proof fn trial_is_true(tank: Tank, dens: [Den], real: Tank) {
+  require differs_by_presses(tank, real) and has_dens(real, dens) and pecking.is_fairly_housed(real)
+  claim every who: Size { has_room(real, who) == has_room(refitted(tank, dens), who) }
+
+  prove spares_locked(tank, dens, dens.size)
+
+  one_outcome.same_dens_give_same_doorways(refitted(tank, dens), real)
+}
+
+// So a change that would help goes on being one, whatever is pressed.
+pub proof fn helps_after_presses(change: Remedy, was: Tank, now: Tank) {
+  require change.would_help(was) and differs_by_presses(was, now)
+  claim change.would_help(now)
+
+  prove spares_locked(now, change.dens, now.caves.size)
+
+  trial_is_true(was, change.dens, refitted(now, change.dens))
+}
+
+// And once its doorways are all set, it has helped.
+pub proof fn helps_when_done(change: Remedy, tank: Tank) {
+  require change.would_help(tank) and change.is_done(tank) and pecking.is_fairly_housed(tank)
+  claim change.has_helped(tank)
+
+  trial_is_true(tank, change.dens, tank)
 }
 
 // Whoever is nearest its molt comes first, then the fewest losers, and then the fewest presses.
@@ -67,16 +119,14 @@ pub fn Remedy.judged_again(self, tank: Tank) -> Remedy? {
 }
 
 pub fn Remedy.is_done(self, tank: Tank) -> Bool {
-  claim result
-    == (@dens.size == tank.caves.size
-      and every which, den in @dens { tank.caves[which].den == den })
+  claim result == has_dens(tank, @dens)
 
   tank.caves.map(cave => cave.den) == @dens
 }
 
 // A remedy for each crayfish that these dens would help.
 fn remedies_by(tank: Tank, had_room: [Size], dens: [Den]) -> List<Remedy> {
-  require had_room.all(who => who < tank.crayfish.size)
+  require dens.size == tank.caves.size and had_room.all(who => who < tank.crayfish.size)
   claim every it in result {
     it.dens == dens and it.had_room == had_room and gains_fairly(tank, had_room, it.who, dens)
   }
@@ -119,9 +169,20 @@ fn layouts(tank: Tank, count: Size) -> List<List<Den>> {
 
 // The tank as it would be with these dens, once everyone had chosen a home again.
 fn refitted(take tank: Tank, dens: [Den]) -> Tank {
-  claim result.crayfish.size == old tank.crayfish.size
+  require dens.size == tank.caves.size
+  spec before = old tank
+  claim pecking.is_fairly_housed(result) and has_same_crayfish(before, result)
+  claim if spares_locked(before, dens, dens.size) { has_dens(result, dens) }
+  claim never panics
+  claim terminates
 
   for which, den in dens {
+    invariant has_same_crayfish(before, tank) and tank.caves.size == dens.size
+    invariant every i, cave in tank.caves {
+      cave.den
+        == (if i < which and not before.is_locked(i) { dens[i] } else { before.caves[i].den })
+    }
+
     _ = tank.replace_cave(which, Cave { ..tank.caves[which], den })
   }
 
@@ -130,9 +191,8 @@ fn refitted(take tank: Tank, dens: [Den]) -> Tank {
 }
 
 fn those_with_room(tank: Tank) -> List<Size> {
-  claim every who: Size {
-    result.has(who) == (who < tank.crayfish.size and outlook_of(tank, who) is :safe(_))
-  }
+  claim every who: Size { result.has(who) == has_room(tank, who) }
+  claim never panics
 
   List<Size>
     .filled_by(tank.crayfish.size, who => who)
