@@ -5,6 +5,7 @@ import ./concern { Concern }
 import ./event { Event }
 import ./game { Game }
 import ./passing_time { ticks_per_second }
+import ./pecking
 import ./remedy { Remedy }
 import ./tank { Tank }
 
@@ -17,12 +18,23 @@ pub type Adviser { errand: Errand? = none }
 
 pub fn Adviser.new() -> Adviser { Adviser {} }
 
+// The change that it holds, if any, would help in this tank, and isn't done yet.
+pub spec fn Adviser.is_sound(self, tank: Tank) -> Bool {
+  if @errand is some(errand) {
+    errand.remedy.would_help(tank) and not errand.remedy.is_done(tank)
+  }
+}
+
+pub spec fn Adviser.change_held(self) -> Remedy? { @errand?.remedy }
+
 pub fn Adviser.chief_concern(self, tank: Tank) -> Concern {
   if @errand is some(errand) { :under_way(errand.remedy) } else { concern.chief_concern(tank) }
 }
 
 // The change of doorways that the line asks for, if it asks for one.
 fn Adviser.request(self, tank: Tank) -> Remedy? {
+  claim if @is_sound(tank) and result is some(change) { change.would_help(tank) }
+
   match @chief_concern(tank) {
     :under_way(begun) => begun
     :unsheltered(_) => remedy.best_remedy(tank)
@@ -44,6 +56,8 @@ spec fn has_one_new_den(was: Tank, now: Tank, which: Size, den: Den) -> Bool {
 
 // Makes a press of − or +, and returns false if the cave is locked.
 pub fn Adviser.swap_cave(edit self, edit game: Game, which: Size, den: Den) -> Bool {
+  proved require @is_sound(game.aquarium.tank)
+
   spec before = old game.aquarium.tank
   spec wanted = old @request(game.aquarium.tank)
 
@@ -67,9 +81,19 @@ pub fn Adviser.swap_cave(edit self, edit game: Game, which: Size, den: Den) -> B
     }
   }
 
+  // Once the doorways that were asked for are all set, the named crayfish has room in the real
+  // tank.
+  claim if wanted is some(it) and it.is_done(game.aquarium.tank) {
+    it.has_helped(game.aquarium.tank)
+  }
+
+  claim @is_sound(game.aquarium.tank)
+
   asked = @request(game.aquarium.tank)
   was = game.aquarium.tank.caves[which].den
-  if not game.make(:swap_cave(which, den)) { return false }
+  is_made = game.make(:swap_cave(which, den))
+  proof if asked is some(change) { follows_through(change, before, game.aquarium.tank) }
+  if not is_made { return false }
   @errand = none
   if asked is some(change) and is_one_nearer(was, den, change.dens[which]) {
     if not change.is_done(game.aquarium.tank) {
@@ -80,19 +104,40 @@ pub fn Adviser.swap_cave(edit self, edit game: Game, which: Size, den: Den) -> B
   true
 }
 
+proof fn follows_through(change: Remedy, was: Tank, now: Tank) {
+  require change.would_help(was)
+    and remedy.differs_by_presses(was, now)
+    and pecking.is_fairly_housed(now)
+  claim change.would_help(now) and (if change.is_done(now) { change.has_helped(now) })
+
+  remedy.helps_after_presses(change, was, now)
+  if change.is_done(now) { remedy.helps_when_done(change, now) }
+}
+
 fn is_one_nearer(was: Den, now: Den, goal: Den) -> Bool {
   if was.doorway < goal.doorway { return now == was.wider() }
   was != goal and now == was.narrower()
 }
 
 pub fn Adviser.hear(edit self, event: Event) {
+  claim @errand is none or identical(self, old self)
+
   is_meal = event is :ate(_) | :shell_eaten(_, some(_))
   if is_meal or event is :molted(_, _, _) | :hardened(_) | :grew_up(_) { @errand = none }
 }
 
-// This is called after each tick. A press can't stop a change from helping, since who has room
-// depends on the doorways and not on the order in which they were set.
+// This is called after each tick. A press can't stop a change from helping, as remedy.stet proves.
 pub fn Adviser.look_again(edit self, tank: Tank) {
+  claim (@errand is not none)
+    == (old @errand is some(held)
+      and tank.ticks < held.pressed_at + 100
+      and held.remedy.would_help(tank))
+  claim if @errand is some(now) {
+    old @errand is some(held)
+      and now.pressed_at == held.pressed_at
+      and now.remedy == Remedy { ..held.remedy, losers: now.remedy.losers }
+  }
+
   errand = @errand.take() else return
   if tank.ticks - errand.pressed_at >= ticks_of_patience { return }
   @errand = errand.remedy.judged_again(tank).map(it => Errand { ..errand, remedy: it })

@@ -7,8 +7,10 @@ import ./chapter { Chapter }
 import ./event { Event }
 import ./floor { Spot }
 import ./laws
+import ./one_outcome
 import ./passing_time
 import ./pecking
+import ./remedy
 import ./steps
 
 pub type Star = unhurt | punctual | collector
@@ -78,6 +80,14 @@ pub fn Game.tick(edit self) -> List<Event> {
 // Returns false if the move can't be made.
 pub fn Game.make(edit self, move: Move) -> Bool {
   claim if not result { identical(self, old self) }
+  claim if move is not :feed(_) {
+    remedy.differs_by_presses(old @aquarium.tank, @aquarium.tank)
+  }
+
+  claim if move is not :swap_cave(_, _) {
+    one_outcome.has_same_dens(old @aquarium.tank, @aquarium.tank)
+  }
+
   claim steps.is_a_move(old @aquarium.tank, @aquarium.tank)
   claim @aquarium.tank.supplied
     == old @aquarium.tank.supplied + (if result and move == :add_cuttlebone { 30 } else { 0 })

@@ -2,10 +2,13 @@
 import ./adviser { Adviser }
 import ./event { Event }
 import ./game { Game, Move }
+import ./remedy
 import ./steps
 
 // Only the game is saved, so a reload forgets a change of doorways that was under way.
 pub type Play { pub readonly game: Game, pub readonly adviser: Adviser = Adviser() }
+  // Whatever has happened since the first press, a change that's under way would still help.
+  claim @adviser.is_sound(@game.aquarium.tank)
   // Nothing here or below can put another tank in this one's place, or go back to an earlier one.
   claim every method { is_one_step(old @game, @game) }
 
@@ -25,9 +28,17 @@ pub fn Play.make(edit self, move: Move) -> Bool {
   claim steps.is_a_move(old @game.aquarium.tank, @game.aquarium.tank)
   claim if not result { identical(self, old self) }
 
+  // A meal makes the adviser let go, and no other move does, apart from a press of − or +.
+  claim if result and move is :feed(_) { @adviser.change_held() is none }
+  claim if move is not :feed(_) | :swap_cave(_, _) { identical(@adviser, old @adviser) }
+
   if move is :swap_cave(which, den) { return @adviser.swap_cave(edit @game, which, den) }
   if not @game.make(move) { return false }
   if move is :feed(who) { @adviser.hear(:ate(who)) }
+  proof if @adviser.change_held() is some(change) {
+    remedy.helps_after_presses(change, old @game.aquarium.tank, @game.aquarium.tank)
+  }
+
   true
 }
 
