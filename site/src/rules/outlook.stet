@@ -53,6 +53,9 @@ fn rival_of(tank: Tank, who: Size) -> Size? {
 
 // How long until it's full enough to shed in the home that it has now.
 pub fn ticks_until_molt(tank: Tank, who: Size) -> Int {
+  require who < tank.crayfish.size
+  claim never panics
+
   tank.crayfish[who].body.ticks_until_filled_to(home_shelter(tank, who).sheds_at)
 }
 

@@ -87,10 +87,37 @@ pub proof fn helps_when_done(change: Remedy, tank: Tank) {
   trial_is_true(tank, change.dens, tank)
 }
 
+// Those who had room, and would have none with these dens.
+spec fn losers_by(tank: Tank, had_room: [Size], dens: [Den]) -> [Size] {
+  require dens.size == tank.caves.size
+
+  had_room.filter(who => not has_room(refitted(tank, dens), who))
+}
+
+// The change would help, and says truly who has room now, and who would lose it.
+spec fn is_on_offer(tank: Tank, it: Remedy) -> Bool {
+  it.had_room == those_with_room(tank)
+    and it.would_help(tank)
+    and it.losers == losers_by(tank, it.had_room, it.dens)
+}
+
 // Whoever is nearest its molt comes first, then the fewest losers, and then the fewest presses.
+spec fn is_as_good(tank: Tank, one: Remedy, other: Remedy) -> Bool {
+  require one.would_help(tank) and other.would_help(tank)
+
+  (outlook.ticks_until_molt(tank, one.who), one.losers.size, presses(tank, one.dens))
+    <= (outlook.ticks_until_molt(tank, other.who), other.losers.size, presses(tank, other.dens))
+}
+
 pub fn best_remedy(tank: Tank) -> Remedy? {
   claim if result is some(best) {
     best.had_room == those_with_room(tank) and helps(tank, best.had_room, best.who, best.dens)
+  }
+
+  claim if result is some(best) {
+    is_on_offer(tank, best) and every other: Remedy {
+      if is_on_offer(tank, other) { is_as_good(tank, best, other) }
+    }
   }
 
   claim if result is none {
@@ -99,10 +126,24 @@ pub fn best_remedy(tank: Tank) -> Remedy? {
     }
   }
 
+  offers = all_remedies(tank)
+  offers.min_by(
+    it => (outlook.ticks_until_molt(tank, it.who), it.losers.size, presses(tank, it.dens))
+  )
+}
+
+fn all_remedies(tank: Tank) -> List<Remedy> {
+  claim every it in result { is_on_offer(tank, it) }
+  claim every who: Size {
+    every dens: List<Den> {
+      if helps(tank, those_with_room(tank), who, dens) {
+        result.any(it => it.who == who and it.dens == dens)
+      }
+    }
+  }
+
   had_room = those_with_room(tank)
-  layouts(tank, tank.caves.size)
-    .flat_map(dens => remedies_by(tank, had_room, dens))
-    .min_by(it => (outlook.ticks_until_molt(tank, it.who), it.losers.size, presses(tank, it.dens)))
+  layouts(tank, tank.caves.size).flat_map(dens => remedies_by(tank, had_room, dens))
 }
 
 // The same change in the tank as it is now, or none if it would no longer help.
@@ -110,6 +151,7 @@ pub fn Remedy.judged_again(self, tank: Tank) -> Remedy? {
   require @dens.size == tank.caves.size and @had_room.all(who => who < tank.crayfish.size)
   claim (result is not none) == helps(tank, @had_room, @who, @dens)
   claim if result is some(it) { identical(it, Remedy { ..self, losers: it.losers }) }
+  claim if result is some(it) { it.losers == losers_by(tank, @had_room, @dens) }
 
   for which, den in @dens {
     if den != tank.caves[which].den and tank.is_locked(which) { return none }
@@ -131,6 +173,7 @@ fn remedies_by(tank: Tank, had_room: [Size], dens: [Den]) -> List<Remedy> {
     it.dens == dens and it.had_room == had_room and gains_fairly(tank, had_room, it.who, dens)
   }
 
+  claim every it in result { it.losers == losers_by(tank, had_room, dens) }
   claim every who: Size {
     if gains_fairly(tank, had_room, who, dens) { result.any(it => it.who == who) }
   }
@@ -205,6 +248,9 @@ fn fill(tank: Tank, who: Size) -> Int {
 }
 
 fn presses(tank: Tank, dens: [Den]) -> Int {
+  require dens.size == tank.caves.size
+  claim never panics
+
   List
     .filled_by(dens.size, which => (dens[which].doorway - tank.caves[which].den.doorway).abs())
     .sum()
