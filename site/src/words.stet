@@ -21,6 +21,9 @@ pub fn build(of: Body) -> Text {
 }
 
 pub fn prospects(tank: Tank, who: Size) -> Text {
+  require who < tank.crayfish.size
+  claim never panics
+
   match outlook.outlook_of(tank, who) {
     :grown => "Fully grown"
     :hiding(cave) => "Soft, and safe in the {tank.caves[cave].den.label}"
@@ -34,6 +37,9 @@ pub fn prospects(tank: Tank, who: Size) -> Text {
 }
 
 pub fn progress(tank: Tank, who: Size) -> Text {
+  require who < tank.crayfish.size
+  claim never panics
+
   of = tank.crayfish[who].body
   if of.is_soft() { return "Hard in {seconds(of.soft_ticks)}" }
   ticks = outlook.ticks_until_molt(tank, who)
@@ -56,6 +62,8 @@ pub fn cave_place(tank: Tank, cave: Size) -> Text? {
 }
 
 pub fn tenancy(tank: Tank, cave: Size) -> Text {
+  claim never panics
+
   tenant = tank.crayfish.first_where(one => one.home == cave) else return "Vacant"
   if tank.is_locked(cave) { "{tenant.name} is soft inside" } else { "{tenant.name}'s home" }
 }

@@ -111,7 +111,16 @@ pub fn Body.has_minerals(self) -> Bool { @stored >= @minerals_needed() }
 pub fn Body.minerals_held(self) -> Int { @stored + shell_minerals(@size) }
 
 pub fn Body.molts_until_whole(self) -> Int { whole_claw - min(@left_claw, @right_claw) }
-pub fn Body.is_growing(self) -> Bool { @size < adult_size or @molts_until_whole() > 0 }
+
+pub fn Body.is_growing(self) -> Bool {
+  claim result == (@size < 5 or @left_claw < 3 or @right_claw < 3)
+
+  // Nobody is left at the largest size with a claw still to grow.
+  claim if result { @size < largest_size }
+
+  @size < adult_size or @molts_until_whole() > 0
+}
+
 pub fn Body.is_soft(self) -> Bool { @soft_ticks > 0 }
 pub fn Body.is_grown(self) -> Bool { not @is_growing() and not @is_soft() }
 pub fn Body.is_climbing_out(self) -> Bool { @soft_ticks > ticks_soft - ticks_climbing_out }

@@ -19,6 +19,8 @@ pub type Concern =
 const urgent_ticks = 400
 
 pub fn chief_concern(tank: Tank) -> Concern {
+  claim never panics
+
   if tank.crayfish.find_where(one => one.is_exposed()) is some(who) { return :in_danger(who) }
   unsheltered = nearest_molt(tank, who => outlook_of(tank, who) is :too_tight(_) | :homeless(_))
   if unsheltered is some(who) and outlook.ticks_until_molt(tank, who) <= urgent_ticks {

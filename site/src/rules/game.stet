@@ -4,6 +4,7 @@ import json { Json }
 import ./aquarium { Aquarium, day_at }
 import ./cave { Den }
 import ./chapter { Chapter }
+import ./crayfish { Fate }
 import ./event { Event }
 import ./floor { Spot }
 import ./laws
@@ -12,6 +13,7 @@ import ./passing_time
 import ./pecking
 import ./remedy
 import ./steps
+import ./tank { Tank }
 
 pub type Star = unhurt | punctual | collector
 
@@ -77,8 +79,42 @@ pub fn Game.tick(edit self) -> List<Event> {
   events
 }
 
+// A move is refused only for these reasons, and otherwise does what it says.
+pub spec fn is_answered_rightly(was: Aquarium, move: Move, is_made: Bool, now: Aquarium) -> Bool {
+  (before, after) = (was.tank, now.tank)
+  match move {
+    :feed(who) => who < min(before.crayfish.size, after.crayfish.size) and {
+      body = before.crayfish[who].body
+      is_made == (body.soft_ticks == 0 and not body.is_restless() and body.belly <= 400)
+        and (if is_made { after.crayfish[who].body.belly == body.belly + 400 })
+    }
+    :drop_pellet(spot) => is_made == (was.pellets.size < 6)
+      and (if is_made {
+        now.pellets.size == was.pellets.size + 1 and now.pellets.last()?.spot == spot
+      })
+    :add_cuttlebone => is_made == (was.cuttlebones > 0)
+      and (if is_made {
+        (now.cuttlebones, after.water) == (was.cuttlebones - 1, before.water + 30)
+      })
+    :swap_cave(which, den) =>
+      is_made == not before.is_locked(which) and (if is_made { after.caves.get(which)?.den == den })
+    :slide_cave(which, _) => not (is_made and before.is_locked(which))
+    :display_shell(which) => settles(before, which, :displayed, is_made, after)
+    :leave_shell(which) => settles(before, which, :left, is_made, after)
+  }
+}
+
+// Keeping a shell or leaving it changes neither the water nor any crayfish.
+spec fn settles(was: Tank, which: Size, fate: Fate, is_made: Bool, now: Tank) -> Bool {
+  is_made == (was.shells.get(which)?.fate is some(:fresh | :left))
+    and (if is_made { now.shells.get(which)?.fate == fate })
+    and now.water == was.water
+    and now.crayfish == was.crayfish
+}
+
 // Returns false if the move can't be made.
 pub fn Game.make(edit self, move: Move) -> Bool {
+  claim is_answered_rightly(old @aquarium, move, result, @aquarium)
   claim if not result { identical(self, old self) }
   claim if move is not :feed(_) {
     remedy.differs_by_presses(old @aquarium.tank, @aquarium.tank)

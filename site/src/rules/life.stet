@@ -8,6 +8,9 @@ pub type Relic = kept(Shell) | eaten | in_the_tank | still_worn | to_come
 pub data Stage { key size: Int, relic: Relic }
 
 pub fn life_of(tank: Tank, who: Size) -> List<Stage> {
+  require who < tank.crayfish.size
+  claim never panics
+
   one = tank.crayfish[who]
   last_size = max(body.adult_size, one.body.size + one.body.molts_until_whole())
   List.filled_by(last_size - one.first_size + 1, i => {

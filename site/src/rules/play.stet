@@ -1,5 +1,6 @@
 // A game in play, with the adviser who watches it. The page changes a game only through this.
 import ./adviser { Adviser }
+import ./aquarium { Aquarium }
 import ./event { Event }
 import ./game { Game, Move }
 import ./remedy
@@ -11,10 +12,17 @@ pub type Play { pub readonly game: Game, pub readonly adviser: Adviser = Adviser
   claim @adviser.is_sound(@game.aquarium.tank)
   // Nothing here or below can put another tank in this one's place, or go back to an earlier one.
   claim every method { is_one_step(old @game, @game) }
+  claim every method { is_stocked_by_cuttlebone(old @game.aquarium, @game.aquarium) }
 
 spec fn is_one_step(was: Game, now: Game) -> Bool {
   (before, after) = (was.aquarium.tank, now.aquarium.tank)
   now.chapter == was.chapter and (steps.is_a_move(before, after) or steps.is_a_tick(before, after))
+}
+
+// The only minerals that come into the tank are those of a cuttlebone that's used up.
+spec fn is_stocked_by_cuttlebone(was: Aquarium, now: Aquarium) -> Bool {
+  added = now.tank.supplied - was.tank.supplied
+  added == 0 or (added == 30 and now.cuttlebones == was.cuttlebones - 1)
 }
 
 pub fn Play.new(take game: Game) -> Play {
@@ -25,6 +33,7 @@ pub fn Play.new(take game: Game) -> Play {
 
 // Returns false if the move can't be made.
 pub fn Play.make(edit self, move: Move) -> Bool {
+  claim game.is_answered_rightly(old @game.aquarium, move, result, @game.aquarium)
   claim steps.is_a_move(old @game.aquarium.tank, @game.aquarium.tank)
   claim if not result { identical(self, old self) }
 

@@ -49,6 +49,8 @@ pub fn Tank.occupant(self, cave: Size) -> Size? { @crayfish.find_where(it => it.
 
 // A cave with someone soft in it can't be lifted or moved.
 pub fn Tank.is_locked(self, cave: Size) -> Bool {
+  claim result == any one in @crayfish { one.inside == cave and one.body.soft_ticks > 0 }
+
   @crayfish.any(it => it.inside == cave and it.body.is_soft())
 }
 
