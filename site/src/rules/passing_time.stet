@@ -35,7 +35,7 @@ spec fn is_same_moment(was: Tank, now: Tank) -> Bool {
 
 pub fn tick(edit aquarium: Aquarium) -> List<Event> {
   claim steps.is_a_tick(old aquarium.tank, aquarium.tank)
-  claim are_about(result, aquarium.tank)
+  claim are_about(result, aquarium.tank) and pecking.is_fairly_housed(aquarium.tank)
 
   var events = List<Event>()
   was_top = pecking.order(aquarium.tank.crayfish).first()
