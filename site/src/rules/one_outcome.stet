@@ -76,14 +76,12 @@ proof fn does_no_worse(a: Tank, b: Tank, who: Int) {
     alike = caves_with(a, doorway_of(a, who))
     if alike.all(cave => goes_before(a, tenant(b, cave), who)) {
       // Then each of those caves has a tenant in b, who lives in a different one of them in a.
-      prove every cave in alike { alike.has(home_of(a, tenant(b, cave))) } by {
-        prove doorway_of(b, tenant(b, cave)) == doorway_of(a, who)
-        prove doorway_of(a, tenant(b, cave)) == doorway_of(a, who)
-      }
+      prove every cave in alike { alike.has(home_of(a, tenant(b, cave))) }
 
       prove every cave in alike { tenant(a, home_of(a, tenant(b, cave))) == tenant(b, cave) }
       pigeonhole(alike, cave => home_of(a, tenant(b, cave)), alike)
-      prove alike.has(home_of(a, who)) and tenant(a, home_of(a, who)) == who
+
+      // So in a they fill every one. That can't be, since one of them is this crayfish's home.
       prove false
     }
   }

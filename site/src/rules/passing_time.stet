@@ -90,8 +90,6 @@ fn take_turns(edit aquarium: Aquarium, edit events: List<Event>) {
   }
 
   for who in 0..aquarium.tank.crayfish.size {
-    invariant are_about(events, aquarium.tank) and is_same_moment(before, aquarium.tank)
-    invariant steps.new_shells_are_casts(before, aquarium.tank)
     invariant every other, was in before.crayfish {
       now = aquarium.tank.crayfish[other]
       if other < who {

@@ -109,7 +109,6 @@ fn fair_homes(tank: Tank) -> List<Size?> {
   var homes = tank.crayfish.map(one => if one.is_hiding() { one.inside } else { none })
   turns = order(tank.crayfish)
   for turn, who in turns {
-    invariant homes.size == tank.crayfish.size and laws.are_separate_caves(homes, tank.caves)
     invariant every other, one in tank.crayfish {
       if wants_a_cave(one) and turns[..turn].has(other) {
         has_its_due(tank.crayfish, tank.caves, homes, other)

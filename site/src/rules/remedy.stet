@@ -64,8 +64,6 @@ pub proof fn trial_is_true(tank: Tank, dens: [Den], real: Tank) {
   require differs_by_presses(tank, real) and has_dens(real, dens) and pecking.is_fairly_housed(real)
   claim every who: Size { has_room(real, who) == has_room(refitted(tank, dens), who) }
 
-  prove spares_locked(tank, dens, dens.size)
-
   one_outcome.same_dens_give_same_doorways(refitted(tank, dens), real)
 }
 
