@@ -31,6 +31,13 @@ test "the star for time is still there on the last day, and gone the morning aft
   expect not game.meets(:punctual)
 }
 
+test "the star for shells takes as many as the chapter asks for, and not one fewer" {
+  var game = game_of(tank_of([Body(1, 2000), Body(1, 2000)], []), chapter: :lodgers)
+  while game.aquarium.tank.shells.size < 2 { _ = game.tick() }
+  expect game.make(:display_shell(0)) and not game.meets(:collector)
+  expect game.make(:display_shell(1)) and game.meets(:collector)
+}
+
 test "the game isn't over until the last shell has been kept or eaten" {
   var game = game_of(tank_of([Body(4, 1600)], [:flowerpot]))
   while game.adults() == 0 { _ = game.tick() }

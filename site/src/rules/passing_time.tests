@@ -42,6 +42,21 @@ test "a keeper who widens the doorway in time saves the claw" {
   expect not run(edit aquarium, 200).has(:pinched(0, 1))
 }
 
+test "a soft crayfish crawls past a cave that's too narrow or taken, to one that will do" {
+  var tank = tank_of([Body(2, 2000), Body(4, 1400)], [:pipe, :flowerpot, :teacup])
+  expect tank.enter(1, 1)
+  var aquarium = Aquarium(tank, 0)
+  while not aquarium.tank.shed_if_ready(0) { aquarium.tank.nourish(0) }
+  _ = run(edit aquarium, 40)
+  expect instinct.urge_of(aquarium, 0) == :hide(2)
+}
+
+test "each molt of a crayfish that's short of a claw tells how many more it will take" {
+  var aquarium = aquarium_of([Body(1, 2000, left_claw: 0)], [])
+  expect run(edit aquarium, 7000).filter(event => event is :regrew(_, _))
+    == [:regrew(0, 2), :regrew(0, 1), :regrew(0, 0)]
+}
+
 test "a bully goes for a pellet before it goes for a soft crayfish" {
   var aquarium = aquarium_of([Body(2, 1900), Body(4, 0)], [])
   run_until_molt(edit aquarium)
@@ -63,7 +78,9 @@ test "a shell is spared for 25 seconds, and then eaten for its minerals" {
   run_until_molt(edit aquarium)
   _ = run(edit aquarium, 249)
   expect aquarium.tank.shells[0].fate == :fresh and aquarium.tank.water == 450
-  expect run(edit aquarium, 200).has(:shell_eaten(0, 0))
+  _ = run(edit aquarium, 1)
+  expect aquarium.tank.shells[0].fate == :left
+  expect run(edit aquarium, 199).has(:shell_eaten(0, 0))
   expect aquarium.tank.water == 490
 }
 
