@@ -41,6 +41,13 @@ pub type Game {
   // Whenever the page can see it, everyone has the home that the pecking order gives.
   // allow(slow-guard): a tank has five crayfish and three caves at most.
   claim pecking.is_fairly_housed(@aquarium.tank)
+  // The stars rest on these: the diary only grows, and the day of finishing never changes.
+  claim every method {
+    @diary.size >= old @diary.size and @diary[..old @diary.size] == old @diary
+  }
+  claim every method {
+    if old @finished_on is some(day) { @finished_on == day }
+  }
 
 pub Game is Json
 

@@ -10,7 +10,7 @@ import ./steps
 pub type Play { pub readonly game: Game, pub readonly adviser: Adviser = Adviser() }
   // Whatever has happened since the first press, a change that's under way would still help.
   claim @adviser.is_sound(@game.aquarium.tank)
-  // Nothing here or below can put another tank in this one's place, or go back to an earlier one.
+  // This binds all the code below too, so none of it can start the tank over or turn it back.
   claim every method { is_one_step(old @game, @game) }
   claim every method { is_stocked_by_cuttlebone(old @game.aquarium, @game.aquarium) }
 
