@@ -60,41 +60,86 @@ Once you start on a change, the line sees it through.
 
 ## The rules that it keeps
 
-These are proved, for every way that a tank can be changed (site/src/rules/body.stet, tank.stet,
-laws.stet, remedy.stet and adviser.stet):
+### What's proved
 
-- **A shell's size changes only at a molt,** and then by exactly one. Each molt leaves one shell.
+The page changes a game only by a *step*, which is one tick or one of the keeper's moves. These hold
+for every step, from any game that can be started or loaded. The claims are in site/src/rules/, and
+laws.stet and steps.stet are the places to start.
+
+- **A shell's size changes only at a molt,** and then by exactly one. Each molt leaves one shell,
+  with the size and claws that its owner had, and those never change.
 - **A lost claw returns over three molts.** Each molt gives back a third, and nothing else gives
-  back any. A claw that's on its way back can't be lost again, and a crayfish never reaches the
-  largest size with a claw still missing.
-- **A crayfish chooses when to shed.** Given the chance, it sheds if and only if it's hard, has
-  growing left to do, has stored the minerals for its next shell, and is full enough for its shelter:
-  80% in a cave with room to grow, 90% in one that just fits, and 100% in the open. That it gets the
-  chance at every tick is only tested.
+  back any. A crayfish loses at most one claw between one molt and the next, and none past size 5.
+  A claw that's on its way back can't be lost again, and a crayfish never reaches the largest size
+  with a claw still missing.
+- **A crayfish chooses when to shed.** At every tick, each one sheds if and only if it's hard, has
+  growing left to do, has stored the minerals for its next shell, and is full enough for its
+  shelter: 80% in a cave with room to grow, 90% in one that just fits, and 100% in the open. No move
+  makes one shed. How fast it takes up minerals is only tested.
 - **A shell on display returns no minerals.** Taking it leaves the water and the crayfish as they
   were, and it never comes off display. The minerals in the tank always equal those that were put
-  in, less those on display. An eaten shell gives all of its own to the water, once.
-- **A cave is safe.** It holds one crayfish, which fits its doorway. Only a soft crayfish in the open
-  can lose a claw, and a soft one is never turned out of a cave. One that molts in a cave stays
+  in, less those on display, and more come in only by using up a cuttlebone. An eaten shell gives
+  all of its own to the water, once.
+- **A cave is safe.** It holds one crayfish, which fits its doorway. Only a soft crayfish in the
+  open can lose a claw, and a soft one is never turned out of a cave. One that molts in a cave stays
   inside if and only if its new size fits.
-- **The change that's picked for the advice helps,** and the search comes back empty only when no
-  change would help anyone. Both are proved of a trial copy of the tank, with its doorways all set at
-  once. It's only tested that the copy ends up with the same cards as pressing − and + would give,
-  that the pick is the best one, and that the line reports it and its losers truly.
+- **Homes go by the pecking order.** A home is a cave that exists, that its owner fits, and that's
+  nobody else's. Whoever is soft in a cave has that one. Each of the hard and growing has the
+  snuggest cave with room to grow, or else one that just fits, of those that the stronger have left.
+  It goes without only if none that it fits is left. Which of two equal caves it gets is only
+  tested.
+- **A move is refused only for its stated reason,** and then changes nothing. Otherwise the meal is
+  eaten, the pellet dropped, the cuttlebone dissolved, the doorway set, or the shell kept or left.
+  Caves never touch or pass each other, but that one slides where it's dragged is only tested.
+- **The diary only grows,** and names only crayfish and shells that exist. The day of finishing
+  never changes. That the diary tells what really happened is only tested, and so are the stars.
+
+And of the advice:
+
+- **The change that's picked helps, and is the best,** and the search comes back empty only when no
+  change would help anyone. It lists exactly those who would lose their room. The forecast of who is
+  nearest its molt, and the count of presses, are only tested.
+- **Real presses give what the trial promised.** The search tries each change on a copy of the tank.
+  However the real doorways come to be set that way, the same crayfish have room as in the copy.
+  Between two equal caves, who has which may differ, and so may the rival that a card names.
 - **A press on the way keeps the change that was asked for,** with the same crayfish and the same
   final doorways, until they're all set. Any other press of − or + drops it, and no press locks a
   cave. So with the clock stopped, the presses that it asks for reach those doorways in any order.
-  It's only tested that the line words the change truly, and that the named crayfish then has room,
-  along with everyone as full or fuller who had it at the start.
-- **A change that's judged again is kept if and only if it still helps,** by the same trial copy.
-  It's only tested that this happens at every tick, and that meals, molts, hardening, ten seconds
-  and a new tank make the line let go.
+- **Once the change is done, the named crayfish has room,** along with everyone as full or fuller
+  who had it before the first press. That holds with the clock running too, since a change is never
+  held unless it would still help.
+- **A change that's judged again is kept if and only if it still helps** and its last press was less
+  than ten seconds ago. Feeding a crayfish by hand drops it. It's only tested that this judging
+  happens at every tick, and that pellets, shells, molts, hardening and a new tank make the line let
+  go, and nothing else does.
 
-The rest is only tested: the pecking order and who gets which cave, how the crayfish move, eat and
-hunt, the forecasts and the other advice, the stars, saving, and what the page shows. Scripted
-keepers check that every star can be won in every tank, and that a neglected tank still finishes with
-every claw grown back. The drawings are tested only at a few pixels, and no test listens to the
-sound.
+### Where the proofs stop
+
+- **Replacing a game.** The compiler checks that the page calls `current.replace` only to start a
+  tank or to follow another tab. No claim can cover an assignment to a var, so the game's var has a
+  file to itself, site/src/current.stet, whose three one-line functions have to be read.
+- **The page.** It's only tested that each button makes the right move, that the clock ticks, and
+  that the cards and the line word things truly. Working out a crayfish's prospects, its progress,
+  its shelf in the cabinet or a diary entry is proved not to panic.
+- **Panics.** The other claims say nothing of a step that panics. Some indexes and counters keep a
+  guard that's checked at run time.
+- **Stet.** The proofs take its libraries at their word, and its model of a page's vars.
+
+### What's checked as a game is loaded
+
+A saved game is set aside, and the first tank starts afresh, unless it keeps the rules above on
+bodies, shells, minerals, caves, homes and the diary's names, and has at most five crayfish and
+three caves. Whatever the page saves is proved to keep them. The check doesn't show that a game was
+really played: a save that's edited by hand can still award itself stars, or set a counter so high
+that it overflows.
+
+### What's only tested
+
+The rest is only tested: how the crayfish move, eat and hunt, the forecasts and the other advice,
+saving, and what the page shows. Scripted keepers check that every star can be won in every tank,
+and that a neglected tank still finishes with every claw grown back. A game that an earlier version
+saved is read back, and saves with one number changed must be refused or playable. The drawings are
+tested only at a few pixels, and no test listens to the sound.
 
 ## Where the brief was silent
 
@@ -114,10 +159,11 @@ sound.
 
 | In site/src/ | |
 |-|-|
-| rules/ | The game, as plain values and functions. It advances in ticks, ten to a second, and the same moves always give the same game. |
+| rules/ | The game, as plain values and functions. It advances in ticks, ten to a second, and the same moves always give the same game. laws.stet, steps.stet and one_outcome.stet are only for the proofs. |
 | art/ | What's drawn on the canvases. |
 | views/ | The page's markup and styles. |
-| session.stet | The game in play, its clock and its saving. hand.stet and keys.stet turn input into moves, and show.stet keeps the animation. |
+| current.stet | The game in play. |
+| session.stet | Its clock and its saving. hand.stet and keys.stet turn input into moves, and show.stet keeps the animation. |
 
 The page uses Stet's look, icons, dialogs, toasts, tooltips and shortcuts. It leaves out
 extra/data_table: the crayfish are cards with live portraits, which mustn't be sorted out from under
