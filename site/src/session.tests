@@ -36,6 +36,15 @@ test "only the tab that was used last runs the clock" with test_tabs {
   expect second.is_visible("Paused. Carry on") and card(second, "Bruno") == card(first, "Bruno")
 }
 
+test "Play takes the clock from a tab that's partway to its next save" with test_tabs {
+  (first, second) = (open_tank(), open_tank())
+  first.click("Begin")
+  wait(1500ms)
+  second.click("Play")
+  wait(2s)
+  expect first.is_visible("Paused. Carry on") and second.is_visible("Pause")
+}
+
 test "a saved game that breaks the rules is set aside" with test_tabs {
   tab = open_tank()
   tab.click("Add cuttlebone")
