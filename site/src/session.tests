@@ -45,6 +45,26 @@ test "Play takes the clock from a tab that's partway to its next save" with test
   expect first.is_visible("Paused. Carry on") and second.is_visible("Pause")
 }
 
+// The first tab has saved no tick after half a second, and is between two saves after 1.5.
+test "whatever the keeper does in a second tab, and whenever, that tab has the game"
+    with test_tabs {
+  set_time_limit(2m)
+  (presses, starts_clock): (List<Text>, Bool) =
+    each((["Play"], true), (["Add cuttlebone"], false), (["Tanks", "Two Lodgers"], false))
+
+  (first, second) = (open_tank(), open_tank())
+  first.click("Begin")
+  wait(each(500ms, 1500ms))
+  for target in presses { second.click(target) }
+  if second.is_visible("Start Two Lodgers") { second.click("Start Two Lodgers") }
+  wait(2s)
+  expect first.is_visible("Play") and second.is_visible("Pause") == starts_clock
+
+  if starts_clock { second.click("Pause") }
+  wait(500ms)
+  expect card(first, "Pip") == card(second, "Pip")
+}
+
 test "a saved game that breaks the rules is set aside" with test_tabs {
   tab = open_tank()
   tab.click("Add cuttlebone")
