@@ -1,4 +1,5 @@
 // The clock and the saving of the game that's being played, and the keeper's moves.
+import page
 import storage
 import widgets/toasts
 import ./art/pen { point }
@@ -24,6 +25,12 @@ pub type Sheet = chapters | help
 // If another tab plays on, this one follows it and stops its own clock.
 live saved = storage.slot("game", Game(:lodgers), on.outside_change: follow_other_tab())
 pub live saved_game = @saved.value
+
+// Other tabs don't hear of a save that leaves the text as it was, so a save also names its tab.
+var this_tab = page.uuid()
+
+live saved_by =
+  storage.slot("saved_by", "", shows_notice: false, on.outside_change: follow_other_tab())
 
 pub var is_running = false
 pub var is_fast = false
@@ -87,7 +94,10 @@ pub fn start(chapter: Chapter) {
 
 fn follow_other_tab() { take_up(@saved.value) }
 
-fn save() { @saved.set(@game) }
+fn save() {
+  @saved.set(@game)
+  @saved_by.set(@this_tab)
+}
 
 fn take_up(take other: Game) {
   current.replace(other)
