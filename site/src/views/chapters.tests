@@ -1,5 +1,8 @@
+import json
 import test_tabs { BrowserTab, css, wait }
 import ../playing { card, goals, open_tank, raise_the_lodgers }
+import ../rules/body { Body }
+import ../rules/fixtures { game_of, tank_of }
 
 with test_tabs
 
@@ -33,6 +36,28 @@ test "a worse try doesn't take away a chapter's stars" {
   expect tab.texts(css(".notice .sr-only")) == ["Won:", "Won:", "Missed:"]
   tab.click("Tanks")
   expect stars_for(tab, "Two Lodgers") == "3 of 3 stars"
+}
+
+// The tank's one crayfish is grown already, so the first tick wins two stars.
+fn finish_while_storage_is_full() -> BrowserTab {
+  tab = open_tank()
+  tab.store(:local, "game", json.encode(game_of(tank_of([Body(5, 0)], [:pipe]))))
+  tab.set_storage_full(true)
+  tab.click("Begin")
+  wait(1s)
+  expect tab.texts(css(".notice .sr-only")) == ["Won:", "Won:", "Missed:"]
+  expect tab.stored(:local, "medals") is none
+  tab
+}
+
+test "stars that were won while storage was full are saved when there's room" {
+  tab = finish_while_storage_is_full()
+  tab.set_storage_full(false)
+  wait(2s)
+  tab.reload()
+  expect tab.is_visible("All grown, on day 1")
+  tab.click("Tanks")
+  expect stars_for(tab, "Two Lodgers") == "2 of 3 stars"
 }
 
 test "the clock waits for the list of tanks, and leaving a game has to be confirmed" {
