@@ -60,6 +60,24 @@ test "stars that were won while storage was full are saved when there's room" {
   expect stars_for(tab, "Two Lodgers") == "2 of 3 stars"
 }
 
+// One of each thing that the page keeps in the browser.
+fn all_that_is_kept(tab: BrowserTab) -> (List<Text>, Text?, Text?) {
+  tab.click("Tanks")
+  stars = stars_for(tab, "Two Lodgers")
+  tab.click("Back to the tank")
+  (tab.texts(css("hgroup p, .water b")), stars, tab.attribute("Sound", "aria-pressed"))
+}
+
+test "a move that's saved takes with it all that couldn't be saved before" {
+  tab = finish_while_storage_is_full()
+  for target in [each("Sound", "Next: Lefty", "Try again"), "Widen cave 1"] { tab.click(target) }
+  tab.set_storage_full(false)
+  tab.click("Narrow cave 1")
+  before = all_that_is_kept(tab)
+  tab.reload()
+  expect all_that_is_kept(tab) == before and before.1 == "2 of 3 stars"
+}
+
 test "the clock waits for the list of tanks, and leaving a game has to be confirmed" {
   tab = open_tank()
   tab.click("Begin")
