@@ -97,6 +97,8 @@ fn follow_other_tab() { take_up(@saved.value) }
 fn save() {
   @saved.set(@game)
   @saved_by.set(@this_tab)
+  medals.retry_save()
+  sound.retry_save()
 }
 
 fn take_up(take other: Game) {

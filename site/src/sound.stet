@@ -14,6 +14,10 @@ var audio: AudioContext? = none
 
 pub fn toggle() { @preference.set(not @is_on) }
 
+pub fn retry_save() {
+  if @preference.has_failed { @preference.set(@is_on) }
+}
+
 // Each note is in semitones above middle C.
 table tune_for(event: Event) -> List<Int> {
   :ate(_)               => [-5]
