@@ -92,6 +92,22 @@ test "a saved game with a bad home or diary entry is set aside, and blanks nothi
   expect tab.is_visible("Every molt and scuffle will be written down here.")
 }
 
+test "a saved game whose clock can count no higher is set aside" with test_tabs {
+  tab = open_tank()
+  tab.click("Add cuttlebone")
+  honest = tab.stored(:local, "game") else panic("the move wasn't saved")
+  tab.store(
+    :local,
+    "game",
+    honest.replace(`"ticks":0`, `"ticks":72057594037927936`),
+    is_heard: false,
+  )
+  tab.reload()
+  tab.click("Play")
+  wait(2s)
+  expect goals(tab)[2] == "Day 1 of 5" and card(tab, "Pip")[2] == "41% full · sheds in 98 s"
+}
+
 test "the game goes on when the browser has no room to save it" with test_tabs {
   tab = open_tank()
   tab.set_storage_full(true)
