@@ -1,6 +1,7 @@
 // What the page accepts as a saved game.
 import json
 import ./rules/concern
+import ./rules/floor
 import ./rules/game { Game }
 import ./rules/life
 import ./rules/remedy
@@ -77,8 +78,8 @@ fn numbers_in(text: Str) -> List<(Int, Int)> {
   spans
 }
 
-// Asks for all that the panels show, makes every move, and lets a second go by.
-fn expect_playable(take game: Game) {
+// Asks for all that the panels show, makes every move, and lets some time go by.
+fn expect_playable(take game: Game, ticks: Int = 10) {
   tank = game.aquarium.tank
   _ = (concern.chief_concern(tank), remedy.best_remedy(tank))
   for entry in game.diary { _ = words.account_of(entry.event, tank) }
@@ -96,13 +97,15 @@ fn expect_playable(take game: Game) {
     _ = game.make(:swap_cave(which, :grotto))
   }
 
-  for _ in 0..10 { _ = game.tick() }
+  for _ in 0..ticks { _ = game.tick() }
+  _ = game.make(:add_cuttlebone)
 }
 
-// The Brood on its fifth day, with three caves, and shells on the gravel.
+// The Brood on its fifth day, with three caves, and shells and a pellet on the gravel.
 fn crowded_sample() -> Text {
   var game = Game(:brood)
   while game.aquarium.tank.shells.size < 3 { _ = game.tick() }
+  expect game.make(:drop_pellet(floor.nearest_spot(600, 100)))
   json.encode(game)
 }
 
@@ -118,4 +121,26 @@ test "a saved game with any one number changed is refused, or else can be shown 
   }
 
   expect accepted > 100
+}
+
+test "a saved game with any number at its limit is refused, or else can be played for a day" {
+  saved = each(sample(), crowded_sample())
+  limit = each(2.pow(56), Int.max_value(), Int.min_value())
+  for (from, to) in numbers_in(saved) {
+    damaged = "{saved[..from]}{limit}{saved[to..]}"
+    expect_playable(json.try_decode<Game>(damaged) else continue, ticks: 300)
+  }
+}
+
+// The minerals have to add up, so these two numbers can only be changed together.
+test "a saved game with all the minerals that can be counted is refused, or else can be played" {
+  game = Game(:lodgers)
+  tank = game.aquarium.tank
+  more = Int.max_value() - tank.supplied
+  damaged = json.encode(game)
+    .replace("\"water\":{tank.water}", "\"water\":{tank.water + more}")
+    .replace("\"supplied\":{tank.supplied}", "\"supplied\":{tank.supplied + more}")
+
+  expect damaged.contains("{Int.max_value()}")
+  if json.try_decode<Game>(damaged) is some(rich) { expect_playable(rich) }
 }
