@@ -1,8 +1,5 @@
-// What the page accepts as a saved game.
-import json
 import ./rules/concern
 import ./rules/floor
-import ./rules/game { Game }
 import ./rules/life
 import ./rules/remedy
 import ./words
@@ -15,11 +12,11 @@ fn sample() -> Text { sample_bytes.utf8_lossy().trim() }
 // Whether the sample is still read when a piece of its text has been changed.
 fn is_read_with(truth: Str, lie: Str) -> Bool {
   expect sample().contains(truth)
-  json.try_decode<Game>(sample().replace(truth, lie)) is not none
+  read_game(sample().replace(truth, lie)) is not none
 }
 
 test "a game that an earlier version saved is read whole" {
-  expect json.try_decode<Game>(sample()).map(game => json.encode(game)) == sample()
+  expect read_game(sample()).map(game => json.encode(game)) == sample()
 }
 
 test "a saved game is refused if a home isn't the one that the pecking order gives" {
@@ -115,7 +112,7 @@ test "a saved game with any one number changed is refused, or else can be shown 
   for (from, to) in numbers_in(saved) {
     for number in [-1, 0, 1, 2, 3, 7, 125, 1075] {
       damaged = "{saved[..from]}{number}{saved[to..]}"
-      expect_playable(json.try_decode<Game>(damaged) else continue)
+      expect_playable(read_game(damaged) else continue)
       accepted += 1
     }
   }
@@ -128,7 +125,7 @@ test "a saved game with any number at its limit is refused, or else can be playe
   limit = each(2.pow(56), Int.max_value(), Int.min_value())
   for (from, to) in numbers_in(saved) {
     damaged = "{saved[..from]}{limit}{saved[to..]}"
-    expect_playable(json.try_decode<Game>(damaged) else continue, ticks: 300)
+    expect_playable(read_game(damaged) else continue, ticks: 300)
   }
 }
 
@@ -142,5 +139,5 @@ test "a saved game with all the minerals that can be counted is refused, or else
     .replace("\"supplied\":{tank.supplied}", "\"supplied\":{tank.supplied + more}")
 
   expect damaged.contains("{Int.max_value()}")
-  if json.try_decode<Game>(damaged) is some(rich) { expect_playable(rich) }
+  if read_game(damaged) is some(rich) { expect_playable(rich) }
 }

@@ -12,6 +12,7 @@ import ./rules/event { Event }
 import ./rules/floor { Spot }
 import ./rules/game { Game, Move }
 import ./rules/passing_time { ticks_per_second }
+import ./saves
 import ./show
 import ./sound
 import ./words
@@ -23,7 +24,13 @@ const fast_speed = 3.0
 pub type Sheet = chapters | help
 
 // If another tab plays on, this one follows it and stops its own clock.
-live saved = storage.slot("game", Game(:lodgers), on.outside_change: follow_other_tab())
+live saved = storage.slot(
+  "game",
+  Game(:lodgers),
+  from_text: saves.read_game,
+  on.outside_change: follow_other_tab(),
+)
+
 pub live saved_game = @saved.value
 
 // Other tabs don't hear of a save that leaves the text as it was, so a save also names its tab.

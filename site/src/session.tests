@@ -5,7 +5,7 @@ import ./rules/keepers
 
 test "a game that has been played to its end reads back as it was saved" {
   played = keepers.play(each(Chapter.all), each(keepers.Keeper.all))
-  expect json.try_decode<Game>(json.encode(played)) == played
+  expect saves.read_game(json.encode(played)) == played
 }
 
 test "a reload keeps the game, down to the last move, and pauses it" with test_tabs {
