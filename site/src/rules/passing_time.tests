@@ -20,6 +20,12 @@ test "a restless crayfish goes home, sheds there, and comes out unhurt and on to
     == [:molted(1, 4, :roomy), :morning, :hardened(1), :took_the_top(1)]
 }
 
+test "the first to harden, when everyone is soft, is said to take the top" {
+  var aquarium = aquarium_of([Body(3, 1550), Body(2, 1500)], [:coconut, :teacup])
+  expect run(edit aquarium, 280).filter(event => event is :took_the_top(_) | :hardened(_))
+    == [:took_the_top(1), :hardened(0), :took_the_top(0)]
+}
+
 test "crayfish that are ready together shed in the same tick, as far as the minerals go" {
   bodies = [Body(1, 2000), Body(1, 2000), Body(1, 2000)]
   var aquarium = Aquarium(tank_of(bodies, [], water: 59), 0)
