@@ -15,5 +15,7 @@ pub fn record_stars(chapter: Chapter, stars: Int) {
 
 // The slot still has the stars that it couldn't save, and any change saves them too.
 pub fn retry_save() {
-  if @medals.has_failed { @medals.change(_ => {}) }
+  if @medals.has_failed {
+    @medals.change(_ => {})
+  }
 }

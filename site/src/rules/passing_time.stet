@@ -37,6 +37,13 @@ pub fn tick(edit aquarium: Aquarium) -> List<Event> {
   claim steps.is_a_tick(old aquarium.tank, aquarium.tank)
   claim are_about(result, aquarium.tank) and pecking.is_fairly_housed(aquarium.tank)
 
+  // Nobody comes to the top of the pecking order unannounced.
+  claim every who: Size {
+    if pecking.is_on_top(aquarium.tank.crayfish, who) {
+      pecking.is_on_top(old aquarium.tank.crayfish, who) or result.has(:took_the_top(who))
+    }
+  }
+
   var events = List<Event>()
   was_top = pecking.order(aquarium.tank.crayfish).first()
 

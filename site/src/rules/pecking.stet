@@ -31,6 +31,13 @@ pub spec fn outranks(crayfish: [Crayfish], one: Int, other: Int) -> Bool {
   }
 }
 
+// It's hard, and outranks all the others. While everyone is soft, nobody is on top.
+pub spec fn is_on_top(crayfish: [Crayfish], who: Int) -> Bool {
+  0 <= who < crayfish.size
+    and crayfish[who].body.soft_ticks == 0
+    and every other in 0..crayfish.size { other == who or outranks(crayfish, who, other) }
+}
+
 // The crayfish's positions in their list, from the top of the order down.
 pub fn order(crayfish: [Crayfish]) -> List<Size> {
   claim result.size == crayfish.size and every who in result { who < crayfish.size }
