@@ -45,14 +45,13 @@ pub fn tick(edit aquarium: Aquarium) -> List<Event> {
   }
 
   var events = List<Event>()
-  was_top = pecking.order(aquarium.tank.crayfish).first()
+  was_top = pecking.top_of(aquarium.tank.crayfish)
 
   keep_calendar(edit aquarium, edit events)
   age_shells(edit aquarium.tank, edit events)
   take_turns(edit aquarium, edit events)
   settle_homes(edit aquarium.tank, edit events)
-  top = pecking.order(aquarium.tank.crayfish).first()
-  if top != was_top and top is some(who) and not aquarium.tank.crayfish[who].body.is_soft() {
+  if pecking.top_of(aquarium.tank.crayfish) is some(who) and was_top != who {
     events.push(:took_the_top(who))
   }
 

@@ -49,6 +49,13 @@ pub fn order(crayfish: [Crayfish]) -> List<Size> {
   List<Size>.filled_by(crayfish.size, who => who).sorted_by(who => -might(crayfish[who].body))
 }
 
+pub fn top_of(crayfish: [Crayfish]) -> Size? {
+  claim every who: Size { (result == who) == is_on_top(crayfish, who) }
+
+  first = try order(crayfish).first()
+  if crayfish[first].body.is_soft() { none } else { first }
+}
+
 pub spec fn wants_a_cave(one: Crayfish) -> Bool { one.body.is_growing() and not one.body.is_soft() }
 
 // Of two doorways that admit it, a crayfish likes the snuggest that leaves it room to grow.
