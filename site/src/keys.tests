@@ -14,6 +14,14 @@ test "the keys feed, add minerals and work the clock" {
   expect tab.texts(css(".water b")) == ["69"]
 }
 
+test "the keys drop pellets, each of which goes to whoever is nearest" {
+  (key, pip, bruno) = each(("l", "67% full", "12% full"), ("r", "47% full", "32% full"))
+  tab = open_tank()
+  for it in [key, "p"] { tab.press(it) }
+  wait(15s)
+  expect card(tab, "Pip")[2].starts_with(pip) and card(tab, "Bruno")[2].starts_with(bruno)
+}
+
 test "a key that can't work says why" {
   tab = open_tank()
   for _ in 0..3 { tab.press("c") }
