@@ -1,5 +1,11 @@
-import test_tabs { css, wait }
+import json
+import test_tabs { BrowserTab, css, wait }
 import ./playing { card, open_tank }
+import ./rules/body { Body }
+import ./rules/fixtures { game_of, tank_of }
+import ./rules/floor { Spot }
+import ./rules/game { Move }
+import ./saves
 
 with test_tabs
 
@@ -40,4 +46,49 @@ test "the help holds the clock and the keys until it's closed" {
   expect card(tab, "Pip")[2] == "40% full · sheds in 100 s"
   wait(10s)
   expect card(tab, "Pip")[2] == "45% full · sheds in 90 s"
+}
+
+fn tab_to_and_press(tab: BrowserTab, label: Str) {
+  for _ in 0..30 {
+    if not tab.is_focused(label) { tab.press("tab") }
+  }
+
+  expect tab.is_focused(label)
+  tab.press("enter")
+}
+
+// A new kind of move won't compile until it has a way here.
+fn make_by_keyboard(tab: BrowserTab, move: Move) {
+  match move {
+    :feed(who) => tab.press("{who + 1}")
+    :drop_pellet(_) => tab.press("m")
+    :add_cuttlebone => tab.press("c")
+    :swap_cave(which, _) => tab_to_and_press(tab, "Widen cave {which + 1}")
+    :slide_cave(which, _) => tab_to_and_press(tab, "Move cave {which + 1} right")
+    :display_shell(_) => tab_to_and_press(tab, "Keep A's size 1 shell")
+    :leave_shell(_) => tab_to_and_press(tab, "Leave A's size 1 shell")
+  }
+}
+
+test "every kind of move can be made with the keyboard alone" {
+  set_time_limit(2m)
+  var game = game_of(tank_of([Body(1, 1500), Body(2, 0)], [:teacup]))
+  while game.aquarium.cuttlebones == 0 or game.aquarium.tank.shells.is_empty() { _ = game.tick() }
+  tab = open_tank()
+  tab.store(:local, "game", json.encode(game))
+  moves: List<Move> = [
+    :feed(1),
+    :drop_pellet(Spot { x: 600, y: 100 }),
+    :add_cuttlebone,
+    :swap_cave(0, :coconut),
+    :slide_cave(0, 280),
+    :leave_shell(0),
+    :display_shell(0),
+  ]
+
+  for move in moves {
+    make_by_keyboard(tab, move)
+    expect game.make(move)
+    expect saves.read_game(tab.stored(:local, "game") else "") == game
+  }
 }
