@@ -16,7 +16,8 @@ experimental, and this one has been tried only in Chromium.
 ## How to play
 
 - **Feed** a crayfish by clicking it, or click the gravel to drop a pellet for whoever is quickest.
-  Meals bring its molt nearer, and its card says how near.
+  The keys L, M and R drop one on the left, in the middle and on the right. Meals bring a molt
+  nearer, and a crayfish's card says how near.
 - **Change a cave's doorway** with − and +, and drag a cave to move it. A crayfish needs a doorway
   at least one size up to molt safely. The strongest chooses first, so a narrow doorway is how you
   save a cave for somebody small. Where there are several caves, each row says left, middle or
