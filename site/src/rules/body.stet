@@ -124,7 +124,12 @@ pub fn Body.is_growing(self) -> Bool {
 pub fn Body.is_soft(self) -> Bool { @soft_ticks > 0 }
 pub fn Body.is_grown(self) -> Bool { not @is_growing() and not @is_soft() }
 pub fn Body.is_climbing_out(self) -> Bool { @soft_ticks > ticks_soft - ticks_climbing_out }
-pub fn Body.is_restless(self) -> Bool { @is_growing() and @fullness >= restless_fullness }
+
+pub fn Body.is_restless(self) -> Bool {
+  claim result == (@is_growing() and 100 * @fullness >= 70 * full)
+
+  @is_growing() and @fullness >= restless_fullness
+}
 
 pub fn Body.has_appetite(self) -> Bool {
   not @is_soft() and not @is_restless() and @belly + meal <= belly_room

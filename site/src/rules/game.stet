@@ -105,9 +105,25 @@ pub spec fn is_answered_rightly(was: Aquarium, move: Move, is_made: Bool, now: A
       })
     :swap_cave(which, den) =>
       is_made == not before.is_locked(which) and (if is_made { after.caves.get(which)?.den == den })
-    :slide_cave(which, _) => not (is_made and before.is_locked(which))
+    :slide_cave(which, x) => slides(before, which, x, is_made, after)
     :display_shell(which) => settles(before, which, :displayed, is_made, after)
     :leave_shell(which) => settles(before, which, :left, is_made, after)
+  }
+}
+
+// Unless it's locked, the cave ends up as near to `x` as there's space for it.
+spec fn slides(was: Tank, which: Size, x: Int, is_made: Bool, now: Tank) -> Bool {
+  if which >= min(was.caves.size, now.caves.size) { return false }
+  if was.is_locked(which) { return not is_made }
+  place = now.caves[which].x
+  is_made == (place != was.caves[which].x) and every other: Int {
+    if has_space_at(was, which, other) { (place - x).abs() <= (other - x).abs() }
+  }
+}
+
+spec fn has_space_at(tank: Tank, which: Size, x: Int) -> Bool {
+  125 <= x <= 1075 and every other, cave in tank.caves {
+    (if other < which { x - cave.x >= 230 }) and (if other > which { cave.x - x >= 230 })
   }
 }
 
@@ -119,9 +135,28 @@ spec fn settles(was: Tank, which: Size, fate: Fate, is_made: Bool, now: Tank) ->
     and now.crayfish == was.crayfish
 }
 
+// A move does nothing besides. So a kept shell is paid for in neither minerals nor cuttlebone.
+pub spec fn leaves_the_rest(was: Aquarium, move: Move, now: Aquarium) -> Bool {
+  (before, after) = (was.tank, now.tank)
+  (move == :add_cuttlebone or (now.cuttlebones, after.water) == (was.cuttlebones, before.water))
+    and (move is :drop_pellet(_) or now.pellets == was.pellets)
+    and (every who, one in before.crayfish {
+      move == :feed(who) or after.crayfish.get(who)?.body == one.body
+    })
+    and (every which, shell in before.shells {
+      is_named = move == :display_shell(which) or move == :leave_shell(which)
+      is_named or after.shells.get(which) == shell
+    })
+    and every which, cave in before.caves {
+      is_named = move is :swap_cave(named, _) | :slide_cave(named, _) and named == which
+      is_named or after.caves.get(which) == cave
+    }
+}
+
 // Returns false if the move can't be made.
 pub fn Game.make(edit self, move: Move) -> Bool {
   claim is_answered_rightly(old @aquarium, move, result, @aquarium)
+  claim leaves_the_rest(old @aquarium, move, @aquarium)
   claim if not result { identical(self, old self) }
   claim if move is not :feed(_) {
     remedy.differs_by_presses(old @aquarium.tank, @aquarium.tank)

@@ -34,6 +34,7 @@ pub fn Play.new(take game: Game) -> Play {
 // Returns false if the move can't be made.
 pub fn Play.make(edit self, move: Move) -> Bool {
   claim game.is_answered_rightly(old @game.aquarium, move, result, @game.aquarium)
+  claim game.leaves_the_rest(old @game.aquarium, move, @game.aquarium)
   claim steps.is_a_move(old @game.aquarium.tank, @game.aquarium.tank)
   claim if not result { identical(self, old self) }
 
