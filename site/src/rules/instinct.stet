@@ -21,6 +21,8 @@ pub fn urge_of(aquarium: Aquarium, who: Size) -> Urge {
     victim != who and not aquarium.tank.crayfish[victim].body.is_climbing_out()
   }
 
+  claim if result is :eat_shell(which) { aquarium.tank.shells[which].fate == :left }
+
   tank = aquarium.tank
   one = tank.crayfish[who]
   if one.body.is_soft() { return urge_when_soft(tank, who) }

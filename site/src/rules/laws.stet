@@ -90,6 +90,13 @@ pub spec fn display_is_kept(was: [Shell], now: [Shell]) -> Bool {
   }
 }
 
+// Nor does one that has been eaten, so it can't be eaten twice.
+pub spec fn eaten_stay_eaten(was: [Shell], now: [Shell]) -> Bool {
+  now.size >= was.size and every which, shell in was {
+    if shell.fate == :eaten { now[which] == shell }
+  }
+}
+
 // A shell has its owner's size and claws, as they were just before the molt.
 pub spec fn is_cast_of(shell: Shell, owner: Size, was: Body) -> Bool {
   shell.owner == owner
@@ -98,7 +105,7 @@ pub spec fn is_cast_of(shell: Shell, owner: Size, was: Body) -> Bool {
     and shell.right_claw == was.right_claw
 }
 
-// Nothing about a shed shell ever changes but its fate.
+// A shed shell keeps its owner, its size, its claws and its date.
 pub spec fn casts_are_kept(was: [Shell], now: [Shell]) -> Bool {
   now.size >= was.size and every which, shell in was {
     now[which].owner == shell.owner

@@ -31,11 +31,14 @@ spec fn is_same_moment(was: Tank, now: Tank) -> Bool {
   steps.is_same_tank(was, now)
     and (now.ticks, now.supplied) == (was.ticks, was.supplied)
     and now.caves == was.caves
+    and steps.shells_wait_for_keeper(was, now)
 }
 
 pub fn tick(edit aquarium: Aquarium) -> List<Event> {
   claim steps.is_a_tick(old aquarium.tank, aquarium.tank)
   claim are_about(result, aquarium.tank) and pecking.is_fairly_housed(aquarium.tank)
+  claim aquarium.cuttlebones
+    == old aquarium.cuttlebones + (if aquarium.tank.ticks % 300 == 0 { 1 } else { 0 })
 
   // Nobody comes to the top of the pecking order unannounced.
   claim every who: Size {
@@ -140,6 +143,8 @@ fn follow(edit aquarium: Aquarium, who: Size, urge: Urge, edit events: List<Even
   proved require if urge is :hunt(victim) {
     victim != who and not aquarium.tank.crayfish[victim].body.is_climbing_out()
   }
+
+  proved require if urge is :eat_shell(which) { aquarium.tank.shells[which].fate == :left }
 
   spec before = old aquarium.tank
   claim are_about(events, aquarium.tank) and is_same_moment(before, aquarium.tank)

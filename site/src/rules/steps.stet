@@ -21,6 +21,7 @@ pub spec fn is_a_tick(was: Tank, now: Tank) -> Bool {
     and now.supplied == was.supplied
     and now.caves == was.caves
     and new_shells_are_casts(was, now)
+    and shells_wait_for_keeper(was, now)
     and every who, one in was.crayfish { had_its_turn(one, now.crayfish[who], was.caves) }
 }
 
@@ -29,6 +30,7 @@ pub spec fn is_same_tank(was: Tank, now: Tank) -> Bool {
     and now.caves.size == was.caves.size
     and laws.display_is_kept(was.shells, now.shells)
     and laws.casts_are_kept(was.shells, now.shells)
+    and laws.eaten_stay_eaten(was.shells, now.shells)
 }
 
 pub spec fn new_shells_are_casts(was: Tank, now: Tank) -> Bool {
@@ -36,6 +38,18 @@ pub spec fn new_shells_are_casts(was: Tank, now: Tank) -> Bool {
     owner = now.shells[which].owner
     owner < was.crayfish.size
       and laws.is_cast_of(now.shells[which], owner, was.crayfish[owner].body)
+  }
+}
+
+// Only the keeper puts a shell on display, and has 25 seconds from the molt in which to do it.
+pub spec fn shells_wait_for_keeper(was: Tank, now: Tank) -> Bool {
+  every which, shell in now.shells {
+    if was.shells.get(which) is some(before) {
+      is_spared = before.fate == :fresh and now.ticks < before.since + 250
+      if is_spared { shell == before } else { shell.fate != :displayed or shell == before }
+    } else {
+      shell.fate == :fresh and shell.since == now.ticks
+    }
   }
 }
 
