@@ -77,8 +77,21 @@ pub fn Game.stars(self) -> List<Star> {
   if @finished_on is none { [] } else { Star.all.filter(star => @meets(star)) }
 }
 
+// The game ends at the first tick that finds everyone grown and hard, and no shell lying about.
+pub spec fn ends_when_due(was: Game, now: Game) -> Bool {
+  tank = now.aquarium.tank
+  is_over = (every one in tank.crayfish { not one.body.is_growing() and one.body.soft_ticks == 0 })
+    and every shell in tank.shells { shell.fate is :eaten | :displayed }
+
+  if was.finished_on is none and is_over {
+    now.finished_on == tank.ticks / 300 + 1
+  } else {
+    now.finished_on == was.finished_on
+  }
+}
+
 pub fn Game.tick(edit self) -> List<Event> {
-  claim steps.is_a_tick(old @aquarium.tank, @aquarium.tank)
+  claim steps.is_a_tick(old @aquarium.tank, @aquarium.tank) and ends_when_due(old self, self)
 
   events = passing_time.tick(edit @aquarium)
   for event in events { @note(event) }

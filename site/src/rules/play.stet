@@ -16,7 +16,12 @@ pub type Play { pub readonly game: Game, pub readonly adviser: Adviser = Adviser
 
 spec fn is_one_step(was: Game, now: Game) -> Bool {
   (before, after) = (was.aquarium.tank, now.aquarium.tank)
-  now.chapter == was.chapter and (steps.is_a_move(before, after) or steps.is_a_tick(before, after))
+  is_a_move = steps.is_a_move(before, after) and now.finished_on == was.finished_on
+  is_a_tick = steps.is_a_tick(before, after) and game.ends_when_due(was, now)
+  now.chapter == was.chapter
+    and (is_a_move or is_a_tick)
+    and now.diary.size >= was.diary.size
+    and now.diary[..was.diary.size] == was.diary
 }
 
 // The only minerals that come into the tank are those of a cuttlebone that's used up.
