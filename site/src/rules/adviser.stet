@@ -32,8 +32,12 @@ pub fn Adviser.chief_concern(self, tank: Tank) -> Concern {
 }
 
 // The change of doorways that the line asks for, if it asks for one.
-fn Adviser.request(self, tank: Tank) -> Remedy? {
+pub fn Adviser.request(self, tank: Tank) -> Remedy? {
   claim if @is_sound(tank) and result is some(change) { change.would_help(tank) }
+  claim if @errand is some(held) { result == held.remedy }
+  claim if @errand is none and concern.chief_concern(tank) is :unsheltered(_) {
+    result == remedy.best_remedy(tank)
+  }
 
   match @chief_concern(tank) {
     :under_way(begun) => begun
@@ -44,7 +48,7 @@ fn Adviser.request(self, tank: Tank) -> Remedy? {
 
 spec fn distance(one: Den, other: Den) -> Int { (Int(one.doorway) - other.doorway).abs() }
 
-spec fn is_on_the_way(was: Den, now: Den, goal: Den) -> Bool {
+pub spec fn is_on_the_way(was: Den, now: Den, goal: Den) -> Bool {
   distance(was, now) == 1 and distance(now, goal) < distance(was, goal)
 }
 

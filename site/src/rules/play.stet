@@ -47,6 +47,16 @@ pub fn Play.make(edit self, move: Move) -> Bool {
   claim if result and move is :feed(_) { @adviser.change_held() is none }
   claim if move is not :feed(_) | :swap_cave(_, _) { identical(@adviser, old @adviser) }
 
+  // After a press on the way, it holds the change that was asked for, unless that's done. After any
+  // other press, it holds none.
+  spec asked = old @adviser.request(@game.aquarium.tank)
+  claim if result and move is :swap_cave(which, den) {
+    is_kept = asked is some(it)
+      and adviser.is_on_the_way(old @game.aquarium.tank.caves[which].den, den, it.dens[which])
+      and not it.is_done(@game.aquarium.tank)
+    @adviser.change_held() == if is_kept { asked } else { none }
+  }
+
   if move is :swap_cave(which, den) { return @adviser.swap_cave(edit @game, which, den) }
   if not @game.make(move) { return false }
   if move is :feed(who) { @adviser.hear(:ate(who)) }
