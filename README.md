@@ -13,6 +13,22 @@ experimental, and this one has been tried only in Chromium.
     stet prove
     stet release        # writes the site to site/dist
 
+## Questions for the owner
+
+The brief is silent on these, and each can cost a keeper something.
+
+1. **Should a crayfish that's nearly ready to shed stay in a safe cave?** "Room to molt" says that
+   it has a roomy home, and not that it will be inside in time. One at 100% that's waiting for
+   minerals walks out when its home changes, and can shed on the way. A press on another cave can do
+   that, even if the two caves end up alike. Two meals at 69%, far from home, can end the same way.
+   The alternative is that it stays put, or holds off its molt until it's home.
+2. **Does a tank finish when everyone is grown, or when the last shell has gone?** It waits for the
+   shell, so that the keeper can take it. That can be the next day, which "All grown, on day 6" and
+   the star for time both go by. The alternative is to count the day on which the last one hardened.
+3. **Should a finished cabinet be kept?** Starting any tank discards it without asking, and only
+   the stars remain. Moves that were made before Begin go without asking too. The alternative is to
+   ask first, or to keep a cabinet for each tank.
+
 ## How to play
 
 - **Feed** a crayfish by clicking it, or click the gravel to drop a pellet for whoever is quickest.
@@ -77,10 +93,12 @@ laws.stet and steps.stet are the places to start.
   growing left to do, has stored the minerals for its next shell, and is full enough for its
   shelter: 80% in a cave with room to grow, 90% in one that just fits, and 100% in the open. No move
   makes one shed. How fast it takes up minerals is only tested.
-- **A shell on display returns no minerals.** Taking it leaves the water and the crayfish as they
-  were, and it never comes off display. The minerals in the tank always equal those that were put
-  in, less those on display, and more come in only by using up a cuttlebone. An eaten shell gives
-  all of its own to the water, once.
+- **A shell on display returns no minerals.** Taking it leaves the water, the crayfish and the stock
+  of cuttlebone as they were, and it never comes off display. The minerals in the tank always equal
+  those that were put in, less those on display, and more come in only by using up a cuttlebone. An
+  eaten shell gives all of its own to the water, once.
+- **A shed shell waits for the keeper.** No tick puts one on display, or touches a fresh one for 25
+  seconds. That it's eaten in the end is only tested.
 - **A cave is safe.** It holds one crayfish, which fits its doorway. Only a soft crayfish in the
   open can lose a claw, and a soft one is never turned out of a cave. One that molts in a cave stays
   inside if and only if its new size fits.
@@ -91,9 +109,12 @@ laws.stet and steps.stet are the places to start.
   tested.
 - **A move is refused only for its stated reason,** and then changes nothing. Otherwise the meal is
   eaten, the pellet dropped, the cuttlebone dissolved, the doorway set, or the shell kept or left.
-  Caves never touch or pass each other, but that one slides where it's dragged is only tested.
-- **The diary only grows,** and names only crayfish and shells that exist. The day of finishing
-  never changes. That the diary tells what really happened is only tested, and so are the stars.
+  A cave slides as near as there's space for, and never touches or passes another. A move changes no
+  body, cave or shell but the one that it names.
+- **A tank finishes** at the first tick that finds everyone grown and hard, and no shell lying
+  about. The day of finishing is that tick's, and never changes. The stars are only tested.
+- **The diary only grows,** and names only crayfish and shells that exist. A tick reports anyone who
+  comes to the top of the pecking order. That the diary tells what really happened is only tested.
 
 And of the advice:
 
@@ -130,9 +151,10 @@ And of the advice:
 
 A saved game is set aside, and the first tank starts afresh, unless it keeps the rules above on
 bodies, shells, minerals, caves, homes and the diary's names, and has at most five crayfish and
-three caves. Whatever the page saves is proved to keep them. The check doesn't show that a game was
-really played: a save that's edited by hand can still award itself stars, or set a counter so high
-that it overflows.
+three caves. Whatever the page saves is proved to keep them. It's also set aside if its clock, its
+minerals, its cuttlebone or a pellet's age is past a trillion, which no play could reach. The check
+doesn't show that a game was really played: a save that's edited by hand can still award itself
+stars.
 
 ### What's only tested
 
@@ -151,10 +173,13 @@ tested only at a few pixels, and no test listens to the sound.
 - A soft crayfish in the open crawls for any empty cave that it fits. The others take four seconds
   to notice it, and go for a pellet first.
 - A cave can't be swapped or moved while someone soft is inside. Doing so turns out anyone hard.
+- A pellet that nobody eats is gone after 20 seconds, and only six can lie about at once.
 - A shed shell is spared for 25 seconds, and is then food. If no crayfish eats it, the snails do.
 - Nobody dies, and a cuttlebone comes each morning, so no tank runs out of minerals for good.
 - The clock stops while the tab is hidden or a dialog is open. With two tabs, the one that was used
   last has the game.
+- If the browser has no room to save, the page says so and plays on. The stars and the choice of
+  sound are then saved along with the game, at the next move or second of play that finds room.
 
 ## The code
 
@@ -164,7 +189,7 @@ tested only at a few pixels, and no test listens to the sound.
 | art/ | What's drawn on the canvases. |
 | views/ | The page's markup and styles. |
 | current.stet | The game in play. |
-| session.stet | Its clock and its saving. hand.stet and keys.stet turn input into moves, and show.stet keeps the animation. |
+| session.stet | Its clock and its saving. saves.stet reads a saved game, hand.stet and keys.stet turn input into moves, and show.stet keeps the animation. |
 
 The page uses Stet's look, icons, dialogs, toasts, tooltips and shortcuts. It leaves out
 extra/data_table: the crayfish are cards with live portraits, which mustn't be sorted out from under
