@@ -1,11 +1,21 @@
 // Steps that the page's tests share.
+import json
 import test_tabs { BrowserTab, TestColor, css, open_tab, wait }
+import ./rules/game { Game }
 
 // A frame comes every half second, so that a test can play for minutes.
 pub fn open_tank() -> BrowserTab {
   tab = open_tab("/")
   tab.set_frame_rate(2)
   wait(1s)
+  tab
+}
+
+// Opens the page on a saved game, which is paused.
+pub fn open_game(game: Game) -> BrowserTab {
+  tab = open_tank()
+  tab.store(:local, "game", json.encode(game), is_heard: false)
+  tab.reload()
   tab
 }
 

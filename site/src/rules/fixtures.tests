@@ -26,3 +26,8 @@ pub fn game_of(tank: Tank, chapter: Chapter = :lodgers) -> Game {
   saved = json.encode(SavedGame { chapter, aquarium: Aquarium(tank, 0) })
   json.try_decode<Game>(saved) else panic("no game can have this tank")
 }
+
+// Lets the tank's clock run on to this second.
+pub fn run_to(edit game: Game, second: Int) {
+  while game.aquarium.tank.ticks < 10 * second { _ = game.tick() }
+}
