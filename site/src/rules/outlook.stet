@@ -35,6 +35,16 @@ pub fn outlook_of(tank: Tank, who: Size) -> Outlook {
   if home_shelter(tank, who) == :roomy { :safe(cave) } else { :too_tight(cave) }
 }
 
+// One whose card says "Room to molt" sheds in the cave that the card names, and stays inside it.
+pub spec fn keeps_its_promise(was: Tank, now: Tank) -> Bool {
+  now.crayfish.size == was.crayfish.size and every who, one in was.crayfish {
+    has_shed = now.crayfish[who].body.size != one.body.size
+    if has_shed and outlook_of(was, who) is :safe(cave) {
+      one.inside == cave and now.crayfish[who].inside == cave
+    }
+  }
+}
+
 pub fn home_shelter(tank: Tank, who: Size) -> Shelter {
   one = tank.crayfish[who]
   tank.caves[one.home else return :open].shelter_for(one.body.size)

@@ -1,5 +1,9 @@
+import random
 import ./body { Body, Fullness }
-import ./fixtures { tank_of }
+import ./cave { Cave, Den }
+import ./fixtures { game_of, tank_of }
+import ./floor
+import ./game { Game }
 import ./pecking
 
 test "each crayfish's outlook follows from the cave that it gets" {
@@ -33,4 +37,53 @@ test "the time until a molt is the time that it takes" (fullness: Fullness, meal
   }
 
   expect ticks == promised
+}
+
+// Up to five crayfish, some of them grown and the rest near a molt, in and out of any of the caves.
+fn draw_crowd(edit dice: random.Rng) -> Game {
+  bodies = List.filled_by(1 + dice.below(5), _ => Body(1 + dice.below(5), 1300 + dice.below(701)))
+  dens = List.filled_by(1 + dice.below(3), _ => Den.all[dice.below(5)])
+  var tank = tank_of(bodies, dens, water: dice.below(200))
+  for who in 0..bodies.size { _ = tank.enter(who, dice.below(dens.size)) }
+  game_of(tank)
+}
+
+fn meddle(edit game: Game, edit dice: random.Rng) {
+  (crayfish, caves) = (game.aquarium.tank.crayfish.size, game.aquarium.tank.caves.size)
+  _ = game.make(match dice.below(5) {
+    0 => :feed(dice.below(crayfish))
+    1 => :drop_pellet(floor.nearest_spot(dice.below(1200), dice.below(200)))
+    2 => :add_cuttlebone
+    3 => :swap_cave(dice.below(caves), Den.all[dice.below(7)])
+    else => :slide_cave(dice.below(caves), dice.below(1200))
+  })
+}
+
+// The cave that a crayfish has been promised, if it's full enough and has its minerals.
+fn cave_to_shed_in(tank: Tank, who: Size) -> Cave? {
+  of = tank.crayfish[who].body
+  :safe(cave) = outlook_of(tank, who) else return none
+  if of.fullness >= 1600 and of.stored >= 10 * (of.size + 1) { tank.caves[cave] } else { none }
+}
+
+// The longest walk takes 13 seconds, and a mouthful takes two.
+test "whoever has room to molt sheds in that cave, within 15 seconds of being ready" (seed: u32) {
+  var dice = random.new(seed)
+  var game = draw_crowd(edit dice)
+  var ticks_waited = List.filled(5, 0)
+  for _ in 0..600 {
+    before_move = copy game.aquarium.tank
+    if dice.chance(0.02) { meddle(edit game, edit dice) }
+    was = copy game.aquarium.tank
+    _ = game.tick()
+    for who, one in game.aquarium.tank.crayfish {
+      has_shed = one.body.size != was.crayfish[who].body.size
+      if has_shed and outlook_of(was, who) is :safe(cave) { expect one.inside == cave }
+
+      goal = cave_to_shed_in(game.aquarium.tank, who)
+      is_still_waiting = goal is not none and goal == cave_to_shed_in(before_move, who)
+      ticks_waited[who] = if is_still_waiting { ticks_waited[who] + 1 } else { 0 }
+      expect ticks_waited[who] <= 150
+    }
+  }
 }
