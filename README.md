@@ -17,15 +17,10 @@ experimental, and this one has been tried only in Chromium.
 
 The brief is silent on these, and each can cost a keeper something.
 
-1. **Should a crayfish that's nearly ready to shed stay in a safe cave?** "Room to molt" says that
-   it has a roomy home, and not that it will be inside in time. One at 100% that's waiting for
-   minerals walks out when its home changes, and can shed on the way. A press on another cave can do
-   that, even if the two caves end up alike. Two meals at 69%, far from home, can end the same way.
-   The alternative is that it stays put, or holds off its molt until it's home.
-2. **Does a tank finish when everyone is grown, or when the last shell has gone?** It waits for the
+1. **Does a tank finish when everyone is grown, or when the last shell has gone?** It waits for the
    shell, so that the keeper can take it. That can be the next day, which "All grown, on day 6" and
    the star for time both go by. The alternative is to count the day on which the last one hardened.
-3. **Should a finished cabinet be kept?** Starting any tank discards it without asking, and only
+2. **Should a finished cabinet be kept?** Starting any tank discards it without asking, and only
    the stars remain. Moves that were made before Begin go without asking too. The alternative is to
    ask first, or to keep a cabinet for each tank.
 
@@ -37,7 +32,8 @@ The brief is silent on these, and each can cost a keeper something.
 - **Change a cave's doorway** with − and +, and drag a cave to move it. A crayfish needs a doorway
   at least one size up to molt safely. The strongest chooses first, so a narrow doorway is how you
   save a cave for somebody small. Where there are several caves, each row says left, middle or
-  right.
+  right. One whose home has room to grow sheds only there, and its card reads "going home to shed"
+  while only the walk holds it back. If it loses that home or that room, it stops holding off.
 - **Add cuttlebone** when the water runs short of minerals.
 - **Keep a shed shell** for the cabinet, or leave it to be eaten and get its minerals back.
 
@@ -91,8 +87,12 @@ laws.stet and steps.stet are the places to start.
   with a claw still missing.
 - **A crayfish chooses when to shed.** At every tick, each one sheds if and only if it's hard, has
   growing left to do, has stored the minerals for its next shell, and is full enough for its
-  shelter: 80% in a cave with room to grow, 90% in one that just fits, and 100% in the open. No move
-  makes one shed. How fast it takes up minerals is only tested.
+  shelter: 80% in a cave with room to grow, 90% in one that just fits, and 100% in the open. The one
+  exception is that it holds off, however full, while it's away from a home with room to grow. No
+  move makes one shed. How fast it takes up minerals is only tested.
+- **"Room to molt" is a promise.** A crayfish whose card says so sheds nowhere but in that cave. It's
+  only tested that it's never stuck on its way there, and gets in within 15 seconds of being ready
+  if its cave stays as it is.
 - **A shell on display returns no minerals.** Taking it leaves the water, the crayfish and the stock
   of cuttlebone as they were, and it never comes off display. The minerals in the tank always equal
   those that were put in, less those on display, and more come in only by using up a cuttlebone. An

@@ -1,8 +1,11 @@
 // A crayfish that has room to molt sheds at home.
 import test_tabs { BrowserTab, css, wait }
 import ./playing { card, open_game }
-import ./rules/fixtures { run_to }
+import ./rules/body { Body }
+import ./rules/cave { Den }
+import ./rules/fixtures { game_of, run_to, tank_of }
 import ./rules/game { Game }
+import ./words
 
 with test_tabs
 
@@ -51,4 +54,19 @@ test "two full crayfish that trade caves both get there before they shed" {
   wait(5s)
   expect card(tab, "Chalk")[..2] == ["Size 4", "Soft, and safe in the coconut"]
   expect card(tab, "Inky")[..2] == ["Size 3", "Soft, and safe in the teacup"]
+}
+
+// The crayfish is in the open, and takes up one of its 30 minerals at each tick.
+test "a card says that it's going home only when nothing else holds the molt back" {
+  (fullness, den, water, ticks, line): (Int, Den, Size, Int, Text) = each(
+    (1570, :teacup, 30, 30, "80% full · going home to shed"),
+    (1569, :teacup, 30, 30, "79% full · sheds in 1 s"),
+    (2000, :teacup, 30, 29, "100% full · about to shed"),
+    (2000, :teacup, 29, 30, "100% full · short of minerals"),
+    (1800, :pipe, 30, 30, "91% full · about to shed"),
+  )
+
+  var tank = game_of(tank_of([Body(2, fullness)], [den], water: water)).aquarium.tank
+  for _ in 0..ticks { tank.nourish(0) }
+  expect words.progress(tank, 0) == line
 }

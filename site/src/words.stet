@@ -47,6 +47,8 @@ pub fn progress(tank: Tank, who: Size) -> Text {
     "short of minerals"
   } else if ticks > 0 {
     "sheds in {seconds(ticks)}"
+  } else if outlook.is_going_home_to_shed(tank, who) {
+    "going home to shed"
   } else {
     "about to shed"
   }

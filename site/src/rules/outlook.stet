@@ -69,6 +69,11 @@ pub fn ticks_until_molt(tank: Tank, who: Size) -> Int {
   tank.crayfish[who].body.ticks_until_filled_to(home_shelter(tank, who).sheds_at)
 }
 
+// It would shed now if it were home.
+pub fn is_going_home_to_shed(tank: Tank, who: Size) -> Bool {
+  tank.holds_off(who) and tank.crayfish[who].body.chooses_to_shed(:roomy)
+}
+
 // How many more minerals the crayfish that are storing them want than there are in the water.
 pub fn mineral_shortfall(tank: Tank) -> Int {
   wanted = tank.crayfish

@@ -51,8 +51,8 @@ test "a keeper who widens the doorway in time saves the claw" {
 test "a soft crayfish crawls past a cave that's too narrow or taken, to one that will do" {
   var tank = tank_of([Body(2, 2000), Body(4, 1400)], [:pipe, :flowerpot, :teacup])
   expect tank.enter(1, 1)
+  while not tank.shed_if_ready(0) { tank.nourish(0) }
   var aquarium = Aquarium(tank, 0)
-  while not aquarium.tank.shed_if_ready(0) { aquarium.tank.nourish(0) }
   _ = run(edit aquarium, 40)
   expect instinct.urge_of(aquarium, 0) == :hide(2)
 }
@@ -123,4 +123,17 @@ test "a cuttlebone comes each morning, and can be used once" {
   expect run(edit aquarium, 300) == [:morning]
   expect aquarium.add_cuttlebone() and not aquarium.add_cuttlebone()
   expect aquarium.tank.water == 530
+}
+
+test "a ready crayfish waits at its door for an adult that's being fed inside, and then sheds" {
+  var tank = tank_of([Body(1, 2000), Body(5, 0)], [:flowerpot])
+  expect tank.enter(1, 0)
+  var aquarium = Aquarium(tank, 0)
+  for _ in 0..2 {
+    expect aquarium.tank.feed(1)
+    expect run(edit aquarium, 18).is_empty()
+  }
+
+  expect aquarium.tank.crayfish[0].body.has_minerals() and aquarium.tank.occupant(0) == 1
+  expect run(edit aquarium, 4) == [:molted(0, 2, :roomy)]
 }

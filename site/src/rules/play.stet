@@ -14,7 +14,9 @@ pub type Play { pub readonly game: Game, pub readonly adviser: Adviser = Adviser
   // This binds all the code below too, so none of it can start the tank over or turn it back.
   claim every method { is_one_step(old @game, @game) }
   claim every method { is_stocked_by_cuttlebone(old @game.aquarium, @game.aquarium) }
-  claim every method { outlook.keeps_its_promise(old @game.aquarium.tank, @game.aquarium.tank) }
+  claim every method {
+    outlook.keeps_its_promise(old @game.aquarium.tank, @game.aquarium.tank)
+  }
 
 spec fn is_one_step(was: Game, now: Game) -> Bool {
   (before, after) = (was.aquarium.tank, now.aquarium.tank)

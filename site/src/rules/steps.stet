@@ -62,14 +62,21 @@ pub spec fn only_moved_or_ate(was: Crayfish, now: Crayfish) -> Bool {
     and (if was.is_hiding() { now.inside == was.inside })
 }
 
-// A crayfish sheds if and only if it chooses to, in the shelter that it had as the tick began.
+// A crayfish sheds if and only if it chooses to, in the shelter that it had as the tick began, and
+// isn't then away from a home with room to grow.
 pub spec fn had_its_turn(was: Crayfish, now: Crayfish, caves: [Cave]) -> Bool {
   shelter = shelter_among(caves, was)
+  is_away = is_away_from_roomy_home(caves, was)
   if now.body.size == was.body.size {
-    kept_its_shell(was, now) and not now.body.chooses_to_shed(shelter)
+    kept_its_shell(was, now) and (is_away or not now.body.chooses_to_shed(shelter))
   } else {
-    shed_by_choice(was, now, shelter)
+    shed_by_choice(was, now, shelter) and not is_away
   }
+}
+
+spec fn is_away_from_roomy_home(caves: [Cave], one: Crayfish) -> Bool {
+  home = one.home else return false
+  home < caves.size and caves[home].den.doorway > one.body.size and one.inside != home
 }
 
 pub spec fn shelter_among(caves: [Cave], one: Crayfish) -> Shelter {

@@ -66,6 +66,15 @@ pub fn Tank.shelter_of(self, who: Size) -> Shelter {
   @caves[cave].shelter_for(@crayfish[who].body.size)
 }
 
+// A crayfish whose home has room to grow holds off its molt anywhere else, even in another cave.
+pub fn Tank.holds_off(self, who: Size) -> Bool {
+  require who < @crayfish.size
+
+  one = @crayfish[who]
+  home = one.home else return false
+  one.inside != home and @caves[home].shelter_for(one.body.size) == :roomy
+}
+
 // Returns false if the crayfish has no appetite.
 pub fn Tank.feed(edit self, who: Size) -> Bool {
   if not @crayfish[who].body.has_appetite() { return false }
@@ -160,7 +169,7 @@ pub fn Tank.count_tick(edit self) { @ticks += 1 }
 pub fn Tank.shed_if_ready(edit self, who: Size) -> Bool {
   require who < @crayfish.size
   spec was = old @crayfish[who]
-  claim result == was.body.chooses_to_shed(old @shelter_of(who))
+  claim result == (was.body.chooses_to_shed(old @shelter_of(who)) and not old @holds_off(who))
   claim if result {
     body.has_molted(was.body, @crayfish[who].body)
   } else {
@@ -182,6 +191,7 @@ pub fn Tank.shed_if_ready(edit self, who: Size) -> Bool {
     (@crayfish[who].inside == cave) == (@crayfish[who].body.size <= @caves[cave].den.doorway)
   }
 
+  if @holds_off(who) { return false }
   shelter = @shelter_of(who)
   edit one = @crayfish[who]
   if not one.body.chooses_to_shed(shelter) { return false }

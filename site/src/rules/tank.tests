@@ -89,3 +89,17 @@ test "a claw is lost to each of two molts, and each shell has the claws that its
     == [(2, 3, 3), (3, 0, 3), (4, 1, 0)]
   expect (tank.crayfish[0].body.left_claw, tank.crayfish[0].body.right_claw) == (2, 1)
 }
+
+test "a crayfish with a roomy home sheds in no other cave, until that home is lost or narrowed" {
+  var tank = small_tank()
+  expect tank.replace_cave(0, Cave { den: :teacup, x: 300 }) and tank.enter(0, 1)
+  tank.set_homes([0, none])
+  expect wait_for_molt(edit tank) is none and tank.crayfish[0].body.fullness == 2000
+  if each(true, false) {
+    tank.set_homes([none, none])
+  } else {
+    expect tank.replace_cave(0, Cave { den: :pipe, x: 300 })
+  }
+
+  expect tank.shed_if_ready(0) and tank.crayfish[0].inside == 1
+}

@@ -17,7 +17,7 @@ pub view Help() {
         "A crayfish fills its shell slowly by grazing, and a meal adds {percent_of(body.meal)}%. Click one to feed it, or click the gravel to drop a pellet for whoever gets there first. At {percent_of(body.restless_fullness)}% it stops eating and heads for home."
       </Topic>
       <Topic title="Shedding">
-        "It sheds at {percent_of(Shelter.roomy.sheds_at)}% in a cave with room to grow, at {percent_of(Shelter.tight.sheds_at)}% in one that only just fits, and at {percent_of(Shelter.open.sheds_at)}% anywhere. It's then a size bigger, and soft for {seconds(body.ticks_soft)}."
+        "It sheds at {percent_of(Shelter.roomy.sheds_at)}% in a cave with room to grow, at {percent_of(Shelter.tight.sheds_at)}% in one that only just fits, and at {percent_of(Shelter.open.sheds_at)}% anywhere. It's then a size bigger, and soft for {seconds(body.ticks_soft)}. But one whose home has room to grow sheds only there, and holds off until it's inside, however full it is. If it loses that home or that room, it stops holding off at once."
       </Topic>
       <Topic title="Caves">
         "The number on a cave is the largest size that fits. The strongest crayfish chooses first, and takes the snuggest cave with room to grow, so a narrow doorway is how you save one for somebody small. Adults need none. Drag a cave to move it."
