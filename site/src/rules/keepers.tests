@@ -1,6 +1,7 @@
 // Keepers who play a chapter by themselves, with only the moves that a person has.
 import ./cave { Den }
 import ./chapter { Chapter }
+import ./fixtures { run_to }
 import ./game { Game }
 import ./tank { Tank }
 
@@ -16,6 +17,22 @@ pub fn play(chapter: Chapter, keeper: Keeper) -> Game {
     for _ in 0..20 { _ = game.tick() }
   }
 
+  game
+}
+
+// Two Lodgers at 145 seconds, which is late on its last day. Pip hardens a second later, and if its
+// shell isn't kept, that's eaten at 152. Bruno's shell has been kept or eaten already.
+pub fn nearly_raise_the_lodgers(keeps_shell: Bool) -> Game {
+  var game = Game(:lodgers)
+  for which in 0..2 {
+    expect game.make(:swap_cave(which, :flowerpot))
+    expect game.make(:add_cuttlebone) and game.make(:feed(which))
+  }
+
+  run_to(edit game, 115)
+  expect game.make(:feed(0)) and game.make(:feed(0))
+  if keeps_shell { expect game.make(:display_shell(1)) }
+  run_to(edit game, 145)
   game
 }
 
