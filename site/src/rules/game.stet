@@ -77,10 +77,22 @@ pub fn Game.stars(self) -> List<Star> {
   if @finished_on is none { [] } else { Star.all.filter(star => @meets(star)) }
 }
 
+spec fn is_everyone_grown(tank: Tank) -> Bool {
+  every one in tank.crayfish { not one.body.is_growing() and one.body.soft_ticks == 0 }
+}
+
+// The calendar follows the clock up to the tick that leaves everyone grown and hard, and no later
+// step moves it, whatever becomes of the shells. The diary goes by it.
+pub spec fn keeps_the_calendar(was: Game, now: Game) -> Bool {
+  has_stopped = was.finished_on is not none or is_everyone_grown(was.aquarium.tank)
+  today = if has_stopped { was.day() } else { now.aquarium.tank.ticks / 300 + 1 }
+  now.day() == today and every i in was.diary.size..now.diary.size { now.diary[i].day == today }
+}
+
 // The game ends at the first tick that finds everyone grown and hard, and no shell lying about.
 pub spec fn ends_when_due(was: Game, now: Game) -> Bool {
   tank = now.aquarium.tank
-  is_over = (every one in tank.crayfish { not one.body.is_growing() and one.body.soft_ticks == 0 })
+  is_over = is_everyone_grown(tank)
     and every shell in tank.shells { shell.fate is :eaten | :displayed }
 
   if was.finished_on is none and is_over {
@@ -92,6 +104,7 @@ pub spec fn ends_when_due(was: Game, now: Game) -> Bool {
 
 pub fn Game.tick(edit self) -> List<Event> {
   claim steps.is_a_tick(old @aquarium.tank, @aquarium.tank) and ends_when_due(old self, self)
+  claim keeps_the_calendar(old self, self)
 
   events = passing_time.tick(edit @aquarium)
   for event in events { @note(event) }
@@ -179,7 +192,7 @@ pub fn Game.make(edit self, move: Move) -> Bool {
     one_outcome.has_same_dens(old @aquarium.tank, @aquarium.tank)
   }
 
-  claim steps.is_a_move(old @aquarium.tank, @aquarium.tank)
+  claim steps.is_a_move(old @aquarium.tank, @aquarium.tank) and keeps_the_calendar(old self, self)
   claim @aquarium.tank.supplied
     == old @aquarium.tank.supplied + (if result and move == :add_cuttlebone { 30 } else { 0 })
 

@@ -13,6 +13,7 @@ pub type Play { pub readonly game: Game, pub readonly adviser: Adviser = Adviser
   claim @adviser.is_sound(@game.aquarium.tank)
   // This binds all the code below too, so none of it can start the tank over or turn it back.
   claim every method { is_one_step(old @game, @game) }
+  claim every method { game.keeps_the_calendar(old @game, @game) }
   claim every method { is_stocked_by_cuttlebone(old @game.aquarium, @game.aquarium) }
   claim every method {
     outlook.keeps_its_promise(old @game.aquarium.tank, @game.aquarium.tank)
