@@ -17,10 +17,7 @@ experimental, and this one has been tried only in Chromium.
 
 The brief is silent on these, and each can cost a keeper something.
 
-1. **Does a tank finish when everyone is grown, or when the last shell has gone?** It waits for the
-   shell, so that the keeper can take it. That can be the next day, which "All grown, on day 6" and
-   the star for time both go by. The alternative is to count the day on which the last one hardened.
-2. **Should a finished cabinet be kept?** Starting any tank discards it without asking, and only
+1. **Should a finished cabinet be kept?** Starting any tank discards it without asking, and only
    the stars remain. Moves that were made before Begin go without asking too. The alternative is to
    ask first, or to keep a cabinet for each tank.
 
@@ -112,7 +109,11 @@ laws.stet and steps.stet are the places to start.
   A cave slides as near as there's space for, and never touches or passes another. A move changes no
   body, cave or shell but the one that it names.
 - **A tank finishes** at the first tick that finds everyone grown and hard, and no shell lying
-  about. The day of finishing is that tick's, and never changes. The stars are only tested.
+  about. The stars are only tested.
+- **The day of finishing is the day on which the last crayfish became grown and hard.** The calendar
+  follows the clock up to that tick, and no later step moves it, however long a shell lies about.
+  New entries in the diary go by it. It's only tested that a game which an earlier version saved
+  during that wait gets the right day.
 - **The diary only grows,** and names only crayfish and shells that exist. A tick reports anyone who
   comes to the top of the pecking order. That the diary tells what really happened is only tested.
 
@@ -175,6 +176,8 @@ tested only at a few pixels, and no test listens to the sound.
 - A cave can't be swapped or moved while someone soft is inside. Doing so turns out anyone hard.
 - A pellet that nobody eats is gone after 20 seconds, and only six can lie about at once.
 - A shed shell is spared for 25 seconds, and is then food. If no crayfish eats it, the snails do.
+- The result waits for the last shell, and one that's kept during the wait counts for its star. A
+  game that an earlier version finished keeps the day that it has.
 - Nobody dies, and a cuttlebone comes each morning, so no tank runs out of minerals for good.
 - The clock stops while the tab is hidden or a dialog is open. With two tabs, the one that was used
   last has the game.

@@ -9,6 +9,9 @@ with test_tabs
 // and Bruno's is still lying there.
 const waiting_game: [u8] = embed "golden/lodgers_waiting.json"
 
+// And this one had finished on day 6, with one shell kept, though both were grown on day 5.
+pub const finished_game: [u8] = embed "golden/lodgers_finished.json"
+
 fn verdicts(tab: BrowserTab) -> List<Text> { tab.texts(css(".notice .sr-only")) }
 fn latest_entry(tab: BrowserTab) -> List<Text> { tab.texts(css(".diary li :is(small, span)"))[..2] }
 
@@ -48,4 +51,14 @@ test "a game that an earlier version saved during the wait gets the right day" {
   tab.click("Play")
   wait(1s)
   expect tab.is_visible("All grown, on day 5") and verdicts(tab) == ["Won:", "Won:", "Won:"]
+}
+
+test "a game that an earlier version finished keeps its day" {
+  tab = open_tank()
+  tab.store(:local, "game", finished_game.utf8_lossy(), is_heard: false)
+  tab.reload()
+  tab.click("Play")
+  wait(2s)
+  expect tab.is_visible("All grown, on day 6") and verdicts(tab) == ["Won:", "Missed:", "Missed:"]
+  expect goals(tab)[2] == "Day 6, 1 over" and latest_entry(tab)[0] == "Day 6"
 }

@@ -53,8 +53,25 @@ pub Game is Json
 
 pub fn Game.new(chapter: Chapter) -> Game { Game { chapter, aquarium: chapter.aquarium() } }
 
-// The crayfish carry on once the game is over, but the calendar stops.
-pub fn Game.day(self) -> Int { @finished_on else day_at(@aquarium.tank.ticks) }
+// The crayfish carry on once they're all grown, but the calendar stops on the day that the last one
+// grew up. If none ever did, they were grown from the start.
+pub fn Game.day(self) -> Int {
+  claim if @finished_on is some(day) { result == day }
+
+  if not @has_calendar_stopped() { return day_at(@aquarium.tank.ticks) }
+  @finished_on else @last_grew_up_on() else 1
+}
+
+fn Game.last_grew_up_on(self) -> Int? {
+  @diary.last_where(entry => entry.event is :grew_up(_))?.day
+}
+
+fn Game.has_calendar_stopped(self) -> Bool { @finished_on is not none or @is_all_grown() }
+fn Game.is_all_grown(self) -> Bool { @aquarium.tank.crayfish.all(one => one.body.is_grown()) }
+
+// An earlier version's calendar ran on while it waited for the last shell, so a diary that it saved
+// then can have later dates.
+pub fn Game.date_of(self, entry: DiaryEntry) -> Int { min(entry.day, @day()) }
 
 pub fn Game.claws_lost(self) -> Int { @diary.count(entry => entry.event is :pinched(_, _)) }
 
@@ -96,7 +113,7 @@ pub spec fn ends_when_due(was: Game, now: Game) -> Bool {
     and every shell in tank.shells { shell.fate is :eaten | :displayed }
 
   if was.finished_on is none and is_over {
-    now.finished_on == tank.ticks / 300 + 1
+    now.finished_on == now.day()
   } else {
     now.finished_on == was.finished_on
   }
@@ -106,8 +123,16 @@ pub fn Game.tick(edit self) -> List<Event> {
   claim steps.is_a_tick(old @aquarium.tank, @aquarium.tank) and ends_when_due(old self, self)
   claim keeps_the_calendar(old self, self)
 
+  today = if @has_calendar_stopped() { @day() } else { day_at(@aquarium.tank.ticks + 1) }
   events = passing_time.tick(edit @aquarium)
-  for event in events { @note(event) }
+  for i, event in events {
+    invariant @last_grew_up_on()
+      == if events[..i].any(it => it is :grew_up(_)) { some(today) } else { old @last_grew_up_on() }
+    invariant every at in old @diary.size..@diary.size { @diary[at].day == today }
+
+    @note(event, today)
+  }
+
   if @finished_on is none and @is_all_done() { @finished_on = @day() }
   events
 }
@@ -209,18 +234,17 @@ pub fn Game.make(edit self, move: Move) -> Bool {
 
 fn Game.display_shell(edit self, which: Size) -> Bool {
   if not @aquarium.tank.settle_shell(which, :displayed) { return false }
-  @note(:shell_displayed(which))
+  @note(:shell_displayed(which), @day())
   true
 }
 
 // The game waits for the last shell, so that the keeper has the chance to take it.
 fn Game.is_all_done(self) -> Bool {
-  tank = @aquarium.tank
-  @adults() == tank.crayfish.size and not tank.shells.any(shell => shell.is_lying())
+  @is_all_grown() and not @aquarium.tank.shells.any(shell => shell.is_lying())
 }
 
-fn Game.note(edit self, event: Event) {
+fn Game.note(edit self, event: Event, day: Int) {
   proved require event.is_about(@aquarium.tank)
 
-  if event is not :morning | :ate(_) { @diary.push(DiaryEntry { day: @day(), event }) }
+  if event is not :morning | :ate(_) { @diary.push(DiaryEntry { day, event }) }
 }

@@ -103,3 +103,20 @@ test "whatever the keeper does, the diary explains every size and claw" (
     for i in 1..tank.caves.size { expect tank.caves[i].x - tank.caves[i - 1].x >= 230 }
   }
 }
+
+// The second one hardens at the given tick, and its shell lies about for a while after.
+test "the day of finishing is that of the tick at which the last one hardens" {
+  (hardens_at, day) = each((599, 2), (600, 3))
+  ticks_lying = each(0, 1, 400)
+  var game = game_of(tank_of([Body(4, 1600), Body(4, 1800 - hardens_at)], [:flowerpot, :log]))
+  for _ in 0..hardens_at {
+    expect game.adults() < 2
+    _ = game.tick()
+  }
+
+  expect game.adults() == 2 and game.day() == day and game.finished_on is none
+  for _ in 0..ticks_lying { _ = game.tick() }
+  for which in 0..2 { _ = game.make(:display_shell(which)) }
+  _ = game.tick()
+  expect game.finished_on == day and game.diary.all(entry => entry.day <= day)
+}

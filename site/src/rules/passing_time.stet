@@ -34,11 +34,27 @@ spec fn is_same_moment(was: Tank, now: Tank) -> Bool {
     and steps.shells_wait_for_keeper(was, now)
 }
 
+spec fn grew_up(was: Tank, now: Tank, who: Size) -> Bool {
+  who < min(was.crayfish.size, now.crayfish.size)
+    and not was.crayfish[who].body.is_grown()
+    and now.crayfish[who].body.is_grown()
+}
+
+// The new events say that a crayfish grew up if and only if it did.
+spec fn tells_who_grew_up(earlier: [Event], events: [Event], was: Tank, now: Tank) -> Bool {
+  every who: Size {
+    events.has(:grew_up(who)) == (earlier.has(:grew_up(who)) or grew_up(was, now, who))
+  }
+}
+
 pub fn tick(edit aquarium: Aquarium) -> List<Event> {
   claim steps.is_a_tick(old aquarium.tank, aquarium.tank)
   claim are_about(result, aquarium.tank) and pecking.is_fairly_housed(aquarium.tank)
   claim aquarium.cuttlebones
     == old aquarium.cuttlebones + (if aquarium.tank.ticks % 300 == 0 { 1 } else { 0 })
+
+  // The day of finishing rests on this.
+  claim tells_who_grew_up([], result, old aquarium.tank, aquarium.tank)
 
   // Nobody comes to the top of the pecking order unannounced.
   claim every who: Size {
@@ -76,6 +92,7 @@ fn age_shells(edit tank: Tank, edit events: List<Event>) {
   proved require are_about(events, tank)
   claim are_about(events, tank) and is_same_moment(old tank, tank)
   claim tank.crayfish == old tank.crayfish and tank.shells.size == old tank.shells.size
+  claim tells_who_grew_up(old events, events, old tank, tank)
 
   for which in 0..tank.shells.size {
     waited = tank.ticks - tank.shells[which].since
@@ -94,11 +111,13 @@ fn take_turns(edit aquarium: Aquarium, edit events: List<Event>) {
   spec before = old aquarium.tank
   claim are_about(events, aquarium.tank) and is_same_moment(before, aquarium.tank)
   claim steps.new_shells_are_casts(before, aquarium.tank)
+  claim tells_who_grew_up(old events, events, before, aquarium.tank)
   claim every who, was in before.crayfish {
     steps.had_its_turn(was, aquarium.tank.crayfish[who], before.caves)
   }
 
   for who in 0..aquarium.tank.crayfish.size {
+    invariant tells_who_grew_up(old events, events, before, aquarium.tank)
     invariant every other, was in before.crayfish {
       now = aquarium.tank.crayfish[other]
       if other < who {
@@ -117,6 +136,7 @@ fn live_inwardly(edit tank: Tank, who: Size, edit events: List<Event>) {
   proved require are_about(events, tank)
   claim are_about(events, tank) and is_same_moment(old tank, tank)
   claim steps.had_its_turn(old tank.crayfish[who], tank.crayfish[who], tank.caves)
+  claim tells_who_grew_up(old events, events, old tank, tank)
   claim every other, was in old tank.crayfish { other == who or tank.crayfish[other] == was }
   claim every which in old tank.shells.size..tank.shells.size {
     old tank.crayfish[who].body.soft_ticks == 0
@@ -149,6 +169,7 @@ fn follow(edit aquarium: Aquarium, who: Size, urge: Urge, edit events: List<Even
   spec before = old aquarium.tank
   claim are_about(events, aquarium.tank) and is_same_moment(before, aquarium.tank)
   claim aquarium.tank.shells.size == before.shells.size
+  claim tells_who_grew_up(old events, events, before, aquarium.tank)
   claim if urge == :stay { aquarium.tank.crayfish == before.crayfish }
   claim every other, was in before.crayfish {
     now = aquarium.tank.crayfish[other]
@@ -206,6 +227,7 @@ fn settle_homes(edit tank: Tank, edit events: List<Event>) {
   proved require are_about(events, tank)
   claim are_about(events, tank) and pecking.is_fairly_housed(tank)
   claim pecking.only_homes_changed(old tank, tank)
+  claim tells_who_grew_up(old events, events, old tank, tank)
 
   old_homes = tank.crayfish.map(one => one.home)
   pecking.choose_homes(edit tank)

@@ -13,7 +13,7 @@ pub view Diary() {
       for i in reverse 0..entries.size {
         entry = entries[i]
         <li class.danger={entry.event is :pinched(_, _)}>
-          <small>"Day {entry.day}"</small>
+          <small>"Day {game.date_of(entry)}"</small>
           <span>{words.account_of(entry.event, game.aquarium.tank)}</span>
         </li>
       }
