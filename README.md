@@ -13,14 +13,6 @@ experimental, and this one has been tried only in Chromium.
     stet prove
     stet release        # writes the site to site/dist
 
-## Questions for the owner
-
-The brief is silent on these, and each can cost a keeper something.
-
-1. **Should a finished cabinet be kept?** Starting any tank discards it without asking, and only
-   the stars remain. Moves that were made before Begin go without asking too. The alternative is to
-   ask first, or to keep a cabinet for each tank.
-
 ## How to play
 
 - **Feed** a crayfish by clicking it, or click the gravel to drop a pellet for whoever is quickest.
@@ -36,6 +28,16 @@ The brief is silent on these, and each can cost a keeper something.
 
 The line under the tank says what most needs doing, and `?` shows the rules and the keys. You can
 make moves while it's paused. The game and your stars are saved in the browser.
+
+## Kept cabinets
+
+- When a tank finishes, its cabinet is kept in the browser, with that try's day and stars. So is that
+  of a finished game that an earlier version saved.
+- Each tank keeps one. A later try replaces it if it wins at least as many stars as the try that's
+  kept, which may be fewer than the list shows for that tank. An unfinished try never does.
+- In the list of tanks, **Cabinet** shows it as it was at the finish. Looking starts no tank, and
+  changes nothing in the game in play.
+- One that can't be read is set aside, and costs no stars, no game and no other tank's cabinet.
 
 ## The advice on doorways
 
@@ -181,8 +183,11 @@ tested only at a few pixels, and no test listens to the sound.
 - Nobody dies, and a cuttlebone comes each morning, so no tank runs out of minerals for good.
 - The clock stops while the tab is hidden or a dialog is open. With two tabs, the one that was used
   last has the game.
-- If the browser has no room to save, the page says so and plays on. The stars and the choice of
-  sound are then saved along with the game, at the next move or second of play that finds room.
+- If the browser has no room to save, the page says so and plays on. The stars, the cabinets and
+  the choice of sound are then saved along with the game, at the next move or second of play that
+  finds room.
+- Starting a tank asks first only if the game in play has begun and is unfinished, so moves that were
+  made before Begin go without asking.
 
 ## The code
 
