@@ -1,11 +1,29 @@
 // A crayfish's life as its shelf in the cabinet tells it, with one place for each size.
-import ./body
-import ./crayfish { Shell }
+import ./body { Claw, ShellSize }
+import ./crayfish { Morph, Shell }
 import ./tank { Tank }
 
 pub type Relic = kept(Shell) | eaten | in_the_tank | still_worn | to_come
 
-pub data Stage { key size: Int, relic: Relic }
+pub data Stage { size: ShellSize, relic: Relic }
+
+// The claws are those of the shell that's still worn.
+pub data Shelf { name: Text, morph: Morph, left_claw: Claw, right_claw: Claw, stages: List<Stage> }
+
+pub fn shelves_of(tank: Tank) -> List<Shelf> {
+  claim never panics
+
+  List.filled_by(tank.crayfish.size, who => {
+    one = tank.crayfish[who]
+    Shelf {
+      name: one.name,
+      morph: one.morph,
+      left_claw: one.body.left_claw,
+      right_claw: one.body.right_claw,
+      stages: life_of(tank, who),
+    }
+  })
+}
 
 pub fn life_of(tank: Tank, who: Size) -> List<Stage> {
   require who < tank.crayfish.size

@@ -4,24 +4,27 @@ import ../art/look { Look }
 import ../art/portrait
 import ../rules/aquarium { day_at }
 import ../rules/body
-import ../rules/crayfish { Crayfish }
-import ../rules/life { Relic, Stage }
+import ../rules/life { Relic, Shelf, Stage }
 import ../session
 
 pub view Cabinet() {
   <section class="cabinet" aria-label="Cabinet">
     <h2>"The cabinet"</h2>
-    <div class="shelves">
-      for who, one in session.tank.crayfish key who {
-        <figure class="morph-{one.morph.name}" aria-label="{one.name}'s life">
-          <ol>
-            for stage in life.life_of(session.tank, who) { <Place one={one} stage={stage}/> }
-          </ol>
-          <figcaption>{one.name}</figcaption>
-        </figure>
-      }
-    </div>
+    <Shelves shelves={life.shelves_of(session.tank)}/>
   </section>
+}
+
+pub view Shelves(shelves: [Shelf]) {
+  <div class="shelves">
+    for who, shelf in shelves key who {
+      <figure class="morph-{shelf.morph.name}" aria-label="{shelf.name}'s life">
+        <ol>
+          for i, stage in shelf.stages key i { <Place shelf={shelf} stage={stage}/> }
+        </ol>
+        <figcaption>{shelf.name}</figcaption>
+      </figure>
+    }
+  </div>
 }
 
 table caption(relic: Relic) -> Text {
@@ -33,18 +36,18 @@ table caption(relic: Relic) -> Text {
 }
 
 // A place with nothing to show has the animal's silhouette at that size.
-view Place(one: Crayfish, stage: Stage) {
+view Place(shelf: Shelf, stage: Stage) {
   (across, down) = portrait.specimen_pixels(stage.size)
   whole = Look {
-    morph: one.morph,
+    morph: shelf.morph,
     size: F64(stage.size),
     left_claw: body.whole_claw,
     right_claw: body.whole_claw,
   }
 
   specimen = match stage.relic {
-    :kept(shell) => look.of_shell(one.morph, shell)
-    :still_worn => Look { ..whole, left_claw: one.body.left_claw, right_claw: one.body.right_claw }
+    :kept(shell) => look.of_shell(shelf.morph, shell)
+    :still_worn => Look { ..whole, left_claw: shelf.left_claw, right_claw: shelf.right_claw }
     else => whole
   }
 

@@ -17,10 +17,6 @@
 .notice h2 { margin: 0; color: #f6e9c8; font-size: 1.5rem; }
 .notice p { margin: 0; font-size: 0.92rem; line-height: 1.35; }
 
-ul { display: flex; flex-wrap: wrap; justify-content: center; gap: 8px 26px; margin: 0 0 4px; padding: 0; }
-li { display: grid; justify-items: center; gap: 2px; margin: 0; font-size: 0.88rem; }
-li .star { width: 2.2rem; height: 2.2rem; }
-
 .paused { position: absolute; z-index: 2; top: 14px; left: 14px; background: #08191ed9; }
 
 @media (max-width: 900px) {

@@ -1,8 +1,9 @@
 // The cards that hang in the water before a chapter, after it, and while it's paused.
 import icons { Icon }
 import ../rules/body
-import ../rules/game { Game, Star }
+import ../rules/game { Game }
 import ../session
+import ./stars { Stars }
 
 pub view Notices() {
   if session.game.finished_on is some(day) {
@@ -32,18 +33,7 @@ view Welcome() {
 view Result(game: Game, day: Int) {
   <div class="notice" role="status">
     <h2>"All grown, on day {day}"</h2>
-    <ul>
-      for star in Star.all {
-        is_won = game.meets(star)
-        <li>
-          <Icon name={icons.star} class="star" class.won={is_won}/>
-          <span class="sr-only">
-            if is_won { "Won: " } else { "Missed: " }
-          </span>
-          {condition(game, star)}
-        </li>
-      }
-    </ul>
+    <Stars chapter={game.chapter} won={game.stars()}/>
     <div class="row">
       <button on.click={session.start(game.chapter)}>"Try again"</button>
       if game.chapter.next() is some(next) {
@@ -53,12 +43,4 @@ view Result(game: Game, day: Int) {
       }
     </div>
   </div>
-}
-
-fn condition(game: Game, star: Star) -> Text {
-  match star {
-    :unhurt => "Lose no claws"
-    :punctual => "Finish by day {game.chapter.days}"
-    :collector => "Keep {game.chapter.shells} shells"
-  }
 }
