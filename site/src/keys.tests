@@ -1,6 +1,6 @@
 import json
 import test_tabs { BrowserTab, css, wait }
-import ./playing { card, open_tank }
+import ./playing { card, open_tank, tab_to_and_press }
 import ./rules/body { Body }
 import ./rules/fixtures { game_of, tank_of }
 import ./rules/floor { Spot }
@@ -47,15 +47,6 @@ test "the help holds the clock and the keys until it's closed" {
   expect card(tab, "Pip")[2] == "40% full · sheds in 100 s"
   wait(10s)
   expect card(tab, "Pip")[2] == "45% full · sheds in 90 s"
-}
-
-fn tab_to_and_press(tab: BrowserTab, label: Str) {
-  for _ in 0..30 {
-    if not tab.is_focused(label) { tab.press("tab") }
-  }
-
-  expect tab.is_focused(label)
-  tab.press("enter")
 }
 
 // A new kind of move won't compile until it has a way here.

@@ -36,6 +36,20 @@ pub fn begin_safely(tab: BrowserTab) {
   }
 }
 
+pub fn tab_to_and_press(tab: BrowserTab, label: Str) {
+  for _ in 0..30 {
+    if not tab.is_focused(label) { tab.press("tab") }
+  }
+
+  expect tab.is_focused(label)
+  tab.press("enter")
+}
+
+// The stars beside a tank, while the list of tanks is open.
+pub fn stars_for(tab: BrowserTab, title: Str) -> Text? {
+  tab.attribute(css("button[aria-label='{title}'] .stars"), "aria-label")
+}
+
 // Positions are given in the picture's units, of which there are 1200 across.
 pub fn point_in_tank(tab: BrowserTab, x: F64, y: F64) {
   scale = tab.bounding_box(css("#tank")).width / 1200.0

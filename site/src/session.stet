@@ -4,6 +4,7 @@ import storage
 import widgets/toasts
 import ./art/pen { point }
 import ./art/stage
+import ./cabinets
 import ./current
 import ./medals
 import ./rules/cave { Den }
@@ -105,6 +106,7 @@ fn save() {
   @saved.set(@game)
   @saved_by.set(@this_tab)
   medals.retry_save()
+  cabinets.save(@game)
   sound.retry_save()
 }
 

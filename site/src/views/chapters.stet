@@ -1,20 +1,28 @@
-// The list of tanks to choose from, with the stars that each has earned.
+// The list of tanks to choose from, with the stars that each has earned and its kept cabinet.
 import icons { Icon }
 import widgets/dialog
+import ../cabinets
 import ../medals
 import ../rules/chapter { Chapter }
 import ../rules/game { Star }
 import ../session
+import ./kept_cabinet { KeptCabinet }
 
 pub view Chapters() {
-  <dialog.Dialog aria-label="Tanks" on.close={session.close_sheet()}>
+  var on_view: Chapter? = none
+
+  <dialog.Dialog
+    aria-label="Tanks"
+    class.covered={@on_view is not none}
+    on.close={session.close_sheet()}
+  >
     <h2>"Choose a tank"</h2>
     <ol>
       for chapter in Chapter.all {
         stars = medals.best_stars(chapter)
         <li>
           <button
-            class="plain"
+            class="plain tank"
             aria-label={chapter.title}
             aria-current={chapter == session.game.chapter}
             on.click={choose(chapter)}
@@ -27,11 +35,23 @@ pub view Chapters() {
             </span>
             <small>{chapter.story()}</small>
           </button>
+          if cabinets.kept_for(chapter) is not none {
+            <button
+              class="small look"
+              aria-label="Cabinet of {chapter.title}"
+              on.click={@on_view = chapter}
+            >
+              "Cabinet"
+            </button>
+          }
         </li>
       }
     </ol>
     <footer><button on.click={session.close_sheet()}>"Back to the tank"</button></footer>
   </dialog.Dialog>
+  if @on_view is some(chapter) and cabinets.kept_for(chapter) is some(kept) {
+    <KeptCabinet chapter={chapter} kept={kept} on.close={@on_view = none}/>
+  }
 }
 
 action choose(chapter: Chapter) {

@@ -1,14 +1,10 @@
 import json
 import test_tabs { BrowserTab, css, wait }
-import ../playing { card, goals, open_tank, raise_the_lodgers }
+import ../playing { card, goals, open_tank, raise_the_lodgers, stars_for }
 import ../rules/body { Body }
 import ../rules/fixtures { game_of, tank_of }
 
 with test_tabs
-
-fn stars_for(tab: BrowserTab, title: Str) -> Text? {
-  tab.attribute(css("button[aria-label='{title}'] .stars"), "aria-label")
-}
 
 test "a finished chapter shows its stars, and leads on to the next" {
   set_time_limit(2m)
