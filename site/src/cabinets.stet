@@ -6,13 +6,23 @@ import ./rules/game { Game }
 import ./rules/keepsake { Keepsake }
 
 helper showcase(chapter: Chapter) {
-  live slot = storage.slot<Keepsake?>("cabinet/{chapter.name}", none)
+  live key = "cabinet/{chapter.name}"
+  live slot = storage.slot<Keepsake?>(@key, none)
   pub live kept = @slot.value
 
-  // A finished game is offered again at each save, and there's then nothing new to write.
+  // While a slot has a cabinet that it couldn't save, it doesn't hear of another tab's, and won't
+  // save over that. This one never saves, so it always hears.
+  live listener = storage.slot<Keepsake?>(@key, none, on.outside_change: settle_with_other_tab())
+
+  fn settle_with_other_tab() {
+    if @slot.has_failed { @slot.set(keepsake.to_keep(@kept, @listener.value)) }
+  }
+
+  // A finished game comes here again at each save, and there's then nothing new to write.
   pub fn save(game: Game) {
-    if game.chapter == chapter and keepsake.replacement(@kept, game) is some(new) and new != @kept {
-      @slot.change(kept => if keepsake.replacement(kept, game) is some(later) { kept = later })
+    latest = if game.chapter == chapter { keepsake.of(game) } else { none }
+    if @slot.has_failed or keepsake.to_keep(@kept, latest) != @kept {
+      @slot.change(it => it = keepsake.to_keep(it, latest))
     }
   }
 }
@@ -33,7 +43,8 @@ pub fn kept_for(chapter: Chapter) -> Keepsake? {
   }
 }
 
-// Keeps the game's cabinet, if it has finished with stars enough.
+// Keeps the game's cabinet, if it has finished with stars enough, and any that found no room
+// before.
 pub fn save(game: Game) {
   @lodgers.save(game)
   @lefty.save(game)

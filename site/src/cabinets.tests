@@ -1,5 +1,6 @@
 import json
 import test_tabs { BrowserTab, becomes_true, css, wait }
+import ./finishing { finished_game }
 import ./playing { card, goals, open_game, open_tank, stars_for, tab_to_and_press }
 import ./rules/keepers { nearly_raise_the_lodgers }
 
@@ -20,7 +21,7 @@ fn tanks_with_cabinets(tab: BrowserTab) -> List<Chapter> {
 }
 
 fn lines_on_view(tab: BrowserTab) -> Text {
-  tab.texts(css(".kept :is(h2, p, span, small, figcaption)")).join(" | ")
+  tab.texts(css(".kept :is(hgroup *, li span, li small, figcaption)")).join(" | ")
 }
 
 // Opens the list and a tank's cabinet, reads it, and goes back to the tank.
@@ -122,4 +123,69 @@ test "each tank keeps a cabinet of its own, and they and the list all fit a phon
     expect way_back.y + way_back.height <= 740.0
     tab.click("Back to the list")
   }
+}
+
+test "a game that an earlier version finished has its cabinet kept, here or in another tab" {
+  set_time_limit(2m)
+  is_heard = each(false, true)
+  tab = open_tank()
+  tab.store(:local, "game", finished_game.utf8_lossy(), is_heard: is_heard)
+  if not is_heard { tab.reload() }
+  tab.click("Next: Lefty")
+  tab.reload()
+  expect read_cabinet(tab)
+    == "Two Lodgers | All grown, on day 6 | Won: | Missed: | Missed: | "
+      + "Size 3 | eaten | Size 4 | eaten | Size 5 | today | Pip | "
+      + "Size 4 | day 4 | Size 5 | today | Bruno"
+}
+
+test "a cabinet that found no room is saved later, even from another tank" {
+  set_time_limit(2m)
+  tab = open_game(nearly_raise_the_lodgers(keeps_shell: false))
+  tab.set_storage_full(true)
+  tab.click("Play")
+  wait(8s)
+  for target in ["Next: Lefty", "Begin"] { tab.click(target) }
+  expect tab.stored(:local, "cabinet/lodgers") is none and read_cabinet(tab) == without_shells
+  tab.set_storage_full(false)
+  wait(2s)
+  tab.reload()
+  expect read_cabinet(tab) == without_shells and tab.is_visible("Tank 2: Lefty")
+}
+
+test "when a cabinet that found no room meets another tab's, the better one is kept" {
+  set_time_limit(2m)
+  is_late_better = each(false, true)
+  late = open_game(nearly_raise_the_lodgers(keeps_shell: is_late_better))
+  other = open_tank()
+  late.set_storage_full(true)
+  late.click("Play")
+  wait(2s)
+  if is_late_better { late.click("Keep Pip's size 4 shell") }
+  wait(6s)
+  late.click("Next: Lefty")
+  late.set_storage_full(false)
+  finish_the_lodgers(other, keeps_shells: not is_late_better)
+  late.click("Add cuttlebone")
+  expect read_cabinet(late) == with_shells
+  other.reload()
+  expect read_cabinet(other) == with_shells
+}
+
+test "a cabinet that can't be read is set aside, and costs nothing else" {
+  set_time_limit(2m)
+  tab = open_game(keepers.play(:brood, :careful))
+  finish_the_lodgers(tab, keeps_shells: true)
+  tab.click("Next: Lefty")
+  honest = tab.stored(:local, "cabinet/lodgers") else panic("the cabinet wasn't saved")
+  damaged = each(honest[..honest.size / 2], honest.replace(`"size":5`, `"size":99`))
+  tab.store(:local, "cabinet/lodgers", damaged, is_heard: false)
+  tab.reload()
+  expect tab.is_visible("Tank 2: Lefty")
+  tab.click("Tanks")
+  expect tanks_with_cabinets(tab) == [:brood] and stars_for(tab, "Two Lodgers") == "3 of 3 stars"
+  tab.click("Back to the tank")
+  finish_the_lodgers(tab, keeps_shells: false)
+  expect read_cabinet(tab) == without_shells
+  expect tab.stored(:local, "cabinet/lodgers.unread") == damaged
 }

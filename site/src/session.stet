@@ -69,6 +69,13 @@ task keep_time {
   }
 }
 
+// A game that's loaded, or taken from another tab, may have been finished by an earlier version.
+task keep_cabinet {
+  restart on @game_number
+
+  cabinets.save(@game)
+}
+
 fn pass_time(seconds: F64) {
   @tick_share += seconds * F64(ticks_per_second)
   while @tick_share >= 1.0 {

@@ -13,23 +13,27 @@ pub type Keepsake {
 
 pub Keepsake is Json
 
-// What takes the place of a tank's kept cabinet after this try at it, or none if that one stays.
-pub fn replacement(kept: Keepsake?, game: Game) -> Keepsake? {
-  spec is_as_good = if kept is some(earlier) { game.stars().size >= earlier.stars.size }
-  claim (result is not none) == (game.finished_on is not none and is_as_good)
-  claim if result is some(later) {
-    later.day == game.finished_on
-      and later.stars == game.stars()
-      and later.shelves == life.shelves_of(game.aquarium.tank)
-  }
-
-  // No keeper ever loses a cabinet to one with fewer stars.
-  claim if kept is some(earlier) and result is some(later) {
-    later.stars.size >= earlier.stars.size
+pub fn of(game: Game) -> Keepsake? {
+  claim (result is none) == (game.finished_on is none)
+  claim if result is some(it) {
+    it.day == game.finished_on
+      and it.stars == game.stars()
+      and it.shelves == life.shelves_of(game.aquarium.tank)
   }
 
   day = try game.finished_on
-  stars = game.stars()
-  if kept is some(earlier) and stars.size < earlier.stars.size { return none }
-  Keepsake { day, stars, shelves: life.shelves_of(game.aquarium.tank) }
+  Keepsake { day, stars: game.stars(), shelves: life.shelves_of(game.aquarium.tank) }
+}
+
+// Which of two tries at a tank has its cabinet kept. One that's unfinished has none.
+pub fn to_keep(earlier: Keepsake?, later: Keepsake?) -> Keepsake? {
+  spec is_replaced =
+    later is some(new) and (if earlier is some(kept) { new.stars.size >= kept.stars.size })
+  claim result == if is_replaced { later } else { earlier }
+
+  // No keeper ever loses a cabinet for nothing, or for one with fewer stars.
+  claim if earlier is some(was) { result is some(now) and now.stars.size >= was.stars.size }
+
+  new = later else return earlier
+  if earlier is some(kept) and kept.stars.size > new.stars.size { earlier } else { later }
 }

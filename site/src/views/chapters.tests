@@ -57,11 +57,12 @@ test "stars that were won while storage was full are saved when there's room" {
 }
 
 // One of each thing that the page keeps in the browser.
-fn all_that_is_kept(tab: BrowserTab) -> (List<Text>, Text?, Text?) {
+fn all_that_is_kept(tab: BrowserTab) -> (List<Text>, Text?, Text?, Bool) {
   tab.click("Tanks")
   stars = stars_for(tab, "Two Lodgers")
+  has_cabinet = tab.is_visible("Cabinet of Two Lodgers")
   tab.click("Back to the tank")
-  (tab.texts(css("hgroup p, .water b")), stars, tab.attribute("Sound", "aria-pressed"))
+  (tab.texts(css("hgroup p, .water b")), stars, tab.attribute("Sound", "aria-pressed"), has_cabinet)
 }
 
 test "a move that's saved takes with it all that couldn't be saved before" {
@@ -71,7 +72,7 @@ test "a move that's saved takes with it all that couldn't be saved before" {
   tab.click("Narrow cave 1")
   before = all_that_is_kept(tab)
   tab.reload()
-  expect all_that_is_kept(tab) == before and before.1 == "2 of 3 stars"
+  expect all_that_is_kept(tab) == before and before.1 == "2 of 3 stars" and before.3
 }
 
 test "the clock waits for the list of tanks, and leaving a game has to be confirmed" {
