@@ -31,8 +31,8 @@ make moves while it's paused. The game and your stars are saved in the browser.
 
 ## Kept cabinets
 
-- When a tank finishes, its cabinet is kept in the browser, with that try's day and stars. So is that
-  of a finished game that an earlier version saved.
+- When a tank finishes, its cabinet is kept in the browser, with that try's day and stars. So is
+  that of a finished game that an earlier version saved.
 - Each tank keeps one. A later try replaces it if it wins at least as many stars as the try that's
   kept, which may be fewer than the list shows for that tank. An unfinished try never does.
 - In the list of tanks, **Cabinet** shows it as it was at the finish. Looking starts no tank, and
@@ -89,9 +89,9 @@ laws.stet and steps.stet are the places to start.
   shelter: 80% in a cave with room to grow, 90% in one that just fits, and 100% in the open. The one
   exception is that it holds off, however full, while it's away from a home with room to grow. No
   move makes one shed. How fast it takes up minerals is only tested.
-- **"Room to molt" is a promise.** A crayfish whose card says so sheds nowhere but in that cave. It's
-  only tested that it's never stuck on its way there, and gets in within 15 seconds of being ready
-  if its cave stays as it is.
+- **"Room to molt" is a promise.** A crayfish whose card says so sheds nowhere but in that cave.
+  It's only tested that it's never stuck on its way there, and gets in within 15 seconds of being
+  ready if its cave stays as it is.
 - **A shell on display returns no minerals.** Taking it leaves the water, the crayfish and the stock
   of cuttlebone as they were, and it never comes off display. The minerals in the tank always equal
   those that were put in, less those on display, and more come in only by using up a cuttlebone. An
@@ -118,6 +118,13 @@ laws.stet and steps.stet are the places to start.
   during that wait gets the right day.
 - **The diary only grows,** and names only crayfish and shells that exist. A tick reports anyone who
   comes to the top of the pecking order. That the diary tells what really happened is only tested.
+
+Of the kept cabinets:
+
+- **A try's cabinet takes the place of a kept one if and only if** the try has finished, with at
+  least as many stars. It has that try's day, stars and shelves. It's only tested that the shelves
+  tell each life truly, that each try is compared with its own tank's cabinet, and that looking at
+  one changes nothing.
 
 And of the advice:
 
@@ -159,12 +166,14 @@ minerals, its cuttlebone or a pellet's age is past a trillion, which no play cou
 doesn't show that a game was really played: a save that's edited by hand can still award itself
 stars.
 
+A kept cabinet is set aside if it has a star twice, or a size or a claw that no crayfish could have.
+
 ### What's only tested
 
 The rest is only tested: how the crayfish move, eat and hunt, the forecasts and the other advice,
 saving, and what the page shows. Scripted keepers check that every star can be won in every tank,
-and that a neglected tank still finishes with every claw grown back. A game that an earlier version
-saved is read back, and saves with one number changed must be refused or playable. The drawings are
+and that a neglected tank still finishes with every claw grown back. Games that earlier versions
+saved are read back, and saves with one number changed must be refused or playable. The drawings are
 tested only at a few pixels, and no test listens to the sound.
 
 ## Where the brief was silent
@@ -186,8 +195,8 @@ tested only at a few pixels, and no test listens to the sound.
 - If the browser has no room to save, the page says so and plays on. The stars, the cabinets and
   the choice of sound are then saved along with the game, at the next move or second of play that
   finds room.
-- Starting a tank asks first only if the game in play has begun and is unfinished, so moves that were
-  made before Begin go without asking.
+- Starting a tank asks first only if the game in play has begun and is unfinished, so moves that
+  were made before Begin go without asking.
 
 ## The code
 
@@ -198,6 +207,7 @@ tested only at a few pixels, and no test listens to the sound.
 | views/ | The page's markup and styles. |
 | current.stet | The game in play. |
 | session.stet | Its clock and its saving. saves.stet reads a saved game, hand.stet and keys.stet turn input into moves, and show.stet keeps the animation. |
+| medals.stet, cabinets.stet | The stars and the cabinets that are kept from past tries. |
 
 The page uses Stet's look, icons, dialogs, toasts, tooltips and shortcuts. It leaves out
 extra/data_table: the crayfish are cards with live portraits, which mustn't be sorted out from under
