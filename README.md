@@ -21,8 +21,8 @@ experimental, and this one has been tried only in Chromium.
 - **Change a cave's doorway** with − and +, and drag a cave to move it. A crayfish needs a doorway
   at least one size up to molt safely. The strongest chooses first, so a narrow doorway is how you
   save a cave for somebody small. Where there are several caves, each row says left, middle or
-  right. One whose home has room to grow sheds only there, and its card reads "going home to shed"
-  while only the walk holds it back. If it loses that home or that room, it stops holding off.
+  right. A crayfish whose home has room to grow sheds only there, and its card reads "going home to
+  shed" while only the walk holds it back. If it loses that home or that room, it stops holding off.
 - **Add cuttlebone** when the water runs short of minerals.
 - **Keep a shed shell** for the cabinet, or leave it to be eaten and get its minerals back.
 
