@@ -29,6 +29,33 @@ experimental, and this one has been tried only in Chromium.
 The line under the tank says what most needs doing, and `?` shows the rules and the keys. You can
 make moves while it's paused. The game and your stars are saved in the browser.
 
+## The next minute
+
+The timeline shows what will really happen in the next 60 seconds on the tank's clock if you do
+nothing more. It follows every move and tick, even while paused or before Begin.
+
+- If you make no move, what it shows happens, at those times, and no other molt or lost claw does.
+  Exactly 60 s away counts, and times round up to whole seconds.
+- Each crayfish has a row, with a bar for each soft spell: solid in a cave, and striped in the open.
+  A cross marks a lost claw. The row's words are about its present or next spell, and don't count a
+  claw that's already gone.
+- The line above the rows names the first to lose a claw. Only claws that go in the same tenth of a
+  second are a tie, which goes by the cards' order.
+- Where a card says "sheds in", that's the timeline's time. With no molt in the minute, it's the
+  time that the crayfish needs to fill its shell, or "over 60 s" if that's a minute or less.
+
+**What if?** shows just what the timeline would after one meal given now, with the real bars as
+outlines. Looking never changes the game, and the cards and the advice keep to the real tank.
+
+- One is on at a time. It goes off when you press it again, feed anyone by hand, start a tank or
+  reload, when another tab takes the game, or when that crayfish can't eat. It then stays off.
+- Other moves leave it on, and so does a meal that's refused.
+
+**A meal is warned of** if it would cost a claw within the minute to a crayfish that otherwise loses
+none in it. The eater's card names the first such crayfish. You can still give the meal, but the
+advice never suggests it, and passes to the next crayfish worth feeding, or else to whatever it
+would say next.
+
 ## Kept cabinets
 
 - When a tank finishes, its cabinet is kept in the browser, with that try's day and stars. So is
@@ -36,7 +63,7 @@ make moves while it's paused. The game and your stars are saved in the browser.
 - Each tank keeps one. A later try replaces it if it wins at least as many stars as the try that's
   kept, which may be fewer than the list shows for that tank. An unfinished try never does.
 - In the list of tanks, **Cabinet** shows it as it was at the finish. Looking starts no tank, and
-  changes nothing in the game in play.
+  changes nothing in the game in play. Each animal's last size is captioned "grown".
 - One that can't be read is set aside, and costs no stars, no game and no other tank's cabinet.
 
 ## The advice on doorways
