@@ -1,5 +1,6 @@
 // Tanks for tests, built from just the numbers that matter.
 import json { Json }
+import random
 import ./aquarium { Aquarium }
 import ./body { Body }
 import ./cave { Cave, Den }
@@ -30,4 +31,24 @@ pub fn game_of(tank: Tank, chapter: Chapter = :lodgers) -> Game {
 // Lets the tank's clock run on to this second.
 pub fn run_to(edit game: Game, second: Int) {
   while game.aquarium.tank.ticks < 10 * second { _ = game.tick() }
+}
+
+// Up to five crayfish, some of them grown and the rest near a molt, in and out of any of the caves.
+pub fn draw_crowd(edit dice: random.Rng) -> Game {
+  bodies = List.filled_by(1 + dice.below(5), _ => Body(1 + dice.below(5), 1300 + dice.below(701)))
+  dens = List.filled_by(1 + dice.below(3), _ => Den.all[dice.below(5)])
+  var tank = tank_of(bodies, dens, water: dice.below(200))
+  for who in 0..bodies.size { _ = tank.enter(who, dice.below(dens.size)) }
+  game_of(tank)
+}
+
+pub fn meddle(edit game: Game, edit dice: random.Rng) {
+  (crayfish, caves) = (game.aquarium.tank.crayfish.size, game.aquarium.tank.caves.size)
+  _ = game.make(match dice.below(5) {
+    0 => :feed(dice.below(crayfish))
+    1 => :drop_pellet(floor.nearest_spot(dice.below(1200), dice.below(200)))
+    2 => :add_cuttlebone
+    3 => :swap_cave(dice.below(caves), Den.all[dice.below(7)])
+    else => :slide_cave(dice.below(caves), dice.below(1200))
+  })
 }

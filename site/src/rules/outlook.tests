@@ -1,9 +1,7 @@
 import random
 import ./body { Body, Fullness }
-import ./cave { Cave, Den }
-import ./fixtures { game_of, tank_of }
-import ./floor
-import ./game { Game }
+import ./cave { Cave }
+import ./fixtures { draw_crowd, meddle, tank_of }
 import ./pecking
 
 test "each crayfish's outlook follows from the cave that it gets" {
@@ -37,26 +35,6 @@ test "the time until a molt is the time that it takes" (fullness: Fullness, meal
   }
 
   expect ticks == promised
-}
-
-// Up to five crayfish, some of them grown and the rest near a molt, in and out of any of the caves.
-fn draw_crowd(edit dice: random.Rng) -> Game {
-  bodies = List.filled_by(1 + dice.below(5), _ => Body(1 + dice.below(5), 1300 + dice.below(701)))
-  dens = List.filled_by(1 + dice.below(3), _ => Den.all[dice.below(5)])
-  var tank = tank_of(bodies, dens, water: dice.below(200))
-  for who in 0..bodies.size { _ = tank.enter(who, dice.below(dens.size)) }
-  game_of(tank)
-}
-
-fn meddle(edit game: Game, edit dice: random.Rng) {
-  (crayfish, caves) = (game.aquarium.tank.crayfish.size, game.aquarium.tank.caves.size)
-  _ = game.make(match dice.below(5) {
-    0 => :feed(dice.below(crayfish))
-    1 => :drop_pellet(floor.nearest_spot(dice.below(1200), dice.below(200)))
-    2 => :add_cuttlebone
-    3 => :swap_cave(dice.below(caves), Den.all[dice.below(7)])
-    else => :slide_cave(dice.below(caves), dice.below(1200))
-  })
 }
 
 // The cave that a crayfish has been promised, if it's full enough and has its minerals.
