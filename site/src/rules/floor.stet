@@ -13,7 +13,8 @@ pub fn nearest_spot(x: Int, y: Int) -> Spot {
 }
 
 pub fn Spot.distance_to(self, other: Spot) -> Int {
-  F64(other.x - @x).hypot(F64(other.y - @y)).round().to_int_clamped(0, width + depth)
+  (across, down) = (other.x - @x, other.y - @y)
+  F64(across * across + down * down).sqrt().round().to_int_clamped(0, width + depth)
 }
 
 pub fn Spot.step_toward(self, goal: Spot, stride: Int) -> Spot {
@@ -27,4 +28,13 @@ test "a walker always arrives, however short its stride" (from: Spot, to: Spot) 
   var spot = from
   for _ in 0..1000 { spot = spot.step_toward(goal, 3) }
   expect spot == goal
+}
+
+test "every distance on the gravel is the nearest whole number to the true one" {
+  for x in 0..=width {
+    for y in 0..=depth {
+      doubled = 2 * Spot { x: 0, y: 0 }.distance_to(Spot { x, y })
+      expect max(doubled - 1, 0).pow(2) <= 4 * (x * x + y * y) < (doubled + 1).pow(2)
+    }
+  }
 }

@@ -87,7 +87,23 @@ fn nearest(count: Size, from: Spot, spot_of: fn(Size) -> Spot?) -> Size? {
 // An idle crayfish changes its mind every few seconds. The whim depends only on who it is and the
 // time, so the same moves by the keeper always give the same game.
 fn whim(tank: Tank, who: Size) -> Urge {
-  var dice = random.stream((tank.ticks + 23 * who) / ticks_per_whim, who)
-  if dice.below(5) < 2 and tank.crayfish[who].home is some(cave) { return :hide(cave) }
-  :roam(floor.nearest_spot(dice.below(floor.width), dice.between(80, floor.depth)))
+  turn = (tank.ticks + 23 * who) / ticks_per_whim
+  is_early = turn < early_fancies.size and who < early_fancies[turn].size
+  fancy = if is_early { early_fancies[turn][who] } else { roll_fancy(turn, who) }
+  if fancy.is_homesick and tank.crayfish[who].home is some(cave) { return :hide(cave) }
+  :roam(fancy.spot)
+}
+
+data Fancy { is_homesick: Bool, spot: Spot }
+
+// The dice are slow in a browser, and looking ahead rolls them thousands of times. So the rolls for
+// a game's first half hour are made at build time.
+const early_fancies: List<List<Fancy>> =
+  List.filled_by(225, turn => List.filled_by(5, who => roll_fancy(turn, who)))
+
+fn roll_fancy(turn: Size, who: Size) -> Fancy {
+  var dice = random.stream(turn, who)
+  is_homesick = dice.below(5) < 2
+  spot = floor.nearest_spot(dice.below(floor.width), dice.between(80, floor.depth))
+  Fancy { is_homesick, spot }
 }

@@ -52,8 +52,19 @@ pub fn order(crayfish: [Crayfish]) -> List<Size> {
 pub fn top_of(crayfish: [Crayfish]) -> Size? {
   claim every who: Size { (result == who) == is_on_top(crayfish, who) }
 
-  first = try order(crayfish).first()
-  if crayfish[first].body.is_soft() { none } else { first }
+  var top: Size? = none, most = 0
+  for who, one in crayfish {
+    invariant every it: Size { (top == it) == is_on_top(crayfish[..who], it) }
+    invariant if top is some(it) { most == might(crayfish[it].body) } else { most == 0 }
+    invariant every other in 0..who { might(crayfish[other].body) <= most }
+
+    if might(one.body) > most {
+      top = who
+      most = might(one.body)
+    }
+  }
+
+  top
 }
 
 pub spec fn wants_a_cave(one: Crayfish) -> Bool { one.body.is_growing() and not one.body.is_soft() }
@@ -113,7 +124,55 @@ pub spec fn only_homes_changed(was: Tank, now: Tank) -> Bool {
 pub fn choose_homes(edit tank: Tank) {
   claim is_fairly_housed(tank) and only_homes_changed(old tank, tank)
 
-  tank.set_homes(fair_homes(tank))
+  if not is_settled(tank) { tank.set_homes(fair_homes(tank)) }
+}
+
+// Nobody would move if the homes were given out again. That's so at nearly every tick, and it's
+// much quicker to check than to do.
+fn is_settled(tank: Tank) -> Bool {
+  claim if result { is_fairly_housed(tank) }
+
+  for who, one in tank.crayfish {
+    if one.body.is_growing() and not one.body.is_soft() {
+      if would_move(tank, who) { return false }
+    } else if one.home != (if one.is_hiding() { one.inside } else { none }) {
+      return false
+    }
+  }
+
+  true
+}
+
+// It has outgrown its home, or could have one that suits it better.
+fn would_move(tank: Tank, who: Size) -> Bool {
+  require who < tank.crayfish.size
+  claim if wants_a_cave(tank.crayfish[who]) and not result {
+    has_its_due(tank.crayfish, tank.caves, laws.homes_of(tank.crayfish), who)
+  }
+
+  one = tank.crayfish[who]
+  size = one.body.size
+  doorway = one.home.map(home => tank.caves[home].den.doorway)
+  if doorway is some(own) and own < size { return true }
+  for which, cave in tank.caves {
+    is_better = match doorway {
+      some(own) => cave.admits(size + 1) and not size < own <= cave.den.doorway
+      none => cave.admits(size)
+    }
+
+    if is_better and not is_held_against(tank.crayfish, which, who) { return true }
+  }
+
+  false
+}
+
+fn is_held_against(crayfish: [Crayfish], cave: Size, who: Size) -> Bool {
+  require who < crayfish.size
+  claim if result { is_spoken_for(crayfish, laws.homes_of(crayfish), cave, who) }
+
+  holder = crayfish.find_where(one => one.home == cave) else return false
+  lead = might(crayfish[holder].body) - might(crayfish[who].body)
+  crayfish[holder].is_hiding() or lead > 0 or (lead == 0 and holder < who)
 }
 
 fn fair_homes(tank: Tank) -> List<Size?> {
