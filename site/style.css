@@ -22,8 +22,8 @@ body { background: radial-gradient(120rem 50rem at 30% -10rem, #133840, #08191e)
   display: grid;
   gap: 12px;
 
-  /* The tank is as wide as it can be while the bench still fits under it. */
-  max-width: clamp(1100px, (100vh - 290px) * 1.765 + 402px, 1700px);
+  /* The tank is as wide as it can be while the timeline still fits under it. */
+  max-width: clamp(1180px, (100vh - 400px) * 1.765 + 596px, 1800px);
   margin: 0 auto;
   padding: 12px 18px 40px;
 }
@@ -37,6 +37,7 @@ main {
 }
 
 .tank-side { position: relative; display: grid; gap: 10px; }
+.planning { display: flex; flex-wrap: wrap; gap: 8px; }
 .notes-side { display: grid; grid-row: span 2; gap: 8px; }
 
 .panel { border: 1px solid var(--border); border-radius: 12px; background: var(--card); }
@@ -58,6 +59,14 @@ section h2 {
 .morph-ivory { --morph: #ece2c8; }
 .morph-violet { --morph: #cb9cf0; }
 .morph-olive { --morph: #a8d16f; }
+
+/* Where there's room, the minerals and the shells stand beside the tank, and make it no taller. */
+@media (min-width: 1140px) {
+  .tank-side { grid-template-columns: minmax(0, 1fr) 184px; }
+  .advice, .planning { grid-column: 1 / -1; }
+  .bench { grid-area: 1 / 2; contain: size; }
+  .notice { grid-area: 1 / 1 / 2 / 2; }
+}
 
 /* In one column, the cards come before the bench, whose list of shells would push them about. */
 @media (max-width: 900px) {

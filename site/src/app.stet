@@ -5,12 +5,13 @@ import ./current
 import ./keys
 import ./session
 import ./views/advice { Advice }
-import ./views/bench { Bench }
+import ./views/bench { Bench, Caves }
 import ./views/cabinet { Cabinet }
 import ./views/chapters { Chapters }
 import ./views/diary { Diary }
 import ./views/glass { Glass }
 import ./views/help { Help }
+import ./views/next_minute { NextMinute }
 import ./views/notices { Notices }
 import ./views/roster { Roster }
 import ./views/top_bar { TopBar }
@@ -26,6 +27,7 @@ view Page() {
         <Glass/>
         <Notices/>
         <Advice/>
+        <div class="planning"><NextMinute/><Caves/></div>
         <Bench/>
       </div>
       <div class="notes-side"><Roster/><Diary/></div>

@@ -1,5 +1,6 @@
-import test_tabs { css, wait }
-import ./playing { open_tank }
+import json
+import test_tabs { BrowserTab, css, open_blank_tab, wait }
+import ./playing { left_alone, open_game, open_tank }
 
 with test_tabs
 
@@ -22,6 +23,36 @@ test "on a laptop, every card and every cave's controls are on the first screen"
   tab.click("Tanks")
   tab.click("The Brood")
   expect tab.bounding_boxes(css("article, .cave")).all(box => box.y + box.height <= 800.0)
+}
+
+// Each row's words are all there, inside the timeline and clear of the next row's.
+fn expect_readable_rows(tab: BrowserTab) {
+  expect not tab.overflows_horizontally(css("html"))
+    and not tab.overflows_horizontally(css(".timeline"))
+  lines = tab.bounding_boxes(css(".timeline .spell"))
+  expect lines.size == 5 and lines.all(line => line.height == lines[0].height)
+  for i in 1..5 { expect not lines[i].overlaps(lines[i - 1]) }
+}
+
+test "on a laptop, the tank, the timeline and the controls are all on the first screen" {
+  tab = open_game(left_alone(:brood, until: 140))
+  tab.resize(1280, 800)
+  boxes = tab.bounding_boxes(css("#tank, .timeline, article, .cave, .bench"))
+  expect boxes.size == 11 and boxes.all(box => box.y >= 0.0 and box.y + box.height <= 800.0)
+  expect_readable_rows(tab)
+}
+
+test "on a phone, the advice, the timeline and the caves fit between the tank and the clock" {
+  tab = open_blank_tab()
+  tab.add_touch_screen()
+  tab.resize(360, 740)
+  tab.visit("/")
+  tab.store(:local, "game", json.encode(left_alone(:brood, until: 140)))
+  (advice, caves) = (tab.bounding_box(css(".advice")), tab.bounding_box(css(".caves")))
+  expect advice.y < tab.bounding_box(css(".timeline")).y < caves.y
+  room = tab.bounding_box(css("nav")).y - tab.bounding_box(css("#tank")).height
+  expect caves.y + caves.height - advice.y <= room
+  expect_readable_rows(tab)
 }
 
 test "nothing that's pressed at random breaks the page" {

@@ -1,6 +1,8 @@
 // Steps that the page's tests share.
 import json
-import test_tabs { BrowserTab, TestColor, css, open_tab, wait }
+import test_tabs { BoundingBox, BrowserTab, TestColor, css, open_tab, wait }
+import ./rules/chapter { Chapter }
+import ./rules/fixtures { run_to }
 import ./rules/game { Game }
 
 // A frame comes every half second, so that a test can play for minutes.
@@ -96,4 +98,37 @@ pub fn raise_the_lodgers(tab: BrowserTab, keeps_shells: Bool) {
 
     wait(2s)
   }
+}
+
+// A tank in which the keeper has made no move, at this second on its clock.
+pub fn left_alone(chapter: Chapter, until: Int = 0) -> Game {
+  var game = Game(chapter)
+  run_to(edit game, until)
+  game
+}
+
+// The line above the timeline's rows, and the words of each row.
+pub fn verdict_of(tab: BrowserTab) -> Text { tab.texts(css(".timeline .verdict")).join("") }
+pub fn lanes(tab: BrowserTab) -> List<Text> { tab.texts(css(".timeline .spell")) }
+
+// What's drawn in a crayfish's row, measured on the screen to the nearest second.
+pub fn bars(tab: BrowserTab, who: Size) -> List<Text> {
+  track = ".timeline li:nth-child({who + 1}) .track"
+  whole = tab.bounding_box(css(track))
+  var drawn = List<Text>()
+  for (word, class) in [("open", "in-open"), ("cave", "in-cave"), ("claw", "mark")] {
+    pieces = css("{track} .{class}")
+    if tab.count(pieces) == 0 { continue }
+    for box in tab.bounding_boxes(pieces) {
+      (from, to) = (second_at(box.x, whole), second_at(box.x + box.width, whole))
+      middle = second_at(box.x + box.width / 2.0, whole)
+      drawn.push(if word == "claw" { "claw {middle}" } else { "{word} {from}-{to}" })
+    }
+  }
+
+  drawn
+}
+
+fn second_at(x: F64, track: BoundingBox) -> Text {
+  (60.0 * (x - track.x) / track.width).to_fixed(0)
 }

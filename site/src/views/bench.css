@@ -2,6 +2,7 @@
 
 section { display: grid; flex: 4 1 18rem; align-content: start; gap: 5px; padding: 9px 12px; }
 section[aria-label="Minerals"] { flex: 1 1 11rem; }
+section.caves { flex: 1 1 20.5rem; }
 
 ul { display: grid; gap: 4px; margin: 0; padding: 0; list-style: none; }
 li { display: flex; align-items: center; gap: 4px; margin: 0; }
@@ -29,3 +30,12 @@ p { margin: 0; }
 
 .water { font-size: 0.9rem; line-height: 1.2; }
 .water b { font-size: 1.35rem; font-variant-numeric: tabular-nums; }
+
+@media (min-width: 1140px) {
+  .caves ul { gap: 14px; margin-top: 6px; }
+  .bench { display: grid; grid-template-rows: auto minmax(0, 1fr); }
+  section[aria-label="Shed shells"] { overflow-y: auto; }
+  .shed { flex-wrap: wrap; margin-bottom: 4px; }
+  .shed .about { flex-basis: 100%; }
+  .shed button { flex: 1; }
+}

@@ -9,14 +9,17 @@ import ../words
 
 const nudge = 80
 
+pub view Caves() {
+  <section class="panel caves" aria-label="Caves">
+    <h2>"Caves and their doorways"</h2>
+    <ul>
+      for which, cave in session.tank.caves key which { <CaveRow which={which} cave={cave}/> }
+    </ul>
+  </section>
+}
+
 pub view Bench() {
   <div class="bench">
-    <section class="panel" aria-label="Caves">
-      <h2>"Caves and their doorways"</h2>
-      <ul>
-        for which, cave in session.tank.caves key which { <CaveRow which={which} cave={cave}/> }
-      </ul>
-    </section>
     <Minerals/>
     <section class="panel" aria-label="Shed shells">
       <h2>"Shed shells"</h2>
