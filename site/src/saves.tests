@@ -2,6 +2,7 @@ import ./rules/concern
 import ./rules/floor
 import ./rules/life
 import ./rules/remedy
+import ./rules/timeline
 import ./words
 
 // An earlier version saved this, on day 6 of The Only Cave. Button has the cave for its home.
@@ -78,10 +79,15 @@ fn numbers_in(text: Str) -> List<(Int, Int)> {
 // Asks for all that the panels show, makes every move, and lets some time go by.
 fn expect_playable(take game: Game, ticks: Int = 10) {
   tank = game.aquarium.tank
+  ahead = timeline.of(game.aquarium)
   _ = (concern.chief_concern(tank), remedy.best_remedy(tank))
   for entry in game.diary { _ = words.account_of(entry.event, tank) }
   for who, one in tank.crayfish {
-    _ = (words.prospects(tank, who), words.progress(tank, who), game.make(:feed(who)))
+    _ = (
+      words.prospects(tank, who),
+      words.progress(tank, who, ahead.rows[who].next_molt()),
+      game.make(:feed(who)),
+    )
 
     // The cabinet has a place for each shell that has been shed.
     shed = life.life_of(tank, who).filter(stage => stage.relic is not :still_worn | :to_come)

@@ -1,10 +1,12 @@
 // A crayfish that has room to molt sheds at home.
 import test_tabs { BrowserTab, css, wait }
 import ./playing { card, open_game }
+import ./rules/aquarium { Aquarium }
 import ./rules/body { Body }
 import ./rules/cave { Den }
 import ./rules/fixtures { game_of, run_to, tank_of }
 import ./rules/game { Game }
+import ./rules/timeline
 import ./words
 
 with test_tabs
@@ -56,11 +58,12 @@ test "two full crayfish that trade caves both get there before they shed" {
   expect card(tab, "Inky")[..2] == ["Size 3", "Soft, and safe in the teacup"]
 }
 
-// The crayfish is in the open, and takes up one of its 30 minerals at each tick.
+// The crayfish is in the open, 12 ticks from home, and takes up one of its 30 minerals at each
+// tick.
 test "a card says that it's going home only when nothing else holds the molt back" {
   (fullness, den, water, ticks, line): (Int, Den, Size, Int, Text) = each(
     (1570, :teacup, 30, 30, "80% full · going home to shed"),
-    (1569, :teacup, 30, 30, "79% full · sheds in 1 s"),
+    (1569, :teacup, 30, 30, "79% full · sheds in 2 s"),
     (2000, :teacup, 30, 29, "100% full · about to shed"),
     (2000, :teacup, 29, 30, "100% full · short of minerals"),
     (1800, :pipe, 30, 30, "91% full · about to shed"),
@@ -68,5 +71,6 @@ test "a card says that it's going home only when nothing else holds the molt bac
 
   var tank = game_of(tank_of([Body(2, fullness)], [den], water: water)).aquarium.tank
   for _ in 0..ticks { tank.nourish(0) }
-  expect words.progress(tank, 0) == line
+  next_molt = timeline.of(Aquarium { tank, cuttlebones: 0 }).rows[0].next_molt()
+  expect words.progress(tank, 0, next_molt) == line
 }

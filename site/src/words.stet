@@ -6,6 +6,7 @@ import ./rules/event { Event }
 import ./rules/outlook
 import ./rules/passing_time { ticks_per_second }
 import ./rules/tank { Tank }
+import ./rules/timeline { minute }
 
 pub fn seconds(ticks: Int) -> Text { "{ticks.ceil_div(ticks_per_second)} s" }
 pub fn percent_of(fullness: Int) -> Int { fullness * 100 / body.full }
@@ -36,7 +37,8 @@ pub fn prospects(tank: Tank, who: Size) -> Text {
   }
 }
 
-pub fn progress(tank: Tank, who: Size) -> Text {
+// `next_molt` is the timeline's.
+pub fn progress(tank: Tank, who: Size, next_molt: Int?) -> Text {
   require who < tank.crayfish.size
   claim never panics
 
@@ -46,7 +48,7 @@ pub fn progress(tank: Tank, who: Size) -> Text {
   next = if outlook.is_short_of_minerals(tank, who) {
     "short of minerals"
   } else if ticks > 0 {
-    "sheds in {seconds(ticks)}"
+    "sheds in {time_to_molt(next_molt, ticks)}"
   } else if outlook.is_going_home_to_shed(tank, who) {
     "going home to shed"
   } else {
@@ -54,6 +56,12 @@ pub fn progress(tank: Tank, who: Size) -> Text {
   }
 
   "{percent_of(of.fullness)}% full · {next}"
+}
+
+// Past the end of the timeline, all there is to go by is how soon its shell will be full.
+fn time_to_molt(next_molt: Int?, until_full: Int) -> Text {
+  if next_molt is some(ticks) { return seconds(ticks) }
+  if until_full > minute { seconds(until_full) } else { "over {seconds(minute)}" }
 }
 
 // A tank has three caves at most, and they can't be moved past each other. An only cave needs no

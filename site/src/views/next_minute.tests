@@ -10,11 +10,17 @@ const no_molt = "No molt this minute"
 const no_loss = "No claw is lost this minute"
 
 test "a molt comes onto the timeline when it's exactly a minute away" {
-  (ticks, line) = each((0, no_molt), (399, no_molt), (400, "Sheds in 60 s, in the open"))
+  (ticks, line, on_card) = each(
+    (0, no_molt, "40% full · sheds in 100 s"),
+    (399, no_molt, "59% full · sheds in 61 s"),
+    (400, "Sheds in 60 s, in the open", "60% full · sheds in 60 s"),
+  )
+
   var game = Game(:lodgers)
   for _ in 0..ticks { _ = game.tick() }
   tab = open_game(game)
   expect lanes(tab) == [line, no_molt] and verdict_of(tab) == no_loss
+  expect card(tab, "Pip")[2] == on_card
   expect tab.count(css(".track .in-open")) == if ticks == 400 { 1 } else { 0 }
 }
 
@@ -53,6 +59,17 @@ test "the timeline follows a cave as it changes hands" {
     "Sheds in 45 s, safe in the hollow log",
     "Sheds in 40 s, in the open, and loses a claw",
   ]
+
+  expect card(tab, "Clementine")[2] == "45% full · sheds in 45 s"
+}
+
+test "a card doesn't promise a molt within the minute that the timeline doesn't have" {
+  tab = open_game(Game(:soft_water))
+  tab.click("Feed Chalk")
+  expect card(tab, "Chalk")[2] == "30% full · sheds in over 60 s"
+  tab.click("Feed Chalk")
+  expect lanes(tab)[0] == no_molt and card(tab, "Chalk")[2] == "30% full · sheds in over 60 s"
+  expect card(tab, "Rust")[2] == "0% full · sheds in 200 s"
 }
 
 test "the timeline counts the minerals of a shell that will be eaten" {

@@ -1,6 +1,7 @@
 // A card for each crayfish, under the pecking order. The cards never change places, so that a Feed
 // button can't move from under the pointer.
 import browser
+import ../ahead
 import ../art/portrait
 import ../rules/body { Body }
 import ../rules/outlook { Outlook }
@@ -33,6 +34,7 @@ table tone_of(prospect: Outlook) -> Literal {
 view Card(who: Size) {
   one = session.tank.crayfish.get(who) else return
   prospect = outlook.outlook_of(session.tank, who)
+  next_molt = ahead.left_alone.rows[who].next_molt()
 
   <article
     class="panel morph-{one.morph.name}"
@@ -61,7 +63,7 @@ view Card(who: Size) {
     if not one.body.is_grown() {
       <Gauge of={one.body} sheds_at={outlook.home_shelter(session.tank, who).sheds_at}/>
       <p class="figures">
-        <span class="progress">{words.progress(session.tank, who)}</span>
+        <span class="progress">{words.progress(session.tank, who, next_molt)}</span>
         if not one.body.is_soft() {
           <span class="stored">"Minerals {one.body.stored}/{one.body.minerals_needed()}"</span>
         }
