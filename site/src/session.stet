@@ -2,6 +2,7 @@
 import page
 import storage
 import widgets/toasts
+import ./ahead
 import ./art/pen { point }
 import ./art/stage
 import ./cabinets
@@ -82,6 +83,7 @@ fn pass_time(seconds: F64) {
     @tick_share -= 1.0
     was_finished = @game.finished_on is not none
     for event in current.tick() { react_to(event) }
+    ahead.end_trial_if_not_hungry()
     if @game.finished_on is not none and not was_finished { finish() }
     if @tank.ticks % ticks_per_second == 0 { save() }
   }
@@ -118,6 +120,7 @@ fn save() {
 }
 
 fn take_up(take other: Game) {
+  ahead.end_trial()
   current.replace(other)
   @game_number += 1
   @is_running = false
@@ -147,6 +150,7 @@ fn make(move: Move) -> ignorable Bool {
 pub fn feed(who: Size) {
   if not make(:feed(who)) { return refuse(words.why_not_hungry(@tank.crayfish[who])) }
 
+  ahead.end_trial()
   show.add_over(who, :morsel)
   react_to(:ate(who))
 }

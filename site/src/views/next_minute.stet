@@ -7,11 +7,19 @@ import ../session
 import ../words { seconds }
 
 pub view NextMinute() {
-  shown = ahead.left_alone
+  real = ahead.forecast.left_alone
+  shown = ahead.after_meal else real
+  is_trial = ahead.eater is not none
 
-  <section class="panel timeline" aria-label="The next minute">
+  // It takes the focus when the button that gives the meal goes.
+  <section class="panel timeline" class.trial={is_trial} aria-label="The next minute" tabindex="-1">
     <header>
-      <h2>"The next minute"</h2>
+      if ahead.eater is some(who) {
+        <h2>"If {session.tank.crayfish[who].name} is fed now"</h2>
+        <button class="small primary" on.click={session.feed(who)}>"Give the meal"</button>
+      } else {
+        <h2>"The next minute"</h2>
+      }
       <p class="verdict" class.danger={shown.first_loss() is not none}>
         {verdict(shown, session.tank)}
       </p>
@@ -20,25 +28,44 @@ pub view NextMinute() {
       <span>"now"</span><span>{seconds(minute / 2)}</span><span>{seconds(minute)}</span>
     </div>
     <ul>
-      for who, row in shown.rows key who { <Lane who={who} row={row}/> }
+      for who, row in shown.rows key who {
+        <Lane who={who} row={row} outlined={if is_trial { real.rows[who] } else { none }}/>
+      }
     </ul>
     <p class="legend" aria-hidden="true">
       <span><i class="in-cave"></i>"in a cave"</span>
       <span><i class="in-open"></i>"in the open"</span>
       <span><Icon name={icons.x}/>"claw lost"</span>
+      if is_trial { <span><i class="outline"></i>"if not fed"</span> }
     </p>
   </section>
 }
 
-view Lane(who: Size, row: Row) {
+// While a meal is being tried, the real row is `outlined`.
+view Lane(who: Size, row: Row, outlined: Row?) {
   one = session.tank.crayfish.get(who) else return
+  unfed = outlined.map(real => " If not fed: {bars_in_words(real, session.tank)}") else ""
 
   <li class="morph-{one.morph.name}">
     <b>{one.name}</b>
     <p class="spell">{summary(row, session.tank)}</p>
-    <div class="track" role="img" aria-label={bars_in_words(row, session.tank)}>
+    <div class="track" role="img" aria-label="{bars_in_words(row, session.tank)}{unfed}">
       for i, spell in row.spells key i { <Bar spell={spell}/> }
+      if outlined is some(real) {
+        for i, spell in real.spells key i {
+          <Stretch class="outline" from={spell.from} until={spell.until}/>
+        }
+      }
     </div>
+    <button
+      class="small"
+      aria-label="What if? Feed {one.name}"
+      aria-pressed={ahead.eater == who}
+      disabled={not one.body.has_appetite()}
+      on.click={ahead.toggle_trial(who)}
+    >
+      "What if?"
+    </button>
   </li>
 }
 

@@ -34,7 +34,7 @@ table tone_of(prospect: Outlook) -> Literal {
 view Card(who: Size) {
   one = session.tank.crayfish.get(who) else return
   prospect = outlook.outlook_of(session.tank, who)
-  next_molt = ahead.left_alone.rows[who].next_molt()
+  next_molt = ahead.forecast.left_alone.rows[who].next_molt()
 
   <article
     class="panel morph-{one.morph.name}"
