@@ -1,8 +1,8 @@
 import ./rules/concern
 import ./rules/floor
+import ./rules/forecast
 import ./rules/life
 import ./rules/remedy
-import ./rules/timeline
 import ./words
 
 // An earlier version saved this, on day 6 of The Only Cave. Button has the cave for its home.
@@ -79,13 +79,13 @@ fn numbers_in(text: Str) -> List<(Int, Int)> {
 // Asks for all that the panels show, makes every move, and lets some time go by.
 fn expect_playable(take game: Game, ticks: Int = 10) {
   tank = game.aquarium.tank
-  ahead = timeline.of(game.aquarium)
-  _ = (concern.chief_concern(tank), remedy.best_remedy(tank))
+  ahead = forecast.of(game.aquarium)
+  _ = (concern.chief_concern(tank, ahead.costly_meals()), remedy.best_remedy(tank))
   for entry in game.diary { _ = words.account_of(entry.event, tank) }
   for who, one in tank.crayfish {
     _ = (
       words.prospects(tank, who),
-      words.progress(tank, who, ahead.rows[who].next_molt()),
+      words.progress(tank, who, ahead.left_alone.rows[who].next_molt()),
       game.make(:feed(who)),
     )
 

@@ -3,6 +3,7 @@
 import ./cave { Den }
 import ./concern { Concern }
 import ./event { Event }
+import ./forecast
 import ./game { Game }
 import ./passing_time { ticks_per_second }
 import ./pecking
@@ -27,19 +28,23 @@ pub spec fn Adviser.is_sound(self, tank: Tank) -> Bool {
 
 pub spec fn Adviser.change_held(self) -> Remedy? { @errand?.remedy }
 
-pub fn Adviser.chief_concern(self, tank: Tank) -> Concern {
-  if @errand is some(errand) { :under_way(errand.remedy) } else { concern.chief_concern(tank) }
+pub fn Adviser.chief_concern(self, tank: Tank, costly_meals: [Size]) -> Concern {
+  if @errand is some(errand) {
+    :under_way(errand.remedy)
+  } else {
+    concern.chief_concern(tank, costly_meals)
+  }
 }
 
 // The change of doorways that the line asks for, if it asks for one.
-pub fn Adviser.request(self, tank: Tank) -> Remedy? {
+pub fn Adviser.request(self, tank: Tank, costly_meals: [Size]) -> Remedy? {
   claim if @is_sound(tank) and result is some(change) { change.would_help(tank) }
   claim if @errand is some(held) { result == held.remedy }
-  claim if @errand is none and concern.chief_concern(tank) is :unsheltered(_) {
+  claim if @errand is none and concern.chief_concern(tank, costly_meals) is :unsheltered(_) {
     result == remedy.best_remedy(tank)
   }
 
-  match @chief_concern(tank) {
+  match @chief_concern(tank, costly_meals) {
     :under_way(begun) => begun
     :unsheltered(_) => remedy.best_remedy(tank)
     else => none
@@ -63,7 +68,7 @@ pub fn Adviser.swap_cave(edit self, edit game: Game, which: Size, den: Den) -> B
   proved require @is_sound(game.aquarium.tank)
 
   spec before = old game.aquarium.tank
-  spec wanted = old @request(game.aquarium.tank)
+  spec wanted = old @request(game.aquarium.tank, forecast.of(game.aquarium).costly_meals())
 
   claim result == not before.is_locked(which)
   claim if result { has_one_new_den(before, game.aquarium.tank, which, den) }
@@ -79,7 +84,7 @@ pub fn Adviser.swap_cave(edit self, edit game: Game, which: Size, den: Den) -> B
     if wanted is some(it)
         and is_on_the_way(before.caves[which].den, den, it.dens[which])
         and not it.is_done(game.aquarium.tank) {
-      @chief_concern(game.aquarium.tank) == :under_way(it)
+      every costly: List<Size> { @chief_concern(game.aquarium.tank, costly) == :under_way(it) }
     } else {
       @errand is none
     }
@@ -93,7 +98,7 @@ pub fn Adviser.swap_cave(edit self, edit game: Game, which: Size, den: Den) -> B
 
   claim @is_sound(game.aquarium.tank)
 
-  asked = @request(game.aquarium.tank)
+  asked = @request(game.aquarium.tank, forecast.of(game.aquarium).costly_meals())
   was = game.aquarium.tank.caves[which].den
   is_made = game.make(:swap_cave(which, den))
   proof if asked is some(change) { follows_through(change, before, game.aquarium.tank) }

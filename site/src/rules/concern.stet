@@ -18,8 +18,10 @@ pub type Concern =
 // A crayfish without a roomy cave becomes urgent when its molt is this near.
 const urgent_ticks = 400
 
-pub fn chief_concern(tank: Tank) -> Concern {
+// `costly_meals` are the crayfish whose meal would cost someone a claw.
+pub fn chief_concern(tank: Tank, costly_meals: [Size]) -> Concern {
   claim never panics
+  claim if result is :worth_feeding(who) { not costly_meals.has(who) }
 
   if tank.crayfish.find_where(one => one.is_exposed()) is some(who) { return :in_danger(who) }
   unsheltered = nearest_molt(tank, who => outlook_of(tank, who) is :too_tight(_) | :homeless(_))
@@ -33,7 +35,8 @@ pub fn chief_concern(tank: Tank) -> Concern {
 
   if tank.crayfish.all(one => one.body.is_grown()) { return :all_grown }
   if outlook.mineral_shortfall(tank) > 0 { return :short_of_minerals }
-  if nearest_molt(tank, who => needs_a_meal(tank, who)) is some(who) { return :worth_feeding(who) }
+  hungry = nearest_molt(tank, who => needs_a_meal(tank, who) and not costly_meals.has(who))
+  if hungry is some(who) { return :worth_feeding(who) }
   :unsheltered(unsheltered else return :calm)
 }
 

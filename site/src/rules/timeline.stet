@@ -72,7 +72,7 @@ pub fn Row.first_claw_lost(self) -> Int? { @spells.filter_map(spell => spell.cla
 pub fn Timeline.first_loss(self) -> Loss? { @first_loss_among(_ => true) }
 
 // A tie goes to whoever is earlier in the list.
-fn Timeline.first_loss_among(self, is_counted: fn(Size) -> Bool) -> Loss? {
+pub fn Timeline.first_loss_among(self, is_counted: fn(Size) -> Bool) -> Loss? {
   var first: Loss? = none
   for who, row in @rows {
     at = row.first_claw_lost() else continue

@@ -1,5 +1,6 @@
 // A line under the tank that says what most needs doing. It's also how the game is taught.
 import icons { Icon }
+import ../ahead
 import ../current
 import ../rules/concern { Concern }
 import ../rules/outlook { outlook_of }
@@ -9,7 +10,7 @@ import ../session
 import ../words
 
 pub view Advice() {
-  worry = current.play.adviser.chief_concern(session.tank)
+  worry = current.play.adviser.chief_concern(session.tank, ahead.forecast.costly_meals())
   is_urgent = worry is :in_danger(_)
 
   <p class="advice panel" class.urgent={is_urgent} role="status">

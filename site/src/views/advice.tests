@@ -2,11 +2,13 @@ import json
 import random { Rng }
 import test_tabs { BrowserTab, css, wait }
 import ../playing { card, open_tank }
+import ../rules/aquarium { Aquarium }
 import ../rules/body { Body }
 import ../rules/cave { Cave, Den }
 import ../rules/chapter { Chapter }
 import ../rules/crayfish { Crayfish }
-import ../rules/fixtures { game_of, tank_of }
+import ../rules/fixtures { game_of, run_to, tank_of }
+import ../rules/forecast
 import ../rules/game { Game }
 import ../rules/pecking
 import ../rules/play { Play }
@@ -17,7 +19,11 @@ import ./advice_judge {
 fn advice_for(bodies: [Body], dens: [Den], water: Size = 500, cuttlebones: Size = 0) -> Text {
   var tank = tank_of(bodies, dens, water)
   pecking.choose_homes(edit tank)
-  advice_on(concern.chief_concern(tank), tank, cuttlebones)
+  advice_on(concern_in(Aquarium { tank, cuttlebones }), tank, cuttlebones)
+}
+
+fn concern_in(aquarium: Aquarium) -> Concern {
+  concern.chief_concern(aquarium.tank, forecast.of(aquarium).costly_meals())
 }
 
 test "the advice says how to get a cave away from a rival" {
@@ -31,6 +37,14 @@ test "the advice says how to get a cave away from a rival" {
 test "a molt that's far off is mentioned only when there's nothing else to do" {
   expect advice_for([Body(3, 0), Body(2, 1500)], [:coconut]).starts_with("A has a cave with room")
   expect advice_for([Body(3, 0), Body(2, 1600)], [:coconut]).starts_with("No doorway will help B")
+}
+
+test "the advice passes from a costly meal to the next, and then to whatever is left to say" {
+  var tank = tank_of([Body(2, 600), Body(3, 300), Body(1, 0)], [:teacup, :coconut])
+  pecking.choose_homes(edit tank)
+  expect concern.chief_concern(tank, []) == :worth_feeding(0)
+  expect concern.chief_concern(tank, [0]) == :worth_feeding(1)
+  expect concern.chief_concern(tank, [0, 1]) == :unsheltered(2)
 }
 
 test "room is never taken from a crayfish that's just as full" {
@@ -105,15 +119,18 @@ test "the advice on doorways is right all through a game" (chapter: Chapter, see
     for _ in 0..3 { _ = game.make(:feed(dice.below(crayfish))) }
 
     tank = game.aquarium.tank
-    worry = concern.chief_concern(tank)
+    worry = concern_in(game.aquarium)
     if worry is :unsheltered(_) { expect_right_advice(advice_on(worry, tank, 0), tank) }
     for _ in 0..dice.below(200) { _ = game.tick() }
   }
 }
 
+// Looking ahead is slow, and only bears on a line that would otherwise suggest a meal.
 fn line_of(play: Play) -> Text {
   tank = play.game.aquarium.tank
-  advice_on(play.adviser.chief_concern(tank), tank, 0)
+  var worry = play.adviser.chief_concern(tank, [])
+  if worry is :worth_feeding(_) { worry = concern_in(play.game.aquarium) }
+  advice_on(worry, tank, 0)
 }
 
 // Reads the line after each press, and makes any one of the presses that it then asks for.
@@ -159,7 +176,7 @@ test "a keeper who follows the line through a game is never sent in circles" (
   var dice = random.new(seed), play = Play(Game(chapter))
   for _ in 0..60 {
     follow_the_line(edit play, edit dice)
-    match concern.chief_concern(play.game.aquarium.tank) {
+    match concern_in(play.game.aquarium) {
       :worth_feeding(who) => _ = play.make(:feed(who))
       :short_of_minerals => _ = play.make(:add_cuttlebone)
       :fresh_shell(which) => _ = play.make(:display_shell(which))
@@ -168,6 +185,21 @@ test "a keeper who follows the line through a game is never sent in circles" (
 
     for _ in 0..dice.below(80) { _ = play.tick() }
   }
+}
+
+test "a change that's asked for in place of a costly meal is seen through like any other" {
+  var game = Game(:soft_water)
+  expect game.make(:swap_cave(0, :flowerpot))
+  for second in 0..=288 {
+    run_to(edit game, second)
+    _ = game.make(:add_cuttlebone)
+  }
+
+  var play = Play(game)
+  expect concern.chief_concern(game.aquarium.tank, []) is :worth_feeding(_)
+  expect line_of(play) == "Rust needs room to molt. Use − and + to set the right cave to 4."
+  expect play.make(:swap_cave(1, :teacup))
+  expect play.adviser.chief_concern(play.game.aquarium.tank, []) is :under_way(_)
 }
 
 // A game in play, beside what the judge says that the line has promised.
@@ -191,7 +223,7 @@ fn Sitting.expect_as_promised(self) {
   tank = @play.game.aquarium.tank
   match @promise {
     some(promise) => advice_judge.expect_promise_kept(promise, line_of(@play), tank)
-    none => expect @play.adviser.chief_concern(tank) == concern.chief_concern(tank)
+    none => expect @play.adviser.chief_concern(tank, []) == concern.chief_concern(tank, [])
   }
 }
 
