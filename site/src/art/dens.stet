@@ -10,7 +10,7 @@ import ./stage
 
 const door_height = 92.0
 
-pub fn draw_cave(pen: Pen, cave: Cave) {
+pub fn draw_cave(pen: Pen, cave: Cave, label_zoom: F64) {
   foot = stage.cave_foot(cave)
   scale = stage.door_width(cave) / 100.0
   placed(pen, foot, () => {
@@ -24,10 +24,12 @@ pub fn draw_cave(pen: Pen, cave: Cave) {
     stroke(pen, "rgb(0 0 0 / 0.3)", 5)
   })
 
-  plate = foot - point(0, door_height * scale + 17.0)
-  fill_oval(pen, "#f3e7c6", plate.x, plate.y, 13, 13)
-  stroke(pen, "#5b4423", 2)
-  write(pen, "{cave.den.doorway}", "#3a2a12", 18, plate + point(0, 1))
+  placed(pen, foot - point(0, door_height * scale + 4.0), () => {
+    pen.scale(label_zoom, label_zoom)
+    fill_oval(pen, "#f3e7c6", 0, -13, 13, 13)
+    stroke(pen, "#5b4423", 2)
+    write(pen, "{cave.den.doorway}", "#3a2a12", 18, point(0, -12))
+  })
 }
 
 // Draws a cave's occupant, which shows only through the doorway and on the gravel in front of it.

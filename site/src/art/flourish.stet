@@ -19,7 +19,7 @@ table lifetime(kind: Kind) -> F64 {
 
 pub fn Flourish.is_over(self) -> Bool { @seconds >= lifetime(@kind) }
 
-pub fn Flourish.draw(self, pen: Pen) {
+pub fn Flourish.draw(self, pen: Pen, label_zoom: F64) {
   progress = min(@seconds / lifetime(@kind), 1.0)
   pen.save()
   pen.global_alpha = 1.0 - ramp(progress, 0.7, 1.0)
@@ -34,7 +34,7 @@ pub fn Flourish.draw(self, pen: Pen) {
       pen.rotate(6.0 * progress)
       anatomy.draw_pincer(pen, Look { morph, size, left_claw: 0, right_claw: 0, pallor: 0.7 }, 0.3)
     })
-    :words(text) => scene.tag(pen, text, @at - point(0, 55.0 + 45.0 * progress), "#7a5410")
+    :words(text) => scene.tag(pen, text, @at - point(0, 55.0 + 45.0 * progress), "#7a5410", label_zoom)
   }
 
   pen.restore()

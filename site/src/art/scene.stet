@@ -12,11 +12,11 @@ import ./puppet { Puppet }
 import ./scenery
 import ./stage
 
-pub fn draw(pen: Pen, aquarium: Aquarium, puppets: [Puppet], tick_share: F64, seconds: F64) {
+pub fn draw(pen: Pen, aquarium: Aquarium, puppets: [Puppet], tick_share: F64, seconds: F64, label_zoom: F64) {
   tank = aquarium.tank
   pen.clear_rect(0, 0, stage.width, stage.height)
   scenery.draw_plants(pen, seconds)
-  for cave in tank.caves { dens.draw_cave(pen, cave) }
+  for cave in tank.caves { dens.draw_cave(pen, cave, label_zoom) }
   for shell in tank.shells {
     if shell.is_lying() { draw_shell(pen, tank, shell) }
   }
@@ -27,7 +27,7 @@ pub fn draw(pen: Pen, aquarium: Aquarium, puppets: [Puppet], tick_share: F64, se
   for who in back_to_front { draw_puppet(pen, tank, who, puppets[who], seconds) }
   for pellet in aquarium.pellets { draw_pellet(pen, pellet, tick_share) }
   scenery.draw_water(pen, seconds)
-  for who in back_to_front { draw_name(pen, tank.crayfish[who], puppets[who]) }
+  for who in back_to_front { draw_name(pen, tank.crayfish[who], puppets[who], label_zoom) }
   for who in back_to_front {
     shell = tank.shells.last_where(it => it.owner == who) else continue
     lens.draw(pen, tank.crayfish[who], shell, puppets[who].position, tick_share)
@@ -80,22 +80,28 @@ fn draw_puppet(pen: Pen, tank: Tank, who: Size, puppet: Puppet, seconds: F64) {
   }
 }
 
-fn draw_name(pen: Pen, one: Crayfish, puppet: Puppet) {
-  reach = mix(0.36, 0.8, max(puppet.heading.sin(), 0.0))
-  below = puppet.position.y + reach * stage.slant * stage.body_length(puppet.size) + 16.0
+fn draw_name(pen: Pen, one: Crayfish, puppet: Puppet, zoom: F64) {
+  // By the front glass, a large name would cover its owner, and so goes above it.
+  side = if puppet.position.y + 32.0 * zoom > stage.height + 5.0 { -1.0 } else { 1.0 }
+  reach = mix(0.36, 0.8, max(side * puppet.heading.sin(), 0.0))
+  gap = reach * stage.slant * stage.body_length(puppet.size) + 16.0 * zoom
   text = if one.body.is_soft() { "{one.name} · soft" } else { one.name }
   color = if one.is_exposed() { "#b3261e" } else { "rgb(8 28 32 / 0.62)" }
-  tag(pen, text, point(puppet.position.x, below), color)
+  tag(pen, text, puppet.position + point(0, side * gap), color, zoom)
 }
 
 // A short label on a rounded plate, moved in from the edges if it would be cut off.
-pub fn tag(pen: Pen, text: Str, at: Point, color: Str) {
+pub fn tag(pen: Pen, text: Str, at: Point, color: Str, zoom: F64) {
   half_width = 12.0 + 4.9 * F64(text.char_count())
+  margin = point(min(zoom * half_width, stage.width / 2.0), zoom * 16.0)
   middle =
-    point(at.x.clamp(half_width, stage.width - half_width), at.y.clamp(16.0, stage.height - 16.0))
-  pen.begin_path()
-  pen.round_rect(middle.x - half_width, middle.y - 13.0, 2.0 * half_width, 26, 13)
-  pen.fill_style = color
-  pen.fill()
-  write(pen, text, "#f4fbf7", 17, middle + point(0, 1))
+    point(at.x.clamp(margin.x, stage.width - margin.x), at.y.clamp(margin.y, stage.height - margin.y))
+  placed(pen, middle, () => {
+    pen.scale(zoom, zoom)
+    pen.begin_path()
+    pen.round_rect(-half_width, -13, 2.0 * half_width, 26, 13)
+    pen.fill_style = color
+    pen.fill()
+    write(pen, text, "#f4fbf7", 17, point(0, 1))
+  })
 }

@@ -18,6 +18,10 @@ const floor_top = 440.0
 // front.
 pub const slant = 0.82
 
+// How much larger labels are drawn when the picture is shown this many pixels wide, so that they're
+// never smaller than 12 pixels or so.
+pub fn label_zoom(pixels_wide: F64) -> F64 { max(850.0 / max(pixels_wide, 280.0), 1.0) }
+
 pub fn point_of(spot: Spot) -> Point { point(F64(spot.x), floor_top + F64(spot.y)) }
 
 pub fn spot_under(at: Point) -> Spot {

@@ -23,16 +23,19 @@ fn animate(canvas: HTMLCanvasElement) {
   pen = pen_for(canvas) else return
   loop {
     _ = await Window.next_frame()
-    scene.draw(pen, session.game.aquarium, show.puppets, session.tick_share, show.idle_seconds)
-    for flourish in show.flourishes { flourish.draw(pen) }
-    draw_hint(pen)
+    zoom = stage.label_zoom(F64(canvas.client_width))
+    scene.draw(
+      pen, session.game.aquarium, show.puppets, session.tick_share, show.idle_seconds, zoom,
+    )
+    for flourish in show.flourishes { flourish.draw(pen, zoom) }
+    draw_hint(pen, zoom)
   }
 }
 
-fn draw_hint(pen: Pen) {
+fn draw_hint(pen: Pen, zoom: F64) {
   pointer = hand.hover else return
   hint = words.pointer_hint(session.tank, hand.aimed_at else return)
-  scene.tag(pen, hint, pointer - point(0, 30), "rgb(8 25 30 / 0.85)")
+  scene.tag(pen, hint, pointer - point(0, 30) * zoom, "rgb(8 25 30 / 0.85)", zoom)
 }
 
 pub view Glass() {

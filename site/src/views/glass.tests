@@ -97,3 +97,16 @@ test "a lens opens over a crayfish that molts, and closes again" {
   wait(7s)
   expect color_in_tank(tab, 400, 45).a < 100
 }
+
+// On a phone, these points are 7 pixels from the middle of a plate and 16 from that of "Pip".
+test "on a phone, the doorways' numbers and the names are drawn large enough to read" {
+  tab = open_tank()
+  tab.resize(360, 740)
+  for x in [375.0, 425.0] {
+    plate = color_in_tank(tab, x, 332)
+    expect plate.a == 255 and plate.r > 235 and plate.r > plate.b + 30
+  }
+
+  name = color_in_tank(tab, 343, 616)
+  expect name.a > 150 and name.r + name.g + name.b < 200
+}

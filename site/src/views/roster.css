@@ -22,7 +22,6 @@ p { margin: 0; }
 h3 { margin: 0; color: var(--morph); font-size: 1.1rem; line-height: 1.15; }
 .build { color: var(--muted-foreground); font-size: 0.76rem; line-height: 1.2; }
 .prospects, .meal-warning { grid-column: 2 / -1; font-size: 0.8rem; line-height: 1.2; }
-.meal-warning { font-weight: 600; white-space: nowrap; }
 
 .gauge {
   position: relative;
