@@ -1,7 +1,9 @@
 import json
 import test_tabs { BrowserTab, becomes_true, css, wait }
 import ./finishing { finished_game }
-import ./playing { card, goals, open_game, open_tank, stars_for, tab_to_and_press }
+import ./playing {
+  card, expect_five_in_a_row, goals, open_game, open_tank, stars_for, tab_to_and_press,
+}
 import ./rules/keepers { nearly_raise_the_lodgers }
 
 with test_tabs
@@ -33,12 +35,12 @@ fn read_cabinet(tab: BrowserTab, title: Str = "Two Lodgers") -> Text {
 }
 
 const with_shells = "Two Lodgers | All grown, on day 5 | Won: | Won: | Won: | "
-  + "Size 3 | eaten | Size 4 | day 5 | Size 5 | today | Pip | "
-  + "Size 4 | day 4 | Size 5 | today | Bruno"
+  + "Size 3 | eaten | Size 4 | day 5 | Size 5 | grown | Pip | "
+  + "Size 4 | day 4 | Size 5 | grown | Bruno"
 
 const without_shells = "Two Lodgers | All grown, on day 5 | Won: | Won: | Missed: | "
-  + "Size 3 | eaten | Size 4 | eaten | Size 5 | today | Pip | "
-  + "Size 4 | eaten | Size 5 | today | Bruno"
+  + "Size 3 | eaten | Size 4 | eaten | Size 5 | grown | Pip | "
+  + "Size 4 | eaten | Size 5 | grown | Bruno"
 
 test "a cabinet outlasts the next tank and a reload, and a look at it leaves that tank as it was" {
   set_time_limit(2m)
@@ -119,6 +121,7 @@ test "each tank keeps a cabinet of its own, and they and the list all fit a phon
       == [game.chapter.title, "All grown, on day {game.day()}"]
     expect tab.texts(css(".kept figcaption")) == game.aquarium.tank.crayfish.map(one => one.name)
     expect not tab.overflows_horizontally(css(".kept"))
+    if game.chapter == :brood { expect_five_in_a_row(tab, ".kept") }
     way_back = tab.bounding_box("Back to the list")
     expect way_back.y + way_back.height <= 740.0
     tab.click("Back to the list")
@@ -135,8 +138,8 @@ test "a game that an earlier version finished has its cabinet kept, here or in a
   tab.reload()
   expect read_cabinet(tab)
     == "Two Lodgers | All grown, on day 6 | Won: | Missed: | Missed: | "
-      + "Size 3 | eaten | Size 4 | eaten | Size 5 | today | Pip | "
-      + "Size 4 | day 4 | Size 5 | today | Bruno"
+      + "Size 3 | eaten | Size 4 | eaten | Size 5 | grown | Pip | "
+      + "Size 4 | day 4 | Size 5 | grown | Bruno"
 }
 
 test "a cabinet that found no room is saved later, even from another tank" {

@@ -132,3 +132,9 @@ pub fn bars(tab: BrowserTab, who: Size) -> List<Text> {
 fn second_at(x: F64, track: BoundingBox) -> Text {
   (60.0 * (x - track.x) / track.width).to_fixed(0)
 }
+
+// Sizes 1 to 5 stand side by side on the first of The Brood's shelves.
+pub fn expect_five_in_a_row(tab: BrowserTab, cabinet: Str) {
+  places = tab.bounding_boxes(css("{cabinet} figure:first-child li"))
+  for i in 1..5 { expect places[i].x >= places[i - 1].x + places[i - 1].width }
+}

@@ -38,3 +38,8 @@ figcaption {
   font: 600 1rem var(--font-heading);
   text-align: center;
 }
+
+/* On a phone, sizes 1 to 5 fit in one row. */
+@media (max-width: 560px) {
+  canvas { zoom: 0.72; }
+}

@@ -14,12 +14,15 @@ pub view Cabinet() {
   </section>
 }
 
-pub view Shelves(shelves: [Shelf]) {
+// The shelves of a past try are `is_kept`.
+pub view Shelves(shelves: [Shelf], is_kept: Bool = false) {
   <div class="shelves">
     for who, shelf in shelves key who {
       <figure class="morph-{shelf.morph.name}" aria-label="{shelf.name}'s life">
         <ol>
-          for i, stage in shelf.stages key i { <Place shelf={shelf} stage={stage}/> }
+          for i, stage in shelf.stages key i {
+            <Place shelf={shelf} stage={stage} is_kept={is_kept}/>
+          }
         </ol>
         <figcaption>{shelf.name}</figcaption>
       </figure>
@@ -27,16 +30,17 @@ pub view Shelves(shelves: [Shelf]) {
   </div>
 }
 
-table caption(relic: Relic) -> Text {
-  :kept(shell) => "day {day_at(shell.shed_at)}"
-  :eaten       => "eaten"
-  :in_the_tank => "in tank"
-  :still_worn  => "today"
-  :to_come     => "to come"
+table caption(relic: Relic, is_kept: Bool) -> Text {
+  :kept(shell) | _     => "day {day_at(shell.shed_at)}"
+  :eaten       | _     => "eaten"
+  :in_the_tank | _     => "in tank"
+  :still_worn  | true  => "grown"
+  :still_worn  | false => "today"
+  :to_come     | _     => "to come"
 }
 
 // A place with nothing to show has the animal's silhouette at that size.
-view Place(shelf: Shelf, stage: Stage) {
+view Place(shelf: Shelf, stage: Stage, is_kept: Bool) {
   (across, down) = portrait.specimen_pixels(stage.size)
   whole = Look {
     morph: shelf.morph,
@@ -63,7 +67,7 @@ view Place(shelf: Shelf, stage: Stage) {
       on.mount={paint(element, specimen)}
     ></canvas>
     <span>"Size {stage.size}"</span>
-    <small>{caption(stage.relic)}</small>
+    <small>{caption(stage.relic, is_kept)}</small>
   </li>
 }
 

@@ -1,5 +1,5 @@
 import test_tabs { BrowserTab, css, wait }
-import ../playing { begin_safely, open_tank }
+import ../playing { begin_safely, expect_five_in_a_row, open_tank }
 
 with test_tabs
 
@@ -45,4 +45,11 @@ test "a lost claw adds molts to a life, and an eaten shell leaves a gap in it" {
     "Pip's new shell hardened.",
     "Bruno took Pip's cave.",
   ]
+}
+
+test "on a phone, sizes 1 to 5 fit on one row of a shelf" {
+  tab = open_tank()
+  tab.resize(360, 740)
+  for target in ["Tanks", "The Brood"] { tab.click(target) }
+  expect_five_in_a_row(tab, ".cabinet")
 }

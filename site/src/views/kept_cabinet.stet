@@ -12,7 +12,7 @@ pub view KeptCabinet(chapter: Chapter, kept: Keepsake, on.close) {
       <p>"All grown, on day {kept.day}"</p>
     </hgroup>
     <Stars chapter={chapter} won={kept.stars}/>
-    <Shelves shelves={kept.shelves}/>
+    <Shelves shelves={kept.shelves} is_kept={true}/>
     <footer><button on.click={on.close()}>"Back to the list"</button></footer>
   </dialog.Dialog>
 }
