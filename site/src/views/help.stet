@@ -3,6 +3,7 @@ import widgets/dialog
 import widgets/shortcuts
 import ../keys
 import ../rules/body { Shelter }
+import ../rules/timeline
 import ../session
 import ../words { percent_of, seconds }
 
@@ -27,6 +28,12 @@ pub view Help() {
       </Topic>
       <Topic title="Minerals">
         "From {percent_of(body.storing_fullness)}%, a crayfish takes minerals from the water: {body.shell_minerals(1)} for each size of its next shell. It won't shed without them. An eaten shell is a meal, and gives its minerals back. A shell in the cabinet gives back nothing."
+      </Topic>
+      <Topic title="The next minute">
+        "The timeline shows what will really happen in the next {seconds(timeline.minute)} if you do nothing more. A bar spans each soft spell, solid in a cave and striped in the open, and a cross marks a lost claw. It follows every move that you make, even while paused."
+      </Topic>
+      <Topic title="What if?">
+        "Press it to see the minute after one meal given now, with the real bars as outlines. Looking changes nothing. Give the meal from there, or press again to go back. A card warns you if a meal would cost a claw to someone who'd otherwise lose none that minute."
       </Topic>
     </dl>
     <shortcuts.Sheet commands={keys.commands}/>
