@@ -116,7 +116,9 @@ pub fn bars(tab: BrowserTab, who: Size) -> List<Text> {
   track = ".timeline li:nth-child({who + 1}) .track"
   whole = tab.bounding_box(css(track))
   var drawn = List<Text>()
-  for (word, class) in [("open", "in-open"), ("cave", "in-cave"), ("claw", "mark"), ("outline", "outline")] {
+  for (word, class) in [
+    ("open", "in-open"), ("cave", "in-cave"), ("claw", "mark"), ("outline", "outline"),
+  ] {
     pieces = css("{track} .{class}")
     if tab.count(pieces) == 0 { continue }
     for box in tab.bounding_boxes(pieces) {

@@ -34,7 +34,8 @@ pub fn Flourish.draw(self, pen: Pen, label_zoom: F64) {
       pen.rotate(6.0 * progress)
       anatomy.draw_pincer(pen, Look { morph, size, left_claw: 0, right_claw: 0, pallor: 0.7 }, 0.3)
     })
-    :words(text) => scene.tag(pen, text, @at - point(0, 55.0 + 45.0 * progress), "#7a5410", label_zoom)
+    :words(text) =>
+      scene.tag(pen, text, @at - point(0, 55.0 + 45.0 * progress), "#7a5410", label_zoom)
   }
 
   pen.restore()

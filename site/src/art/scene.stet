@@ -12,7 +12,14 @@ import ./puppet { Puppet }
 import ./scenery
 import ./stage
 
-pub fn draw(pen: Pen, aquarium: Aquarium, puppets: [Puppet], tick_share: F64, seconds: F64, label_zoom: F64) {
+pub fn draw(
+  pen: Pen,
+  aquarium: Aquarium,
+  puppets: [Puppet],
+  tick_share: F64,
+  seconds: F64,
+  label_zoom: F64,
+) {
   tank = aquarium.tank
   pen.clear_rect(0, 0, stage.width, stage.height)
   scenery.draw_plants(pen, seconds)
@@ -94,8 +101,10 @@ fn draw_name(pen: Pen, one: Crayfish, puppet: Puppet, zoom: F64) {
 pub fn tag(pen: Pen, text: Str, at: Point, color: Str, zoom: F64) {
   half_width = 12.0 + 4.9 * F64(text.char_count())
   margin = point(min(zoom * half_width, stage.width / 2.0), zoom * 16.0)
-  middle =
-    point(at.x.clamp(margin.x, stage.width - margin.x), at.y.clamp(margin.y, stage.height - margin.y))
+  middle = point(
+    at.x.clamp(margin.x, stage.width - margin.x),
+    at.y.clamp(margin.y, stage.height - margin.y),
+  )
   placed(pen, middle, () => {
     pen.scale(zoom, zoom)
     pen.begin_path()

@@ -122,6 +122,7 @@ pub spec fn ends_when_due(was: Game, now: Game) -> Bool {
 pub fn Game.tick(edit self) -> List<Event> {
   claim steps.is_a_tick(old @aquarium.tank, @aquarium.tank) and ends_when_due(old self, self)
   claim keeps_the_calendar(old self, self)
+  claim passing_time.a_tick_later(old @aquarium) == @aquarium
 
   today = if @has_calendar_stopped() { @day() } else { day_at(@aquarium.tank.ticks + 1) }
   events = passing_time.tick(edit @aquarium)

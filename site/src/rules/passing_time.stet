@@ -77,6 +77,20 @@ pub fn tick(edit aquarium: Aquarium) -> List<Event> {
   events
 }
 
+// A tick as a plain function, for claims to name. To a proof, it gives none if the tick panics.
+pub fn a_tick_later(aquarium: Aquarium) -> Aquarium? {
+  var later = copy aquarium
+  _ = tick(edit later)
+  later
+}
+
+// The aquarium after this many ticks, with no move in between.
+pub spec fn after(aquarium: Aquarium, ticks: Int) -> Aquarium? {
+  decreases max(ticks, 0)
+
+  if ticks <= 0 { aquarium } else { a_tick_later(try after(aquarium, ticks - 1)) }
+}
+
 // A cuttlebone comes each morning, so no tank can run out of minerals for good.
 fn keep_calendar(edit aquarium: Aquarium, edit events: List<Event>) {
   aquarium.tank.count_tick()

@@ -5,6 +5,7 @@ import ./event { Event }
 import ./forecast
 import ./game { Game, Move }
 import ./outlook
+import ./passing_time
 import ./remedy
 import ./steps
 
@@ -75,6 +76,9 @@ pub fn Play.make(edit self, move: Move) -> Bool {
 
 pub fn Play.tick(edit self) -> List<Event> {
   claim steps.is_a_tick(old @game.aquarium.tank, @game.aquarium.tank)
+
+  // This is the very tick that the timeline goes by.
+  claim passing_time.a_tick_later(old @game.aquarium) == @game.aquarium
 
   events = @game.tick()
   for event in events { @adviser.hear(event) }

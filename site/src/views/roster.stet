@@ -61,7 +61,9 @@ view Card(who: Size) {
     </button>
     <p class="prospects {tone_of(prospect)}">{words.prospects(session.tank, who)}</p>
     if ahead.forecast.meal_victim(who) is some(victim) {
-      <p class="meal-warning danger">"A meal now costs {session.tank.crayfish[victim].name} a claw"</p>
+      <p class="meal-warning danger">
+        "A meal now costs {session.tank.crayfish[victim].name} a claw"
+      </p>
     }
     if not one.body.is_grown() {
       <Gauge of={one.body} sheds_at={outlook.home_shelter(session.tank, who).sheds_at}/>
