@@ -29,6 +29,8 @@ pub spec fn Adviser.is_sound(self, tank: Tank) -> Bool {
 pub spec fn Adviser.change_held(self) -> Remedy? { @errand?.remedy }
 
 pub fn Adviser.chief_concern(self, tank: Tank, costly_meals: [Size]) -> Concern {
+  claim if result is :worth_feeding(who) { not costly_meals.has(who) }
+
   if @errand is some(errand) {
     :under_way(errand.remedy)
   } else {

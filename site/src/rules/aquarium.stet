@@ -21,6 +21,12 @@ pub fn Aquarium.new(take tank: Tank, cuttlebones: Size) -> Aquarium {
 
 pub fn day_at(ticks: Size) -> Int { ticks / ticks_per_day + 1 }
 
+// A copy in which this crayfish has just been fed, or none if it can't eat.
+pub fn Aquarium.with_meal(self, who: Size) -> Aquarium? {
+  var fed = copy self
+  if fed.tank.feed(who) { fed } else { none }
+}
+
 pub fn Aquarium.drop_pellet(edit self, spot: Spot) -> Bool {
   if @pellets.size >= most_pellets { return false }
   @pellets.push(Pellet { spot })

@@ -210,6 +210,10 @@ pub fn Game.make(edit self, move: Move) -> Bool {
   claim is_answered_rightly(old @aquarium, move, result, @aquarium)
   claim leaves_the_rest(old @aquarium, move, @aquarium)
   claim if not result { identical(self, old self) }
+  claim if move is :feed(who) {
+    (old @aquarium).with_meal(who) == if result { some(@aquarium) } else { none }
+  }
+
   claim if move is not :feed(_) {
     remedy.differs_by_presses(old @aquarium.tank, @aquarium.tank)
   }

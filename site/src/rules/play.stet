@@ -50,6 +50,9 @@ pub fn Play.make(edit self, move: Move) -> Bool {
   claim steps.is_a_move(old @game.aquarium.tank, @game.aquarium.tank)
   claim if not result { identical(self, old self) }
 
+  // This is the very meal that "What if?" tries.
+  claim if result and move is :feed(who) { (old @game.aquarium).with_meal(who) == @game.aquarium }
+
   // A meal makes the adviser let go, and no other move does, apart from a press of − or +.
   claim if result and move is :feed(_) { @adviser.change_held() is none }
   claim if move is not :feed(_) | :swap_cave(_, _) { identical(@adviser, old @adviser) }

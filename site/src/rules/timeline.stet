@@ -180,23 +180,66 @@ fn Row.watch(edit self, one: Crayfish, claws_before: Int, at: Int) {
 
 // The cave that it's in as the spell starts, or now if that's later.
 pub fn Spell.first_cave(self) -> Size? {
+  claim result == @cave_at(@from)
+
   refuge = try @refuge
-  if refuge.from == @from { refuge.cave } else { none }
+  if refuge.from <= @from { refuge.cave } else { none }
 }
 
-pub fn Row.next_molt(self) -> Int? { @spells.first_where(spell => spell.from > 0)?.from }
-
-pub fn Row.first_claw_lost(self) -> Int? { @spells.filter_map(spell => spell.claw_lost_at).min() }
-
-pub fn Timeline.first_loss(self) -> Loss? { @first_loss_among(_ => true) }
-
-// A tie goes to whoever is earlier in the list.
-pub fn Timeline.first_loss_among(self, is_counted: fn(Size) -> Bool) -> Loss? {
-  var first: Loss? = none
-  for who, row in @rows {
-    at = row.first_claw_lost() else continue
-    if is_counted(who) and (first is not some(loss) or at < loss.at) { first = Loss { who, at } }
+pub fn Row.next_molt(self) -> Int? {
+  claim (result is none) == every spell in @spells { spell.from <= 0 }
+  claim if result is some(at) {
+    at > 0
+      and (any spell in @spells { spell.from == at })
+      and every spell in @spells { spell.from <= 0 or at <= spell.from }
   }
 
-  first
+  @spells.map(spell => spell.from).filter(from => from > 0).min()
+}
+
+pub spec fn Row.loses_a_claw(self) -> Bool {
+  any spell in @spells { spell.claw_lost_at is not none }
+}
+
+pub fn Row.first_claw_lost(self) -> Int? {
+  claim (result is not none) == @loses_a_claw()
+  claim if result is some(first) {
+    (any spell in @spells { spell.claw_lost_at == first }) and every spell in @spells {
+      if spell.claw_lost_at is some(at) { first <= at }
+    }
+  }
+
+  @spells.filter_map(spell => spell.claw_lost_at).min()
+}
+
+// It's the first claw that any but the `excused` lose, or none if they lose none. A tie goes to
+// whoever is earlier in the list.
+pub spec fn Timeline.is_first_loss(self, first: Loss?, excused: [Size]) -> Bool {
+  (if first is some(loss) {
+    not excused.has(loss.who) and @rows.get(loss.who)?.first_claw_lost() == loss.at
+  })
+    and every who, row in @rows {
+      if not excused.has(who) and row.first_claw_lost() is some(at) {
+        first is some(loss) and (loss.at, loss.who) <= (at, who)
+      }
+    }
+}
+
+pub fn Timeline.first_loss(self, excused: [Size] = []) -> Loss? {
+  claim @is_first_loss(result, excused)
+
+  @losers()
+    .filter(who => not excused.has(who))
+    .filter_map(who => @rows[who].first_claw_lost().map(at => Loss { who, at }))
+    .min_by(loss => (loss.at, loss.who))
+}
+
+pub fn Timeline.losers(self) -> List<Size> {
+  claim every who: Size {
+    result.has(who) == (who < @rows.size and @rows[who].loses_a_claw())
+  }
+
+  List<Size>
+    .filled_by(@rows.size, who => who)
+    .filter(who => @rows[who].first_claw_lost() is not none)
 }
