@@ -4,7 +4,7 @@ import ./aquarium { Aquarium }
 import ./body
 import ./crayfish { Crayfish }
 import ./passing_time { ticks_per_second }
-import ./steps
+import ./timeline_laws as laws
 
 pub const minute = 60 * ticks_per_second
 
@@ -21,59 +21,15 @@ pub data Timeline { rows: List<Row> }
 
 pub data Loss { who: Size, at: Int }
 
-// The row has the crayfish soft at this tick if and only if it is, in the place where it is, and
-// until it really hardens.
-spec fn Row.shows(self, one: Crayfish, at: Int) -> Bool {
-  (one.body.soft_ticks > 0) == (any spell in @spells { spell.from <= at < spell.until })
-    and every spell in @spells {
-      if spell.from <= at < spell.until {
-        spell.until == at + one.body.soft_ticks and spell.cave_at(at) == one.inside
-      }
-    }
-}
-
-spec fn Spell.cave_at(self, at: Int) -> Size? {
-  if @refuge is some(refuge) and refuge.from <= at { refuge.cave } else { none }
-}
-
-// The row has a molt at this tick if and only if there is one, and likewise a lost claw.
-spec fn Row.tells(self, was: Crayfish, now: Crayfish, at: Int) -> Bool {
-  @shows(now, at)
-    and (now.body.size != was.body.size) == (any spell in @spells { spell.from == at })
-    and (now.body.left_claw < was.body.left_claw or now.body.right_claw < was.body.right_claw)
-      == (any spell in @spells { spell.claw_lost_at == at })
-}
-
-// The spells are in order, each lost claw is in its own spell, and nothing starts after `last`.
-spec fn Row.is_in_order(self, last: Int) -> Bool {
-  every i, spell in @spells {
-    0 <= spell.from <= last
-      and spell.from < spell.until
-      and (every earlier in 0..i { @spells[earlier].until <= spell.from })
-      and (if spell.refuge is some(it) { spell.from <= it.from <= last and it.from < spell.until })
-      and (if spell.claw_lost_at is some(at) { spell.from < at <= last and at <= spell.until })
-  }
-}
-
-spec fn tells_of_tick(rows: [Row], start: Aquarium, at: Int) -> Bool {
-  was = passing_time.after(start, at - 1) else return false
-  now = passing_time.after(start, at) else return false
-  was.tank.crayfish.size == rows.size
-    and now.tank.crayfish.size == rows.size
-    and every who, row in rows {
-      row.tells(was.tank.crayfish[who], now.tank.crayfish[who], at)
-    }
-}
-
 pub fn of(take aquarium: Aquarium) -> Timeline {
   spec start = old aquarium
   claim result.rows.size == start.tank.crayfish.size
   claim every who, row in result.rows {
     one = start.tank.crayfish[who]
-    row.shows(one, 0) and row.is_in_order(600) and row.is_grown == one.body.is_grown()
+    laws.shows(row, one, 0) and laws.is_in_order(row, 600) and row.is_grown == one.body.is_grown()
   }
 
-  claim every at in 1..=600 { tells_of_tick(result.rows, start, at) }
+  claim every at in 1..=600 { laws.tells_of_tick(result.rows, start, at) }
 
   var rows = aquarium.tank.crayfish.map(first_row)
   var claws = aquarium.tank.crayfish.map(claws_of)
@@ -83,13 +39,13 @@ pub fn of(take aquarium: Aquarium) -> Timeline {
     invariant rows.size == start.tank.crayfish.size
     invariant every who, row in rows {
       (first, one) = (start.tank.crayfish[who], aquarium.tank.crayfish[who])
-      row.is_up_to_date(one, at - 1)
+      laws.is_up_to_date(row, one, at - 1)
         and claws[who] == claws_of(one)
-        and row.shows(first, 0)
+        and laws.shows(row, first, 0)
         and row.is_grown == first.body.is_grown()
     }
 
-    invariant every past in 1..at { tells_of_tick(rows, start, past) }
+    invariant every past in 1..at { laws.tells_of_tick(rows, start, past) }
 
     spec before = aquarium.tank
     spec drawn = rows
@@ -99,9 +55,9 @@ pub fn of(take aquarium: Aquarium) -> Timeline {
       invariant every other, row in rows {
         (was, now) = (before.crayfish[other], aquarium.tank.crayfish[other])
         if other < who {
-          row.goes_on_from(drawn[other], at)
-            and row.tells(was, now, at)
-            and row.is_up_to_date(now, at)
+          laws.goes_on_from(row, drawn[other], at)
+            and laws.tells(row, was, now, at)
+            and laws.is_up_to_date(row, now, at)
             and claws[other] == claws_of(now)
         } else {
           row == drawn[other] and claws[other] == claws_of(was)
@@ -130,42 +86,15 @@ fn spell_of(one: Crayfish, at: Int) -> Spell {
   Spell { from: at, until: at + one.body.soft_ticks, refuge }
 }
 
-spec fn can_follow(was: Crayfish, now: Crayfish) -> Bool {
-  if now.body.size == was.body.size { return steps.kept_its_shell(was, now) }
-  was.body.soft_ticks == 0 and body.has_molted(was.body, now.body) and now.body.soft_ticks == 200
-}
-
-spec fn Row.is_up_to_date(self, one: Crayfish, at: Int) -> Bool {
-  at >= 0 and @is_in_order(at) and @shows(one, at) and every spell in @spells {
-    if at < spell.until and spell.claw_lost_at is not none {
-      one.body.left_claw == 0 or one.body.right_claw == 0
-    }
-  }
-}
-
-// Nothing that the row said of an earlier tick has changed.
-spec fn Row.goes_on_from(self, earlier: Row, at: Int) -> Bool {
-  @is_grown == earlier.is_grown
-    and @spells.size >= earlier.spells.size
-    and every i, spell in @spells {
-      if earlier.spells.get(i) is some(was) {
-        (spell.from, spell.until) == (was.from, was.until)
-          and (spell.refuge == was.refuge or (was.refuge is none and spell.refuge?.from == at))
-          and (spell.claw_lost_at == was.claw_lost_at
-            or (was.claw_lost_at is none and spell.claw_lost_at == at))
-      } else {
-        spell.from == at and spell.claw_lost_at is none
-      }
-    }
-}
-
 // Notes what has become of a crayfish in the tick that has just gone by.
 fn Row.watch(edit self, one: Crayfish, claws_before: Int, at: Int) {
   claim every was: Crayfish {
-    if (old self).is_up_to_date(was, at - 1)
+    if laws.is_up_to_date(old self, was, at - 1)
         and claws_before == claws_of(was)
-        and can_follow(was, one) {
-      @goes_on_from(old self, at) and @tells(was, one, at) and @is_up_to_date(one, at)
+        and laws.can_follow(was, one) {
+      laws.goes_on_from(self, old self, at)
+        and laws.tells(self, was, one, at)
+        and laws.is_up_to_date(self, one, at)
     }
   }
 
@@ -180,7 +109,7 @@ fn Row.watch(edit self, one: Crayfish, claws_before: Int, at: Int) {
 
 // The cave that it's in as the spell starts, or now if that's later.
 pub fn Spell.first_cave(self) -> Size? {
-  claim result == @cave_at(@from)
+  claim result == laws.cave_at(self, @from)
 
   refuge = try @refuge
   if refuge.from <= @from { refuge.cave } else { none }
