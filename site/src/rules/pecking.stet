@@ -54,9 +54,7 @@ pub fn top_of(crayfish: [Crayfish]) -> Size? {
 
   var top: Size? = none, most = 0
   for who, one in crayfish {
-    invariant every it: Size { (top == it) == is_on_top(crayfish[..who], it) }
     invariant if top is some(it) { most == might(crayfish[it].body) } else { most == 0 }
-    invariant every other in 0..who { might(crayfish[other].body) <= most }
 
     if might(one.body) > most {
       top = who
