@@ -1,12 +1,13 @@
+/* It's kept short, so that it leaves the doorways' numbers in sight. */
 .notice {
   position: absolute;
-  top: 20px;
+  top: 8px;
   left: 50%;
   display: grid;
   justify-items: center;
-  gap: 7px;
-  width: min(34rem, 92%);
-  padding: 14px 22px 16px;
+  gap: 4px;
+  width: min(40rem, 94%);
+  padding: 8px 16px 10px;
   border: 1px solid #ffffff26;
   border-radius: 14px;
   background: #08191ee0;
