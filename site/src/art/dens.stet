@@ -4,7 +4,8 @@ import browser
 import math { pi }
 import ../rules/cave { Cave, Den }
 import ./pen {
-  Pen, fill_oval, gradient, placed, point, stroke, stroke_curve, trace_lines, trace_oval, write,
+  Pen, Point, fill_oval, gradient, placed, point, stroke, stroke_curve, trace_lines, trace_oval,
+  write,
 }
 import ./stage
 
@@ -24,12 +25,18 @@ pub fn draw_cave(pen: Pen, cave: Cave, label_zoom: F64) {
     stroke(pen, "rgb(0 0 0 / 0.3)", 5)
   })
 
-  placed(pen, foot - point(0, door_height * scale + 4.0), () => {
+  placed(pen, plate_of(cave, label_zoom), () => {
     pen.scale(label_zoom, label_zoom)
-    fill_oval(pen, "#f3e7c6", 0, -13, 13, 13)
+    fill_oval(pen, "#f3e7c6", 0, 0, 13, 13)
     stroke(pen, "#5b4423", 2)
-    write(pen, "{cave.den.doorway}", "#3a2a12", 18, point(0, -12))
+    write(pen, "{cave.den.doorway}", "#3a2a12", 18, point(0, 1))
   })
+}
+
+// The middle of the plate that has the doorway's number.
+pub fn plate_of(cave: Cave, label_zoom: F64) -> Point {
+  door_top = door_height * stage.door_width(cave) / 100.0
+  stage.cave_foot(cave) - point(0, door_top + 4.0 + 13.0 * label_zoom)
 }
 
 // Draws a cave's occupant, which shows only through the doorway and on the gravel in front of it.

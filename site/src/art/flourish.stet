@@ -6,6 +6,7 @@ import ./look { Look }
 import ./pen { Pen, Point, fill_oval, mix, placed, point, ramp }
 import ./scene
 import ./stage
+import ./tags { Tag }
 
 pub type Kind = morsel | cuttlebone | silt | lost_claw(Morph, size: F64) | words(Text)
 
@@ -35,7 +36,7 @@ pub fn Flourish.draw(self, pen: Pen, label_zoom: F64) {
       anatomy.draw_pincer(pen, Look { morph, size, left_claw: 0, right_claw: 0, pallor: 0.7 }, 0.3)
     })
     :words(text) =>
-      scene.tag(pen, text, @at - point(0, 55.0 + 45.0 * progress), "#7a5410", label_zoom)
+      Tag(text, @at - point(0, 55.0 + 45.0 * progress), label_zoom).draw(pen, "#7a5410")
   }
 
   pen.restore()

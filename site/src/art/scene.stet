@@ -7,10 +7,11 @@ import ./anatomy { draw_crayfish }
 import ./dens
 import ./lens
 import ./look { Look, Pose }
-import ./pen { Pen, Point, fill_oval, mix, placed, point, write }
+import ./pen { Pen, Point, fill_oval, mix, placed, point }
 import ./puppet { Puppet }
 import ./scenery
 import ./stage
+import ./tags { Tag }
 
 pub fn draw(
   pen: Pen,
@@ -34,11 +35,12 @@ pub fn draw(
   for who in back_to_front { draw_puppet(pen, tank, who, puppets[who], seconds) }
   for pellet in aquarium.pellets { draw_pellet(pen, pellet, tick_share) }
   scenery.draw_water(pen, seconds)
-  for who in back_to_front { draw_name(pen, tank.crayfish[who], puppets[who], label_zoom) }
   for who in back_to_front {
     shell = tank.shells.last_where(it => it.owner == who) else continue
     lens.draw(pen, tank.crayfish[who], shell, puppets[who].position, tick_share)
   }
+
+  draw_names(pen, tank, puppets, label_zoom)
 }
 
 fn draw_on_gravel(pen: Pen, at: Point, heading: F64, look: Look, pose: Pose) {
@@ -87,30 +89,18 @@ fn draw_puppet(pen: Pen, tank: Tank, who: Size, puppet: Puppet, seconds: F64) {
   }
 }
 
-fn draw_name(pen: Pen, one: Crayfish, puppet: Puppet, zoom: F64) {
-  // By the front glass, a large name would cover its owner, and so goes above it.
-  side = if puppet.position.y + 32.0 * zoom > stage.height + 5.0 { -1.0 } else { 1.0 }
-  reach = mix(0.36, 0.8, max(side * puppet.heading.sin(), 0.0))
-  gap = reach * stage.slant * stage.body_length(puppet.size) + 16.0 * zoom
-  text = if one.body.is_soft() { "{one.name} · soft" } else { one.name }
-  color = if one.is_exposed() { "#b3261e" } else { "rgb(8 28 32 / 0.62)" }
-  tag(pen, text, puppet.position + point(0, side * gap), color, zoom)
-}
-
-// A short label on a rounded plate, moved in from the edges if it would be cut off.
-pub fn tag(pen: Pen, text: Str, at: Point, color: Str, zoom: F64) {
-  half_width = 12.0 + 4.9 * F64(text.char_count())
-  margin = point(min(zoom * half_width, stage.width / 2.0), zoom * 16.0)
-  middle = point(
-    at.x.clamp(margin.x, stage.width - margin.x),
-    at.y.clamp(margin.y, stage.height - margin.y),
-  )
-  placed(pen, middle, () => {
-    pen.scale(zoom, zoom)
-    pen.begin_path()
-    pen.round_rect(-half_width, -13, 2.0 * half_width, 26, 13)
-    pen.fill_style = color
-    pen.fill()
-    write(pen, text, "#f4fbf7", 17, point(0, 1))
-  })
+// The names keep clear of each other, and of the doorways' numbers. The soft get the best places.
+fn draw_names(pen: Pen, tank: Tank, puppets: [Puppet], zoom: F64) {
+  var drawn = tank.caves.map(cave => Tag("{cave.den.doorway}", dens.plate_of(cave, zoom), zoom))
+  soft_first = List<Size>
+    .filled_by(puppets.size, who => who)
+    .sorted_by(who => not tank.crayfish[who].body.is_soft())
+  for who in soft_first {
+    (one, puppet) = (tank.crayfish[who], puppets[who])
+    text = if one.body.is_soft() { "{one.name} · soft" } else { one.name }
+    tag = tags.for_name(text, puppet, zoom, drawn)
+    tag.draw_thread(pen, puppet)
+    tag.draw(pen, if one.is_exposed() { "#b3261e" } else { "rgb(8 28 32 / 0.62)" })
+    drawn.push(tag)
+  }
 }

@@ -5,6 +5,7 @@ import ../art/pen { Pen, point }
 import ../art/scene
 import ../art/scenery
 import ../art/stage
+import ../art/tags { Tag }
 import ../hand
 import ../session
 import ../show
@@ -35,7 +36,7 @@ fn animate(canvas: HTMLCanvasElement) {
 fn draw_hint(pen: Pen, zoom: F64) {
   pointer = hand.hover else return
   hint = words.pointer_hint(session.tank, hand.aimed_at else return)
-  scene.tag(pen, hint, pointer - point(0, 30) * zoom, "rgb(8 25 30 / 0.85)", zoom)
+  Tag(hint, pointer - point(0, 30) * zoom, zoom).draw(pen, "rgb(8 25 30 / 0.85)")
 }
 
 pub view Glass() {
