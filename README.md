@@ -26,8 +26,9 @@ experimental, and this one has been tried only in Chromium.
 - **Add cuttlebone** when the water runs short of minerals.
 - **Keep a shed shell** for the cabinet, or leave it to be eaten and get its minerals back.
 
-The line under the tank says what most needs doing, and `?` shows the rules and the keys. You can
-make moves while it's paused. The game and your stars are saved in the browser.
+The line under the tank says what most needs doing, the timeline under that shows the next minute,
+and `?` shows the rules and the keys. You can make moves while it's paused. The game and your stars
+are saved in the browser.
 
 ## The next minute
 
@@ -81,7 +82,7 @@ When the line turns to crayfish that lack room to molt, it names one of them, ea
 - If no change helps any of them, it names the one nearest its molt, says that no doorway will help
   it yet, and says not to feed it.
 
-It judges only the tank as it stands now, and doesn't look ahead to the next molt or meal.
+This advice judges only the tank as it stands now, and doesn't look ahead to the next molt or meal.
 
 Once you start on a change, the line sees it through.
 
@@ -146,6 +147,20 @@ laws.stet and steps.stet are the places to start.
 - **The diary only grows,** and names only crayfish and shells that exist. A tick reports anyone who
   comes to the top of the pecking order. That the diary tells what really happened is only tested.
 
+Of the timeline, whose claims are in timeline.stet, timeline_laws.stet and forecast.stet:
+
+- **If you make no move, it comes true.** For now and for each of the next 600 ticks of the game, a
+  row has its crayfish soft if and only if it is, in the cave where it is or in the open, and until
+  it really hardens. It has a molt or a lost claw at a tick if and only if there is one. The claw
+  that's named is the first, with ties by the cards' order. Turning those ticks into seconds, words
+  and bars is only tested, and so is the time on a card.
+- **A meal that's tried gives the timeline that the real meal would.** It's only tested that the
+  page shows the right crayfish's, that looking changes and saves nothing, and when it goes off.
+- **A meal is costly if and only if** it's followed within the minute by a lost claw for a crayfish
+  that otherwise loses none, and the victim is the first of those. The advice never suggests a meal
+  that it's told is costly. It's only tested that the page tells it and the cards of them, and what
+  the advice says instead.
+
 Of the kept cabinets:
 
 - **A try's cabinet takes the place of a kept one if and only if** the try has finished, with at
@@ -181,7 +196,7 @@ And of the advice:
   that the cards and the line word things truly. Working out a crayfish's prospects, its progress,
   its shelf in the cabinet or a diary entry is proved not to panic.
 - **Panics.** The other claims say nothing of a step that panics. Some indexes and counters keep a
-  guard that's checked at run time.
+  guard that's checked at run time. The timeline runs the same ticks, and so has the same gap.
 - **Stet.** The proofs take its libraries at their word, and its model of a page's vars.
 
 ### What's checked as a game is loaded
@@ -197,11 +212,12 @@ A kept cabinet is set aside if it has a star twice, or a size or a claw that no 
 
 ### What's only tested
 
-The rest is only tested: how the crayfish move, eat and hunt, the forecasts and the other advice,
-saving, and what the page shows. Scripted keepers check that every star can be won in every tank,
-and that a neglected tank still finishes with every claw grown back. Games that earlier versions
-saved are read back, and saves with one number changed must be refused or playable. The drawings are
-tested only at a few pixels, and no test listens to the sound.
+The rest is only tested: how the crayfish move, eat and hunt, the cards' estimates and the other
+advice, saving, and what the page shows. Scripted keepers check that every star can be won in every
+tank, and that a neglected tank still finishes with every claw grown back. Long games in each tank
+are compared with checksums of how they've always gone. Games that earlier versions saved are read
+back, and saves with one number changed must be refused or playable. The drawings are tested only at
+a few pixels, and no test listens to the sound or times a frame.
 
 ## Where the brief was silent
 
@@ -229,13 +245,15 @@ tested only at a few pixels, and no test listens to the sound.
 
 | In site/src/ | |
 |-|-|
-| rules/ | The game, as plain values and functions. It advances in ticks, ten to a second, and the same moves always give the same game. laws.stet, steps.stet and one_outcome.stet are only for the proofs. |
+| rules/ | The game, as plain values and functions. It advances in ticks, ten to a second, and the same moves always give the same game. The timeline plays up to six minutes at every tick, so a tick has to stay quick. laws.stet, steps.stet, one_outcome.stet and timeline_laws.stet are only for the proofs. |
 | art/ | What's drawn on the canvases. |
 | views/ | The page's markup and styles. |
 | current.stet | The game in play. |
+| ahead.stet | Its next minute, and the meal that's being tried. |
 | session.stet | Its clock and its saving. saves.stet reads a saved game, hand.stet and keys.stet turn input into moves, and show.stet keeps the animation. |
 | medals.stet, cabinets.stet | The stars and the cabinets that are kept from past tries. |
 
 The page uses Stet's look, icons, dialogs, toasts, tooltips and shortcuts. It leaves out
 extra/data_table: the crayfish are cards with live portraits, which mustn't be sorted out from under
-the pointer, and there's no other table.
+the pointer, and the timeline's rows are bars that have to keep the cards' order, and share a phone's
+screen with the caves.
