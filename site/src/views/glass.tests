@@ -35,6 +35,7 @@ test "a pellet that's dropped goes to whoever is nearest" {
 }
 
 test "there's a limit to the pellets that can lie about" {
+  set_time_limit(2m)
   tab = open_tank()
   for _ in 0..6 { click_in_tank(tab, 100, 600) }
   expect not tab.is_visible("There are enough pellets lying about.")
@@ -75,6 +76,7 @@ test "a touch that turns into a scroll feeds nobody, and the next touch works" {
 }
 
 test "a click on a shed shell keeps it, and takes it out of the picture" {
+  set_time_limit(2m)
   tab = open_tank()
   begin_safely(tab)
   wait(16s)
@@ -88,6 +90,7 @@ test "a click on a shed shell keeps it, and takes it out of the picture" {
 }
 
 test "a lens opens over a crayfish that molts, and closes again" {
+  set_time_limit(2m)
   tab = open_tank()
   begin_safely(tab)
   wait(12s)

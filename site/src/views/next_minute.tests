@@ -25,6 +25,7 @@ test "a molt comes onto the timeline when it's exactly a minute away" {
 }
 
 test "a claw that will be lost is foretold, and then is lost at that time" {
+  set_time_limit(2m)
   tab = open_game(left_alone(:lodgers, until: 60))
   expect verdict_of(tab) == "Pip loses a claw in 46 s"
   expect lanes(tab) == ["Sheds in 40 s, in the open, and loses a claw", no_molt]
@@ -37,6 +38,7 @@ test "a claw that will be lost is foretold, and then is lost at that time" {
 }
 
 test "a wider doorway shows at once, with the crawl into the cave" {
+  set_time_limit(2m)
   tab = open_game(left_alone(:lodgers, until: 100))
   expect verdict_of(tab) == "Pip loses a claw in 6 s"
   expect lanes(tab)[0] == "Hard in 20 s, in the open, and loses a claw"

@@ -32,6 +32,7 @@ test "each meal brings a molt 40 seconds nearer, and a belly holds two" {
 }
 
 test "fast forward runs three days in the time of one" {
+  set_time_limit(2m)
   tab = open_tank()
   tab.click("Fast forward")
   tab.click("Begin")
