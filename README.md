@@ -23,7 +23,7 @@ experimental, and this one has been tried only in Chromium.
   save a cave for somebody small. Where there are several caves, each row says left, middle or
   right. A crayfish whose home has room to grow sheds only there, and its card reads "going home to
   shed" while only the walk holds it back. If it loses that home or that room, it stops holding off.
-- **Add cuttlebone** when the water runs short of minerals.
+- **Add cuttlebone** when the water runs short of minerals, or turn on **Add it for me**.
 - **Keep a shed shell** for the cabinet, or leave it to be eaten and get its minerals back.
 
 The line under the tank says what most needs doing, the timeline under that shows the next minute,
@@ -56,6 +56,22 @@ outlines. Looking never changes the game, and the cards and the advice keep to t
 none in it. The eater's card names the first such crayfish. You can still give the meal, but the
 advice never suggests it, and passes to the next crayfish worth feeding, or else to whatever it
 would say next.
+
+## Add it for me
+
+The tank is *short* when the crayfish that are storing minerals want more between them than the
+water has, which is when their cards say "short of minerals". Exactly enough isn't short.
+
+- While the switch is on, if a tenth of a second on the tank's clock ends with the tank short,
+  cuttlebones are added until it isn't, or none is left. One that came that morning counts at once.
+- Turning it on does the same straight away, even while paused or before Begin. Turning it off takes
+  nothing back.
+- Each comes out of your stock, gives 30, and drops into the tank as yours do. With none left, it
+  waits without complaint.
+- The timeline, "What if?" and the meal warnings count the cuttlebones that it will add. Turning it
+  on or off is a move like any other, so it leaves "What if?" on, and a change of doorways under way.
+- It's saved with the game in play. It's off whenever you start a tank, and in a game that an
+  earlier version saved.
 
 ## Kept cabinets
 
