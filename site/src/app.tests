@@ -1,6 +1,5 @@
-import json
-import test_tabs { BrowserTab, css, open_blank_tab, wait }
-import ./playing { left_alone, open_game, open_tank }
+import test_tabs { BrowserTab, css, wait }
+import ./playing { left_alone, open_game, open_on_phone, open_tank }
 
 with test_tabs
 
@@ -43,16 +42,28 @@ test "on a laptop, the tank, the timeline and the controls are all on the first 
 }
 
 test "on a phone, the advice, the timeline and the caves fit between the tank and the clock" {
-  tab = open_blank_tab()
-  tab.add_touch_screen()
-  tab.resize(360, 740)
-  tab.visit("/")
-  tab.store(:local, "game", json.encode(left_alone(:brood, until: 140)))
+  tab = open_on_phone(left_alone(:brood, until: 140))
   (advice, caves) = (tab.bounding_box(css(".advice")), tab.bounding_box(css(".caves")))
   expect advice.y < tab.bounding_box(css(".timeline")).y < caves.y
   room = tab.bounding_box(css("nav")).y - tab.bounding_box(css("#tank")).height
   expect caves.y + caves.height - advice.y <= room
   expect_readable_rows(tab)
+}
+
+test "on a phone, no part of the timeline shows over the tank that it scrolls under" {
+  tab = open_on_phone(left_alone(:brood, until: 140))
+  moe = tab.bounding_box(css(".timeline li:nth-child(4)"))
+  tab.scroll_by(css("html"), 0, moe.y - 100.0)
+  (tank, timeline) = (tab.bounding_box(css("#tank")), tab.bounding_box(css(".timeline")))
+  parts = tab.bounding_boxes(css(".timeline li:nth-child(n + 4) :is(b, .spell, .track div, .mark)"))
+  expect tab.count(css(".timeline .mark")) == 2 and parts.all(part => part.overlaps(tank))
+
+  // If something covers a point of the tank, `point_at` scrolls the page to get at it.
+  for part in parts {
+    (x, y) = (part.x + part.width / 2.0, part.y + part.height / 2.0)
+    tab.point_at(css("#tank"), x - tank.x, y - tank.y)
+    expect tab.bounding_box(css(".timeline")) == timeline
+  }
 }
 
 test "nothing that's pressed at random breaks the page" {

@@ -1,6 +1,6 @@
 // Steps that the page's tests share.
 import json
-import test_tabs { BoundingBox, BrowserTab, TestColor, css, open_tab, wait }
+import test_tabs { BoundingBox, BrowserTab, TestColor, css, open_blank_tab, open_tab, wait }
 import ./rules/chapter { Chapter }
 import ./rules/fixtures { run_to }
 import ./rules/game { Game }
@@ -18,6 +18,15 @@ pub fn open_game(game: Game) -> BrowserTab {
   tab = open_tank()
   tab.store(:local, "game", json.encode(game), is_heard: false)
   tab.reload()
+  tab
+}
+
+pub fn open_on_phone(game: Game) -> BrowserTab {
+  tab = open_blank_tab()
+  tab.add_touch_screen()
+  tab.resize(360, 740)
+  tab.visit("/")
+  tab.store(:local, "game", json.encode(game))
   tab
 }
 

@@ -1,4 +1,5 @@
-.timeline { display: grid; flex: 9 1 22rem; align-content: start; padding: 6px 10px; outline: none; }
+/* It's isolated so that the crosses, which lie over the bars, still go under a phone's pinned tank. */
+.timeline { display: grid; flex: 9 1 22rem; align-content: start; padding: 6px 10px; outline: none; isolation: isolate; }
 .timeline.trial { border-color: var(--primary); }
 p { margin: 0; font-variant-numeric: tabular-nums; }
 
