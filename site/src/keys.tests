@@ -56,6 +56,7 @@ fn make_by_keyboard(tab: BrowserTab, move: Move) {
     :feed(who) => tab.press("{who + 1}")
     :drop_pellet(_) => tab.press("m")
     :add_cuttlebone => tab.press("c")
+    :set_topping_up(_) => tab_to_and_press(tab, "Add it for me")
     :swap_cave(which, _) => tab_to_and_press(tab, "Widen cave {which + 1}")
     :slide_cave(which, _) => tab_to_and_press(tab, "Move cave {which + 1} right")
     :display_shell(_) => tab_to_and_press(tab, "Keep A's size 1 shell")

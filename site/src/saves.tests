@@ -1,4 +1,5 @@
 import ./rules/concern
+import ./rules/fixtures { as_saved_before_the_switch }
 import ./rules/floor
 import ./rules/forecast
 import ./rules/life
@@ -17,7 +18,7 @@ fn is_read_with(truth: Str, lie: Str) -> Bool {
 }
 
 test "a game that an earlier version saved is read whole" {
-  expect read_game(sample()).map(game => json.encode(game)) == sample()
+  expect read_game(sample()).map(as_saved_before_the_switch) == sample()
 }
 
 test "a saved game is refused if a home isn't the one that the pecking order gives" {
@@ -102,6 +103,7 @@ fn expect_playable(take game: Game, ticks: Int = 10) {
 
   for _ in 0..ticks { _ = game.tick() }
   _ = game.make(:add_cuttlebone)
+  _ = (game.make(:set_topping_up(true)), game.tick())
 }
 
 // The Brood on its fifth day, with three caves, and shells and a pellet on the gravel.

@@ -2,6 +2,7 @@
 // changes nothing, if it can't be made.
 import ./cave { Cave, Den }
 import ./floor { Spot }
+import ./outlook
 import ./pecking
 import ./tank { Tank }
 
@@ -11,7 +12,13 @@ pub const ticks_sinking = 15
 
 pub data Pellet { spot: Spot, age: Size = 0 }
 
-pub data Aquarium { tank: Tank, cuttlebones: Size, pellets: List<Pellet> = [] }
+// `is_topping_up` is the switch that the page calls "Add it for me".
+pub data Aquarium {
+  tank: Tank,
+  cuttlebones: Size,
+  pellets: List<Pellet> = [],
+  is_topping_up: Bool = false,
+}
 
 pub fn Aquarium.new(take tank: Tank, cuttlebones: Size) -> Aquarium {
   var aquarium = Aquarium { tank, cuttlebones }
@@ -38,6 +45,19 @@ pub fn Aquarium.add_cuttlebone(edit self) -> Bool {
   @cuttlebones -= 1
   @tank.dissolve_cuttlebone()
   true
+}
+
+pub fn Aquarium.set_topping_up(edit self, is_on: Bool) -> Bool {
+  @is_topping_up = is_on
+  @top_up()
+  true
+}
+
+// If the switch is on, adds cuttlebones until the tank isn't short, or none is left.
+pub fn Aquarium.top_up(edit self) {
+  while @is_topping_up and @cuttlebones > 0 and outlook.mineral_shortfall(@tank) > 0 {
+    _ = @add_cuttlebone()
+  }
 }
 
 // The homes are chosen again at once, so that a keeper who has paused can see what a swap will do.

@@ -28,6 +28,11 @@ pub fn game_of(tank: Tank, chapter: Chapter = :lodgers) -> Game {
   json.try_decode<Game>(saved) else panic("no game can have this tank")
 }
 
+// Earlier versions had no "Add it for me", and otherwise saved a game just as this one does.
+pub fn as_saved_before_the_switch(game: Game) -> Text {
+  json.encode(game).replace(`,"is_topping_up":false`, "")
+}
+
 // Lets the tank's clock run on to this second.
 pub fn run_to(edit game: Game, second: Int) {
   while game.aquarium.tank.ticks < 10 * second { _ = game.tick() }

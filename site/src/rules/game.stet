@@ -23,6 +23,7 @@ pub type Move =
   | feed(who: Size)
   | drop_pellet(Spot)
   | add_cuttlebone
+  | set_topping_up(Bool)
   | swap_cave(which: Size, den: Den)
   | slide_cave(which: Size, x: Int)
   | display_shell(which: Size)
@@ -155,6 +156,7 @@ pub spec fn is_answered_rightly(was: Aquarium, move: Move, is_made: Bool, now: A
       and (if is_made {
         (now.cuttlebones, after.water) == (was.cuttlebones - 1, before.water + 30)
       })
+    :set_topping_up(is_on) => is_made and now.is_topping_up == is_on
     :swap_cave(which, den) =>
       is_made == not before.is_locked(which) and (if is_made { after.caves.get(which)?.den == den })
     :slide_cave(which, x) => slides(before, which, x, is_made, after)
@@ -230,6 +232,7 @@ pub fn Game.make(edit self, move: Move) -> Bool {
     :feed(who) => @aquarium.tank.feed(who)
     :drop_pellet(spot) => @aquarium.drop_pellet(spot)
     :add_cuttlebone => @aquarium.add_cuttlebone()
+    :set_topping_up(is_on) => @aquarium.set_topping_up(is_on)
     :swap_cave(which, den) => @aquarium.swap_cave(which, den)
     :slide_cave(which, x) => @aquarium.slide_cave(which, x)
     :display_shell(which) => @display_shell(which)

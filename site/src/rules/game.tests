@@ -52,6 +52,7 @@ type Whim =
   | feed(Few)
   | drop(Spot)
   | add_cuttlebone
+  | switch(Bool)
   | swap(Few, Den)
   | slide(Few, i16)
   | display(Few)
@@ -64,6 +65,7 @@ fn act_on(edit game: Game, whim: Whim) -> Bool {
     :feed(who) => game.make(:feed(who % crayfish))
     :drop(spot) => game.make(:drop_pellet(floor.nearest_spot(spot.x, spot.y)))
     :add_cuttlebone => game.make(:add_cuttlebone)
+    :switch(is_on) => game.make(:set_topping_up(is_on))
     :swap(cave, den) => game.make(:swap_cave(cave % caves, den))
     :slide(cave, x) => game.make(:slide_cave(cave % caves, x))
     :display(back) => back < shells and game.make(:display_shell(shells - 1 - back))

@@ -70,6 +70,7 @@ pub fn tick(edit aquarium: Aquarium) -> List<Event> {
   age_shells(edit aquarium.tank, edit events)
   take_turns(edit aquarium, edit events)
   settle_homes(edit aquarium.tank, edit events)
+  aquarium.top_up()
   if pecking.top_of(aquarium.tank.crayfish) is some(who) and was_top != who {
     events.push(:took_the_top(who))
   }

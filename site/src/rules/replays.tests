@@ -1,19 +1,18 @@
 // Whole games, as they went before the tick was made quicker. A change that's meant to leave the
 // play alone has to leave these checksums alone.
 import crc
-import json
 import random
 import ./chapter { Chapter }
-import ./fixtures { meddle }
+import ./fixtures { as_saved_before_the_switch, meddle }
 import ./game { Game }
 
-// Forty minutes in a tank, with a move every three seconds.
+// Forty minutes in a tank, with a move every three seconds, and "Add it for me" off.
 fn checksum_of_play(chapter: Chapter) -> u32 {
   var dice = random.new(chapter.number()), game = Game(chapter), sum = u32(0)
   for _ in 0..800 {
     meddle(edit game, edit dice)
     for _ in 0..30 { _ = game.tick() }
-    sum = crc.crc32(sum, json.encode(game))
+    sum = crc.crc32(sum, as_saved_before_the_switch(game))
   }
 
   sum

@@ -66,6 +66,16 @@ test "all through a game, what the timeline shows happens" (chapter: Chapter, se
   }
 }
 
+test "the timeline counts the cuttlebones that the switch will add" (chapter: Chapter, seed: u32) {
+  var dice = random.new(seed), game = Game(chapter)
+  expect game.make(:set_topping_up(true))
+  for _ in 0..4 {
+    for _ in 0..dice.below(900) { _ = game.tick() }
+    for _ in 0..dice.below(8) { meddle(edit game, edit dice) }
+    expect_comes_true(game)
+  }
+}
+
 test "a molt that's exactly a minute away counts, and one a tick later doesn't" {
   (fullness, molt): (Int, Int?) = each((1400, some(600)), (1399, none))
   expect of(game_of(tank_of([Body(2, fullness)], [])).aquarium).rows[0].next_molt() == molt
