@@ -41,6 +41,14 @@ test "on a laptop, the tank, the timeline and the controls are all on the first 
   expect_readable_rows(tab)
 }
 
+test "on a laptop, three shells fit under the minerals" {
+  tab = open_game(left_alone(:brood, until: 125))
+  (width, height) = each((1280, 800), (1366, 768))
+  tab.resize(width, height)
+  (bench, shells) = (tab.bounding_box(css(".bench")), tab.bounding_boxes(css(".shed")))
+  expect shells.size == 3 and shells.all(row => row.y + row.height <= bench.y + bench.height)
+}
+
 test "on a phone, the advice, the timeline and the caves fit between the tank and the clock" {
   tab = open_on_phone(left_alone(:brood, until: 140))
   (advice, caves) = (tab.bounding_box(css(".advice")), tab.bounding_box(css(".caves")))

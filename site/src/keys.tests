@@ -56,7 +56,7 @@ fn make_by_keyboard(tab: BrowserTab, move: Move) {
     :feed(who) => tab.press("{who + 1}")
     :drop_pellet(_) => tab.press("m")
     :add_cuttlebone => tab.press("c")
-    :set_topping_up(_) => tab_to_and_press(tab, "Add it for me")
+    :set_topping_up(_) => tab_to_and_press(tab, "Add it for me", key: "space")
     :swap_cave(which, _) => tab_to_and_press(tab, "Widen cave {which + 1}")
     :slide_cave(which, _) => tab_to_and_press(tab, "Move cave {which + 1} right")
     :display_shell(_) => tab_to_and_press(tab, "Keep A's size 1 shell")
@@ -74,6 +74,7 @@ test "every kind of move can be made with the keyboard alone" {
     :feed(1),
     :drop_pellet(Spot { x: 600, y: 100 }),
     :add_cuttlebone,
+    :set_topping_up(true),
     :swap_cave(0, :coconut),
     :slide_cave(0, 280),
     :leave_shell(0),

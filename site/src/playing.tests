@@ -47,13 +47,13 @@ pub fn begin_safely(tab: BrowserTab) {
   }
 }
 
-pub fn tab_to_and_press(tab: BrowserTab, label: Str) {
+pub fn tab_to_and_press(tab: BrowserTab, label: Str, key: Str = "enter") {
   for _ in 0..30 {
     if not tab.is_focused(label) { tab.press("tab") }
   }
 
   expect tab.is_focused(label)
-  tab.press("enter")
+  tab.press(key)
 }
 
 // The stars beside a tank, while the list of tanks is open.

@@ -14,6 +14,7 @@ import ./rules/event { Event }
 import ./rules/floor { Spot }
 import ./rules/game { Game, Move }
 import ./rules/passing_time { ticks_per_second }
+import ./rules/tank { cuttlebone_minerals }
 import ./saves
 import ./show
 import ./sound
@@ -82,7 +83,9 @@ fn pass_time(seconds: F64) {
   while @tick_share >= 1.0 {
     @tick_share -= 1.0
     was_finished = @game.finished_on is not none
+    supplied = @tank.supplied
     for event in current.tick() { react_to(event) }
+    drop_in_cuttlebones(supplied)
     ahead.end_trial_if_not_hungry()
     if @game.finished_on is not none and not was_finished { finish() }
     if @tank.ticks % ticks_per_second == 0 { save() }
@@ -95,6 +98,13 @@ fn react_to(event: Event) {
 
   // A keeper who's hurrying would have no time to come to the rescue.
   if event is :molted(who, _, _) and @tank.crayfish[who].is_exposed() { @is_fast = false }
+}
+
+// Shows each cuttlebone that has been added since the tank had been supplied with this much.
+fn drop_in_cuttlebones(supplied: Int) {
+  for _ in 0..(@tank.supplied - supplied) / cuttlebone_minerals {
+    show.add(:cuttlebone, point(450.0 + F64(Random.below(300)), 30))
+  }
 }
 
 fn finish() {
@@ -142,7 +152,9 @@ fn refuse(reason: Str) { toasts.show(reason, duration: 3s) }
 
 // Returns whether the move was made, and saves the game if it was.
 fn make(move: Move) -> ignorable Bool {
+  supplied = @tank.supplied
   was_made = current.make(move)
+  drop_in_cuttlebones(supplied)
   if was_made { save() }
   was_made
 }
@@ -160,10 +172,10 @@ pub fn drop_pellet(spot: Spot) {
 }
 
 pub fn add_cuttlebone() {
-  if not make(:add_cuttlebone) { return refuse("The next cuttlebone comes in the morning.") }
-
-  show.add(:cuttlebone, point(450.0 + F64(Random.below(300)), 30))
+  if not make(:add_cuttlebone) { refuse("The next cuttlebone comes in the morning.") }
 }
+
+pub fn set_topping_up(is_on: Bool) { make(:set_topping_up(is_on)) }
 
 pub fn swap_cave(which: Size, den: Den) {
   if make(:swap_cave(which, den)) { show.add(:silt, stage.cave_foot(@tank.caves[which])) }

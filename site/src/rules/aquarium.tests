@@ -2,14 +2,8 @@ import json
 import random
 import ./body { Body }
 import ./chapter { Chapter }
-import ./fixtures { as_saved_before_the_switch, draw_crowd, meddle, run_to, tank_of }
+import ./fixtures { as_saved_before_the_switch, draw_crowd, meddle, run_to, switched_on, tank_of }
 import ./game { Game }
-
-fn switched_on(chapter: Chapter) -> Game {
-  var game = Game(chapter)
-  expect game.make(:set_topping_up(true))
-  game
-}
 
 // The minerals in the water, and the cuttlebones that are left.
 fn supplies(of: Aquarium) -> (Int, Int) { (of.tank.water, of.cuttlebones) }

@@ -28,6 +28,13 @@ pub fn game_of(tank: Tank, chapter: Chapter = :lodgers) -> Game {
   json.try_decode<Game>(saved) else panic("no game can have this tank")
 }
 
+// A new game, with "Add it for me" on.
+pub fn switched_on(chapter: Chapter) -> Game {
+  var game = Game(chapter)
+  expect game.make(:set_topping_up(true))
+  game
+}
+
 // Earlier versions had no "Add it for me", and otherwise saved a game just as this one does.
 pub fn as_saved_before_the_switch(game: Game) -> Text {
   json.encode(game).replace(`,"is_topping_up":false`, "")

@@ -1,7 +1,7 @@
 import random
 import ./body { Body }
 import ./chapter { Chapter }
-import ./fixtures { draw_crowd, game_of, meddle, run_to, tank_of }
+import ./fixtures { draw_crowd, game_of, meddle, run_to, switched_on, tank_of }
 import ./game { Game }
 
 type Plight = hard | in_the_open | in_cave(Size)
@@ -67,8 +67,7 @@ test "all through a game, what the timeline shows happens" (chapter: Chapter, se
 }
 
 test "the timeline counts the cuttlebones that the switch will add" (chapter: Chapter, seed: u32) {
-  var dice = random.new(seed), game = Game(chapter)
-  expect game.make(:set_topping_up(true))
+  var dice = random.new(seed), game = switched_on(chapter)
   for _ in 0..4 {
     for _ in 0..dice.below(900) { _ = game.tick() }
     for _ in 0..dice.below(8) { meddle(edit game, edit dice) }

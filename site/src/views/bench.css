@@ -31,11 +31,19 @@ p { margin: 0; }
 .water { font-size: 0.9rem; line-height: 1.2; }
 .water b { font-size: 1.35rem; font-variant-numeric: tabular-nums; }
 
+label { font-size: 0.85rem; }
+
+@media (pointer: coarse) {
+  label { padding-block: 8px; }
+}
+
+/* Beside the tank, this leaves room for three shells before their list has to scroll. */
 @media (min-width: 1140px) {
   .caves ul { gap: 14px; margin-top: 6px; }
   .bench { display: grid; grid-template-rows: auto minmax(0, 1fr); }
+  section[aria-label="Minerals"] { gap: 3px; padding-block: 7px; }
   section[aria-label="Shed shells"] { overflow-y: auto; }
-  .shed { flex-wrap: wrap; margin-bottom: 4px; }
+  .shed { flex-wrap: wrap; }
   .shed .about { flex-basis: 100%; }
   .shed button { flex: 1; }
 }

@@ -104,6 +104,15 @@ view Minerals() {
       "Add cuttlebone, +{cuttlebone_minerals}"
     </button>
     <p class="hint stock">"{cuttlebones} left, and one more a day"</p>
+    <label>
+      <input
+        type="checkbox"
+        role="switch"
+        checked={session.game.aquarium.is_topping_up}
+        on.change={session.set_topping_up(checked)}
+      />
+      "Add it for me"
+    </label>
   </section>
 }
 
