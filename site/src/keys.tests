@@ -42,6 +42,7 @@ test "the help holds the clock and the keys until it's closed" {
   expect tab.has_text(css("dialog"), "It sheds at 80% in a cave with room to grow, at 90% in one")
   expect tab.has_text(css("dialog"), "one whose home has room to grow sheds only there")
   expect tab.has_text(css("dialog"), "what will really happen in the next 60 s if you do nothing")
+  expect tab.has_text(css("dialog"), "While this switch is on, cuttlebones from your stock are")
   tab.press("1")
   wait(10s)
   tab.press("escape")

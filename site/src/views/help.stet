@@ -29,6 +29,9 @@ pub view Help() {
       <Topic title="Minerals">
         "From {percent_of(body.storing_fullness)}%, a crayfish takes minerals from the water: {body.shell_minerals(1)} for each size of its next shell. It won't shed without them. An eaten shell is a meal, and gives its minerals back. A shell in the cabinet gives back nothing."
       </Topic>
+      <Topic title="Add it for me">
+        "While this switch is on, cuttlebones from your stock are added whenever the crayfish want more minerals than the water has, until there's enough or none is left. It's off when you start a tank."
+      </Topic>
       <Topic title="The next minute">
         "The timeline shows what will really happen in the next {seconds(timeline.minute)} if you do nothing more. A bar spans each soft spell, solid in a cave and striped in the open, and a cross marks a lost claw. It follows every move that you make, even while paused."
       </Topic>
