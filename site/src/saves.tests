@@ -1,5 +1,5 @@
 import ./rules/concern
-import ./rules/fixtures { as_saved_before_the_switch }
+import ./rules/fixtures { as_saved_before_the_switch, run_to }
 import ./rules/floor
 import ./rules/forecast
 import ./rules/life
@@ -63,6 +63,14 @@ test "a saved game is refused if its caves touch, are out of order, or are more 
 
   caves = places.map(x => "\{\"den\":\"log\",\"x\":{x}}").join(",")
   expect is_read_with(`{"den":"log","x":600}`, caves) == is_read
+}
+
+test "a saved game is refused if its switch has left the tank short with a cuttlebone in stock" {
+  var game = Game(:soft_water)
+  run_to(edit game, 20)
+  switched_on = json.encode(game).replace(`"is_topping_up":false`, `"is_topping_up":true`)
+  expect read_game(json.encode(game)) == game and read_game(switched_on) is none
+  expect read_game(switched_on.replace(`"cuttlebones":1`, `"cuttlebones":0`)) is not none
 }
 
 // Where each number in the text starts and ends.

@@ -4,6 +4,7 @@ import ./cave { Cave, Den }
 import ./floor { Spot }
 import ./outlook
 import ./pecking
+import ./steps
 import ./tank { Tank }
 
 pub const ticks_per_day = 300
@@ -55,6 +56,12 @@ pub fn Aquarium.set_topping_up(edit self, is_on: Bool) -> Bool {
 
 // If the switch is on, adds cuttlebones until the tank isn't short, or none is left.
 pub fn Aquarium.top_up(edit self) {
+  claim steps.tops_up_rightly(old self, 0, self)
+  claim @tank.water == old @tank.water + 30 * (old @cuttlebones - @cuttlebones)
+  claim @tank.crayfish == old @tank.crayfish and @tank.caves == old @tank.caves
+  claim @tank.shells == old @tank.shells and @tank.ticks == old @tank.ticks
+  claim @pellets == old @pellets and @is_topping_up == old @is_topping_up
+
   while @is_topping_up and @cuttlebones > 0 and outlook.mineral_shortfall(@tank) > 0 {
     _ = @add_cuttlebone()
   }

@@ -42,6 +42,8 @@ pub type Game {
   // Whenever the page can see it, everyone has the home that the pecking order gives.
   // allow(slow-guard): a tank has five crayfish and three caves at most.
   claim pecking.is_fairly_housed(@aquarium.tank)
+  // With "Add it for me" on, the tank is never short while there's a cuttlebone in stock.
+  claim not steps.is_left_short(@aquarium)
   // The stars rest on these: the diary only grows, and the day of finishing never changes.
   claim every method {
     @diary.size >= old @diary.size and @diary[..old @diary.size] == old @diary
@@ -122,7 +124,7 @@ pub spec fn ends_when_due(was: Game, now: Game) -> Bool {
 
 pub fn Game.tick(edit self) -> List<Event> {
   claim steps.is_a_tick(old @aquarium.tank, @aquarium.tank) and ends_when_due(old self, self)
-  claim keeps_the_calendar(old self, self)
+  claim keeps_the_calendar(old self, self) and steps.restocks_rightly(old @aquarium, @aquarium)
   claim passing_time.a_tick_later(old @aquarium) == @aquarium
 
   today = if @has_calendar_stopped() { @day() } else { day_at(@aquarium.tank.ticks + 1) }
@@ -156,7 +158,10 @@ pub spec fn is_answered_rightly(was: Aquarium, move: Move, is_made: Bool, now: A
       and (if is_made {
         (now.cuttlebones, after.water) == (was.cuttlebones - 1, before.water + 30)
       })
-    :set_topping_up(is_on) => is_made and now.is_topping_up == is_on
+    :set_topping_up(is_on) => is_made
+      and now.is_topping_up == is_on
+      and steps.tops_up_rightly(was, 0, now)
+      and after.water == before.water + 30 * (was.cuttlebones - now.cuttlebones)
     :swap_cave(which, den) =>
       is_made == not before.is_locked(which) and (if is_made { after.caves.get(which)?.den == den })
     :slide_cave(which, x) => slides(before, which, x, is_made, after)
@@ -192,7 +197,9 @@ spec fn settles(was: Tank, which: Size, fate: Fate, is_made: Bool, now: Tank) ->
 // A move does nothing besides. So a kept shell is paid for in neither minerals nor cuttlebone.
 pub spec fn leaves_the_rest(was: Aquarium, move: Move, now: Aquarium) -> Bool {
   (before, after) = (was.tank, now.tank)
-  (move == :add_cuttlebone or (now.cuttlebones, after.water) == (was.cuttlebones, before.water))
+  may_add = move is :add_cuttlebone | :set_topping_up(true)
+  (may_add or (now.cuttlebones, after.water) == (was.cuttlebones, before.water))
+    and (move is :set_topping_up(_) or now.is_topping_up == was.is_topping_up)
     and (move is :drop_pellet(_) or now.pellets == was.pellets)
     and (every who, one in before.crayfish {
       move == :feed(who) or after.crayfish.get(who)?.body == one.body
@@ -226,7 +233,7 @@ pub fn Game.make(edit self, move: Move) -> Bool {
 
   claim steps.is_a_move(old @aquarium.tank, @aquarium.tank) and keeps_the_calendar(old self, self)
   claim @aquarium.tank.supplied
-    == old @aquarium.tank.supplied + (if result and move == :add_cuttlebone { 30 } else { 0 })
+    == old @aquarium.tank.supplied + 30 * (old @aquarium.cuttlebones - @aquarium.cuttlebones)
 
   match move {
     :feed(who) => @aquarium.tank.feed(who)

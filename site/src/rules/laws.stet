@@ -59,6 +59,17 @@ pub spec fn minerals_in_tank(water: Int, crayfish: [Crayfish], shells: [Shell]) 
     + shells.sum(shell => if shell.fate is :fresh | :left { 10 * shell.size } else { 0 })
 }
 
+// How many more minerals the crayfish that are storing them want, between them. One that has
+// growing left to do stores them from 40% full, and needs 10 for each size of its next shell.
+pub spec fn minerals_wanted(crayfish: [Crayfish]) -> Int {
+  crayfish.sum(one => wanted_by(one.body))
+}
+
+spec fn wanted_by(of: Body) -> Int {
+  is_storing = (of.size < 5 or of.left_claw < 3 or of.right_claw < 3) and of.fullness >= 800
+  if is_storing { max(10 * (of.size + 1) - of.stored, 0) } else { 0 }
+}
+
 pub spec fn on_display(shells: [Shell]) -> Int {
   shells.sum(shell => if shell.fate == :displayed { 10 * shell.size } else { 0 })
 }

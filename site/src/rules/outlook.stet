@@ -1,5 +1,6 @@
 // What lies ahead for a crayfish if the keeper does nothing more.
 import ./body { Shelter }
+import ./laws
 import ./tank { Tank }
 
 // `rival` is a crayfish that has a cave which would have done.
@@ -76,6 +77,8 @@ pub fn is_going_home_to_shed(tank: Tank, who: Size) -> Bool {
 
 // How many more minerals the crayfish that are storing them want than there are in the water.
 pub fn mineral_shortfall(tank: Tank) -> Int {
+  claim result == max(laws.minerals_wanted(tank.crayfish) - tank.water, 0)
+
   wanted = tank.crayfish
     .filter(one => one.body.wants_minerals())
     .sum(one => one.body.minerals_needed() - one.body.stored)

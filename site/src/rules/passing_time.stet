@@ -50,8 +50,7 @@ spec fn tells_who_grew_up(earlier: [Event], events: [Event], was: Tank, now: Tan
 pub fn tick(edit aquarium: Aquarium) -> List<Event> {
   claim steps.is_a_tick(old aquarium.tank, aquarium.tank)
   claim are_about(result, aquarium.tank) and pecking.is_fairly_housed(aquarium.tank)
-  claim aquarium.cuttlebones
-    == old aquarium.cuttlebones + (if aquarium.tank.ticks % 300 == 0 { 1 } else { 0 })
+  claim steps.restocks_rightly(old aquarium, aquarium)
 
   // The day of finishing rests on this.
   claim tells_who_grew_up([], result, old aquarium.tank, aquarium.tank)

@@ -31,10 +31,13 @@ spec fn is_one_step(was: Game, now: Game) -> Bool {
     and now.diary[..was.diary.size] == was.diary
 }
 
-// The only minerals that come into the tank are those of a cuttlebone that's used up.
+// The only minerals that come into the tank are those of cuttlebones that are used up. With "Add it
+// for me" off, that's one at most.
 spec fn is_stocked_by_cuttlebone(was: Aquarium, now: Aquarium) -> Bool {
-  added = now.tank.supplied - was.tank.supplied
-  added == 0 or (added == 30 and now.cuttlebones == was.cuttlebones - 1)
+  used = was.cuttlebones + steps.cuttlebones_come(was.tank, now.tank) - now.cuttlebones
+  now.tank.supplied == was.tank.supplied + 30 * used
+    and used >= 0
+    and (now.is_topping_up or used <= 1)
 }
 
 pub fn Play.new(take game: Game) -> Play {
@@ -79,6 +82,7 @@ pub fn Play.make(edit self, move: Move) -> Bool {
 
 pub fn Play.tick(edit self) -> List<Event> {
   claim steps.is_a_tick(old @game.aquarium.tank, @game.aquarium.tank)
+  claim steps.restocks_rightly(old @game.aquarium, @game.aquarium)
 
   // This is the very tick that the timeline goes by.
   claim passing_time.a_tick_later(old @game.aquarium) == @game.aquarium

@@ -1,5 +1,6 @@
 // All that a tank may go through in one step, which is a tick or one of the keeper's moves. The
 // code above the tank claims these, and no code calls them.
+import ./aquarium { Aquarium }
 import ./body { Shelter }
 import ./cave { Cave }
 import ./crayfish { Crayfish }
@@ -18,11 +19,37 @@ pub spec fn is_a_move(was: Tank, now: Tank) -> Bool {
 pub spec fn is_a_tick(was: Tank, now: Tank) -> Bool {
   is_same_tank(was, now)
     and now.ticks == was.ticks + 1
-    and now.supplied == was.supplied
     and now.caves == was.caves
     and new_shells_are_casts(was, now)
     and shells_wait_for_keeper(was, now)
     and every who, one in was.crayfish { had_its_turn(one, now.crayfish[who], was.caves) }
+}
+
+// What "Add it for me" does as a step ends, in which `came` cuttlebones joined the stock. Minerals
+// come only from that stock, and only with the switch on. Without the last cuttlebone the tank
+// would have been short, and it's left short only if there are no more.
+pub spec fn tops_up_rightly(was: Aquarium, came: Int, now: Aquarium) -> Bool {
+  used = was.cuttlebones + came - now.cuttlebones
+  was_needed = laws.minerals_wanted(now.tank.crayfish) > now.tank.water - 30
+  now.tank.supplied == was.tank.supplied + 30 * used
+    and (used == 0 or (used > 0 and now.is_topping_up and was_needed))
+    and not is_left_short(now)
+}
+
+pub spec fn is_left_short(now: Aquarium) -> Bool {
+  now.is_topping_up
+    and now.cuttlebones > 0
+    and laws.minerals_wanted(now.tank.crayfish) > now.tank.water
+}
+
+// A tick leaves the switch as it is, and brings a cuttlebone if it starts a morning.
+pub spec fn restocks_rightly(was: Aquarium, now: Aquarium) -> Bool {
+  now.is_topping_up == was.is_topping_up
+    and tops_up_rightly(was, cuttlebones_come(was.tank, now.tank), now)
+}
+
+pub spec fn cuttlebones_come(was: Tank, now: Tank) -> Int {
+  if now.ticks != was.ticks and now.ticks % 300 == 0 { 1 } else { 0 }
 }
 
 pub spec fn is_same_tank(was: Tank, now: Tank) -> Bool {
