@@ -69,7 +69,7 @@ water has, which is when their cards say "short of minerals". Exactly enough isn
 - Each comes out of your stock, gives 30, and drops into the tank as yours do. With none left, it
   waits without complaint.
 - The timeline, "What if?" and the meal warnings count the cuttlebones that it will add. Turning it
-  on or off is a move like any other, so it leaves "What if?" on, and a change of doorways under way.
+  on or off doesn't end a "What if?", or a change of doorways that's under way.
 - It's saved with the game in play. It's off whenever you start a tank, and in a game that an
   earlier version saved.
 
@@ -151,9 +151,9 @@ laws.stet and steps.stet are the places to start.
   It goes without only if none that it fits is left. Which of two equal caves it gets is only
   tested.
 - **A move is refused only for its stated reason,** and then changes nothing. Otherwise the meal is
-  eaten, the pellet dropped, the cuttlebone dissolved, the doorway set, or the shell kept or left.
-  A cave slides as near as there's space for, and never touches or passes another. A move changes no
-  body, cave or shell but the one that it names.
+  eaten, the pellet dropped, the cuttlebone dissolved, the switch or the doorway set, or the shell
+  kept or left. A cave slides as near as there's space for, and never touches or passes another. A
+  move changes no body, cave or shell but the one that it names.
 - **A tank finishes** at the first tick that finds everyone grown and hard, and no shell lying
   about. The stars are only tested.
 - **The day of finishing is the day on which the last crayfish became grown and hard.** The calendar
@@ -162,6 +162,16 @@ laws.stet and steps.stet are the places to start.
   during that wait gets the right day.
 - **The diary only grows,** and names only crayfish and shells that exist. A tick reports anyone who
   comes to the top of the pecking order. That the diary tells what really happened is only tested.
+
+Of "Add it for me":
+
+- **While it's on, the tank is never left short with a cuttlebone in stock,** after any tick or
+  move, or in a game that's loaded.
+- **It adds none that isn't needed.** Without the last one that it adds, the tank would have been
+  short. Each comes out of the stock and gives 30, and the stock gains only the morning's.
+- **While it's off, it adds nothing,** turning it off takes nothing back, and no tick or other move
+  turns it on or off. It's only tested that the rest of such a game goes as it always has, that the
+  switch is saved and starts off, and that its cuttlebones are seen to drop.
 
 Of the timeline, whose claims are in timeline.stet, timeline_laws.stet and forecast.stet:
 
@@ -218,11 +228,11 @@ And of the advice:
 ### What's checked as a game is loaded
 
 A saved game is set aside, and the first tank starts afresh, unless it keeps the rules above on
-bodies, shells, minerals, caves, homes and the diary's names, and has at most five crayfish and
-three caves. Whatever the page saves is proved to keep them. It's also set aside if its clock, its
-minerals, its cuttlebone or a pellet's age is past a trillion, which no play could reach. The check
-doesn't show that a game was really played: a save that's edited by hand can still award itself
-stars.
+bodies, shells, minerals, the switch, caves, homes and the diary's names, and has at most five
+crayfish and three caves. Whatever the page saves is proved to keep them. It's also set aside if its
+clock, its minerals, its cuttlebone or a pellet's age is past a trillion, which no play could reach.
+The check doesn't show that a game was really played: a save that's edited by hand can still award
+itself stars.
 
 A kept cabinet is set aside if it has a star twice, or a size or a claw that no crayfish could have.
 
