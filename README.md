@@ -118,9 +118,10 @@ Once you start on a change, the line sees it through.
 
 ### What's proved
 
-The page changes a game only by a *step*, which is one tick or one of the keeper's moves. These hold
-for every step, from any game that can be started or loaded. The claims are in site/src/rules/, and
-laws.stet and steps.stet are the places to start.
+The page changes a game only by a *step*: one of your moves, or a *tick*, which is a tenth of a
+second on the tank's clock. These rules hold for every step, from any game that can be started or
+loaded. They're about the game itself, and what the page shows or saves of it is only tested. The
+claims are in site/src/rules/, and laws.stet and steps.stet are the places to start.
 
 - **A shell's size changes only at a molt,** and then by exactly one. Each molt leaves one shell,
   with the size and claws that its owner had, and those never change.
@@ -133,35 +134,33 @@ laws.stet and steps.stet are the places to start.
   shelter: 80% in a cave with room to grow, 90% in one that just fits, and 100% in the open. The one
   exception is that it holds off, however full, while it's away from a home with room to grow. No
   move makes one shed. How fast it takes up minerals is only tested.
-- **"Room to molt" is a promise.** A crayfish whose card says so sheds nowhere but in that cave.
-  It's only tested that it's never stuck on its way there, and gets in within 15 seconds of being
-  ready if its cave stays as it is.
+- **While its card says "Room to molt", a crayfish sheds nowhere but in that cave.** It can still
+  lose the cave to another before it sheds, even if you do nothing, and the card then changes. It's
+  only tested that it gets in within 15 seconds of being ready, if its cave stays as it is.
 - **A shell on display returns no minerals.** Taking it leaves the water, the crayfish and the stock
   of cuttlebone as they were, and it never comes off display. The minerals in the tank always equal
   those that were put in, less those on display, and more come in only by using up a cuttlebone. An
   eaten shell gives all of its own to the water, once.
-- **A shed shell waits for the keeper.** No tick puts one on display, or touches a fresh one for 25
-  seconds. That it's eaten in the end is only tested.
+- **A shed shell waits for you.** Only you can put one on display, and nothing eats it for 25
+  seconds unless you press Leave. That it's eaten in the end is only tested.
 - **A cave is safe.** It holds one crayfish, which fits its doorway. Only a soft crayfish in the
   open can lose a claw, and a soft one is never turned out of a cave. One that molts in a cave stays
   inside if and only if its new size fits.
-- **Homes go by the pecking order.** A home is a cave that exists, that its owner fits, and that's
-  nobody else's. Whoever is soft in a cave has that one. Each of the hard and growing has the
-  snuggest cave with room to grow, or else one that just fits, of those that the stronger have left.
-  It goes without only if none that it fits is left. Which of two equal caves it gets is only
-  tested.
-- **A move is refused only for its stated reason,** and then changes nothing. Otherwise the meal is
-  eaten, the pellet dropped, the cuttlebone dissolved, the switch or the doorway set, or the shell
-  kept or left. A cave slides as near as there's space for, and never touches or passes another. A
-  move changes no body, cave or shell but the one that it names.
+- **Homes go by the pecking order.** No two crayfish have the same home, and each fits its own.
+  Whoever is soft in a cave keeps it. Those that are hard and still growing choose from the rest,
+  strongest first. Each takes the snuggest cave with room to grow, or else one that just fits, and
+  goes without only if none that it fits is left. Which of two equal caves it gets is only tested.
+- **A move does what it says, or is refused and changes nothing.** It's refused only if the crayfish
+  can't eat, six pellets are lying about, no cuttlebone is left, the shell has gone, or the cave has
+  someone soft inside or can't slide any nearer. A cave slides as near as there's space for, and
+  never touches or passes another. A move changes no body, cave or shell but the one that it names.
 - **A tank finishes** at the first tick that finds everyone grown and hard, and no shell lying
   about. The stars are only tested.
 - **The day of finishing is the day on which the last crayfish became grown and hard.** The calendar
-  follows the clock up to that tick, and no later step moves it, however long a shell lies about.
-  New entries in the diary go by it. It's only tested that a game which an earlier version saved
-  during that wait gets the right day.
-- **The diary only grows,** and names only crayfish and shells that exist. A tick reports anyone who
-  comes to the top of the pecking order. That the diary tells what really happened is only tested.
+  stops then, for the diary too, however long the last shell lies about. It's only tested that a
+  game which an earlier version saved during that wait gets the right day.
+- **The diary only grows,** and names only crayfish and shells that exist. That it tells what really
+  happened, and leaves nothing out, is only tested.
 
 Of "Add it for me":
 
@@ -170,22 +169,20 @@ Of "Add it for me":
 - **It adds none that isn't needed.** Without the last one that it adds, the tank would have been
   short. Each comes out of the stock and gives 30, and the stock gains only the morning's.
 - **While it's off, it adds nothing,** turning it off takes nothing back, and no tick or other move
-  turns it on or off. It's only tested that the rest of such a game goes as it always has, that the
-  switch is saved and starts off, and that its cuttlebones are seen to drop.
+  turns it on or off. It's only tested that it starts off, and that a game with it off goes as it
+  did before there was a switch.
 
 Of the timeline, whose claims are in timeline.stet, timeline_laws.stet and forecast.stet:
 
-- **If you make no move, it comes true.** For now and for each of the next 600 ticks of the game, a
-  row has its crayfish soft if and only if it is, in the cave where it is or in the open, and until
-  it really hardens. It has a molt or a lost claw at a tick if and only if there is one. The claw
-  that's named is the first, with ties by the cards' order. Turning those ticks into seconds, words
-  and bars is only tested, and so is the time on a card.
-- **A meal that's tried gives the timeline that the real meal would.** It's only tested that the
-  page shows the right crayfish's, that looking changes and saves nothing, and when it goes off.
-- **A meal is costly if and only if** it's followed within the minute by a lost claw for a crayfish
-  that otherwise loses none, and the victim is the first of those. The advice never suggests a meal
-  that it's told is costly. It's only tested that the page tells it and the cards of them, and what
-  the advice says instead.
+- **If you make no move, it comes true.** For the next minute, it has every molt and lost claw at
+  the right tick, and no others. It has who is soft, in which cave or in the open, and until when.
+  The claw that it names is the first to go, with ties by the cards' order. Turning those ticks into
+  seconds, words and bars is only tested, and so is the time on a card.
+- **"What if?" gives the timeline that the real meal would.** It's only tested that the page shows
+  the right crayfish's, that looking changes nothing, and when it goes off.
+- **A meal is warned of if and only if** it's followed within the minute by a lost claw for a
+  crayfish that otherwise loses none. The warning names the first of those. Given these warnings,
+  the advice never suggests such a meal. It's only tested that they reach the advice and the cards.
 
 Of the kept cabinets:
 
@@ -194,43 +191,44 @@ Of the kept cabinets:
   tell each life truly, that each try is compared with its own tank's cabinet, and that looking at
   one changes nothing.
 
-And of the advice:
+And of the advice on doorways:
 
-- **The change that's picked helps, and is the best,** and the search comes back empty only when no
-  change would help anyone. It lists exactly those who would lose their room. The forecast of who is
-  nearest its molt, and the count of presses, are only tested.
-- **Real presses give what the trial promised.** The search tries each change on a copy of the tank.
-  However the real doorways come to be set that way, the same crayfish have room as in the copy.
-  Between two equal caves, who has which may differ, and so may the rival that a card names.
+- **The change that it picks helps, and is the best** by the order under "The advice on doorways".
+  It finds none only when no change would help anyone, and it lists exactly those who would lose
+  their room. Working out who is nearest its molt, and counting the presses, are only tested.
+- **However you set those doorways, the same crayfish have room as it foresaw.** Between two equal
+  caves, who has which may differ, and so may the rival that a card names.
 - **A press on the way keeps the change that was asked for,** with the same crayfish and the same
   final doorways, until they're all set. Any other press of − or + drops it, and no press locks a
   cave. So with the clock stopped, the presses that it asks for reach those doorways in any order.
-- **Once the change is done, the named crayfish has room,** along with everyone as full or fuller
-  who had it before the first press. That holds with the clock running too, since a change is never
-  held unless it would still help.
-- **A change that's judged again is kept if and only if it still helps** and its last press was less
-  than ten seconds ago. Feeding a crayfish by hand drops it. It's only tested that this judging
-  happens at every tick, and that pellets, shells, molts, hardening and a new tank make the line let
-  go, and nothing else does.
+- **If you finish a change while the line still asks for it, the named crayfish has room,** along
+  with everyone as full or fuller who had it before your first press. That holds with the clock
+  running too.
+- **The line drops a change that would no longer help,** and when you feed a crayfish by hand. Each
+  time it looks again, it keeps one that still helps if and only if the last press was less than ten
+  seconds ago. It's only tested that it looks at every tick, and that pellets, shells, molts,
+  hardening and a new tank make it let go, and nothing else does.
+
+Nothing is proved about which advice the line puts first, or that following it will finish a tank.
 
 ### Where the proofs stop
 
 - **Replacing a game.** The compiler checks that the page calls `current.replace` only to start a
   tank or to follow another tab. No claim can cover an assignment to a var, so the game's var has a
   file to itself, site/src/current.stet, whose three one-line functions have to be read.
-- **The page.** It's only tested that each button makes the right move, that the clock ticks, and
-  that the cards and the line word things truly. Working out a crayfish's prospects, its progress,
-  its shelf in the cabinet or a diary entry is proved not to panic.
-- **Panics.** The other claims say nothing of a step that panics. Some indexes and counters keep a
-  guard that's checked at run time. The timeline runs the same ticks, and so has the same gap.
+- **The page.** It's only tested that each button makes the right move, and that the clock ticks.
+- **Panics.** The rules above say nothing of a step that *panics*, or stops with an error, as it
+  would if an index or a counter failed its check at run time. The timeline runs the same ticks, and
+  so has the same gap. Working out a crayfish's prospects, its progress, its shelf in the cabinet or
+  a diary entry is proved not to panic.
 - **Stet.** The proofs take its libraries at their word, and its model of a page's vars.
 
 ### What's checked as a game is loaded
 
-A saved game is set aside, and the first tank starts afresh, unless it keeps the rules above on
-bodies, shells, minerals, the switch, caves, homes and the diary's names, and has at most five
-crayfish and three caves. Whatever the page saves is proved to keep them. It's also set aside if its
-clock, its minerals, its cuttlebone or a pellet's age is past a trillion, which no play could reach.
+A saved game has to keep the rules above on bodies, shells, minerals, the switch, caves, homes and
+the diary's names, and have at most five crayfish and three caves. Every game in play is proved to
+meet that. Its clock, minerals, cuttlebone and pellets' ages also can't be past a trillion, which no
+play could reach. Any other save is set aside, with no message, and the first tank starts afresh.
 The check doesn't show that a game was really played: a save that's edited by hand can still award
 itself stars.
 
@@ -240,10 +238,10 @@ A kept cabinet is set aside if it has a star twice, or a size or a claw that no 
 
 The rest is only tested: how the crayfish move, eat and hunt, the cards' estimates and the other
 advice, saving, and what the page shows. Scripted keepers check that every star can be won in every
-tank, and that a neglected tank still finishes with every claw grown back. Long games in each tank
-are compared with checksums of how they've always gone. Games that earlier versions saved are read
-back, and saves with one number changed must be refused or playable. The drawings are tested only at
-a few pixels, and no test listens to the sound or times a frame.
+tank, and that a keeper who does nothing but add cuttlebone still finishes, with every claw grown
+back. Long games in each tank are compared with checksums of how they've always gone. Games that
+earlier versions saved are read back, and saves with one number changed must be refused or playable.
+The drawings are tested only at a few pixels, and no test listens to the sound or times a frame.
 
 ## Where the brief was silent
 
