@@ -1,13 +1,13 @@
 import json
 import random { Rng }
 import test_tabs { BrowserTab, css, wait }
-import ../playing { card, open_tank }
+import ../playing { card, left_alone, open_game, open_tank }
 import ../rules/aquarium { Aquarium }
 import ../rules/body { Body }
 import ../rules/cave { Cave, Den }
 import ../rules/chapter { Chapter }
 import ../rules/crayfish { Crayfish }
-import ../rules/fixtures { game_of, run_to, tank_of }
+import ../rules/fixtures { game_of, run_to, switched_on, tank_of }
 import ../rules/forecast
 import ../rules/game { Game }
 import ../rules/pecking
@@ -434,4 +434,36 @@ test "a refused meal is no meal, and nor is a pellet until it's eaten" with test
   expect advice(tab) == for_button
   wait(5s)
   expect advice(tab).starts_with(for_goliath)
+}
+
+const for_minerals = "There aren't enough minerals for the next molt. Add a cuttlebone."
+
+fn expect_cuttlebones_asked_for(tab: BrowserTab, count: Int) {
+  for _ in 0..count {
+    expect advice(tab) == for_minerals
+    tab.click("Add cuttlebone")
+  }
+}
+
+test "where no doorway will help, the advice first asks for the cuttlebone that's short"
+    with test_tabs {
+  tab = open_game(left_alone(:one_cave, until: 160))
+  expect_cuttlebones_asked_for(tab, 2)
+  expect advice(tab) == "No doorway will help Clementine yet, so don't feed it."
+}
+
+test "a doorway that will help still comes before a cuttlebone" with test_tabs {
+  tab = open_game(left_alone(:soft_water, until: 180))
+  expect advice(tab) == "Inky needs room to molt. Use − and + to set the right cave to 3."
+  tab.click("Widen cave 2")
+  expect_cuttlebones_asked_for(tab, 4)
+  expect advice(tab) == "No doorway will help Rust yet, so don't feed it."
+}
+
+test "with no cuttlebone in stock, the advice still says that no doorway will help" with test_tabs {
+  var game = switched_on(:soft_water)
+  expect game.make(:swap_cave(1, :teacup)) and game.make(:feed(2)) and game.make(:feed(2))
+  run_to(edit game, 85)
+  expect outlook.mineral_shortfall(game.aquarium.tank) > 0 and game.aquarium.cuttlebones == 0
+  expect advice(open_game(game)) == "No doorway will help Rust yet, so don't feed it."
 }
