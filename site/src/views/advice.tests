@@ -7,7 +7,8 @@ import ../rules/body { Body }
 import ../rules/cave { Cave, Den }
 import ../rules/chapter { Chapter }
 import ../rules/crayfish { Crayfish }
-import ../rules/fixtures { game_of, run_to, switched_on, tank_of }
+import ../rules/fixtures { game_of, meddle, run_to, switched_on, tank_of }
+import ../rules/floor
 import ../rules/forecast
 import ../rules/game { Game }
 import ../rules/pecking
@@ -130,7 +131,7 @@ fn line_of(play: Play) -> Text {
   tank = play.game.aquarium.tank
   var worry = play.adviser.chief_concern(tank, [])
   if worry is :worth_feeding(_) { worry = concern_in(play.game.aquarium) }
-  advice_on(worry, tank, 0)
+  advice_on(worry, tank, play.game.aquarium.cuttlebones)
 }
 
 // Reads the line after each press, and makes any one of the presses that it then asks for.
@@ -184,6 +185,52 @@ test "a keeper who follows the line through a game is never sent in circles" (
     }
 
     for _ in 0..dice.below(80) { _ = play.tick() }
+  }
+}
+
+// Goes by the line's words alone. Where they leave a choice, the dice make it.
+fn do_as_told(edit play: Play, edit dice: Rng) {
+  (line, tank) = (line_of(play), play.game.aquarium.tank)
+  if line.contains("needs room") {
+    follow_the_line(edit play, edit dice)
+  } else if line.ends_with("Add a cuttlebone.") {
+    expect play.make(:add_cuttlebone)
+  } else if line.ends_with("a good time for a meal.") {
+    expect play.make(:feed(named_in(line, tank)[0]))
+  } else if line.contains("Keep it for the cabinet") {
+    which = tank.shells.find_where(shell => shell.fate == :fresh) else panic("there's no shell")
+    expect play.make(if dice.chance(0.5) { :display_shell(which) } else { :leave_shell(which) })
+  } else if line.contains("Give it an empty cave") and dice.chance(0.5) {
+    _ = play.make(:swap_cave(dice.below(tank.caves.size), :flowerpot))
+  } else if line.contains("pellets") {
+    soft = tank.crayfish[named_in(line, tank)[0]]
+    _ = play.make(:drop_pellet(floor.nearest_spot(if soft.spot.x < 600 { 1100 } else { 100 }, 100)))
+  }
+}
+
+// Up to ten minutes, with no moves at all, a few, or one every three seconds.
+fn careless_start(chapter: Chapter, edit dice: Rng) -> Game {
+  var game = Game(chapter)
+  meddling = [0.0, 0.1, 1.0][dice.below(3)]
+  for _ in 0..dice.below(200) {
+    if dice.chance(meddling) { meddle(edit game, edit dice) }
+    for _ in 0..30 { _ = game.tick() }
+  }
+
+  game
+}
+
+test "doing what the line says finishes the tank, however badly it began" (seed: u32) {
+  set_time_limit(2m)
+  var dice = random.new(seed)
+  for chapter in Chapter.all {
+    var play = Play(careless_start(chapter, edit dice))
+    while play.game.finished_on is none and play.game.day() <= 100 {
+      do_as_told(edit play, edit dice)
+      for _ in 0..dice.below(50) { _ = play.tick() }
+    }
+
+    expect line_of(play).starts_with("Everyone is grown.") and play.game.finished_on is not none
   }
 }
 
