@@ -96,7 +96,8 @@ When the line turns to crayfish that lack room to molt, it names one of them, ea
 - It picks the change that takes room from the fewest others, and then the one that needs the fewest
   presses of − and +. It names anyone who would lose their room.
 - If no change helps any of them, it names the one nearest its molt, says that no doorway will help
-  it yet, and says not to feed it.
+  it yet, and says not to feed it. But if the tank is short of minerals and there's a cuttlebone in
+  stock, it asks for that instead.
 
 This advice judges only the tank as it stands now, and doesn't look ahead to the next molt or meal.
 
@@ -209,7 +210,8 @@ And of the advice on doorways:
   seconds ago. It's only tested that it looks at every tick, and that pellets, shells, molts,
   hardening and a new tank make it let go, and nothing else does.
 
-Nothing is proved about which advice the line puts first, or that following it will finish a tank.
+Nothing is proved about which advice the line puts first. It's only tested, from drawn careless
+starts, that doing what it says finishes the tank.
 
 ### Where the proofs stop
 

@@ -9,6 +9,8 @@ import ../rules/tank { Tank }
 import ../session
 import ../words
 
+const add_a_cuttlebone = "There aren't enough minerals for the next molt. Add a cuttlebone."
+
 pub view Advice() {
   worry = current.play.adviser.chief_concern(session.tank, ahead.forecast.costly_meals())
   is_urgent = worry is :in_danger(_)
@@ -26,9 +28,8 @@ fn advice_on(worry: Concern, tank: Tank, cuttlebones: Size) -> Text {
       one = tank.crayfish[who]
       "{one.name} is soft in the open! Give it an empty cave with a doorway of {one.body.size} or more, or drop pellets to draw the others off."
     }
-    :unsheltered(who) => shelter_advice(tank, who)
-    :short_of_minerals if cuttlebones > 0 =>
-      "There aren't enough minerals for the next molt. Add a cuttlebone."
+    :unsheltered(who) => shelter_advice(tank, who, cuttlebones)
+    :short_of_minerals if cuttlebones > 0 => add_a_cuttlebone
     :short_of_minerals => "There aren't enough minerals for the next molt. An eaten shell gives some back, and a cuttlebone comes each morning."
     :fresh_shell(which) => "{words.shell_name(tank, which)} is lying on the gravel. Keep it for the cabinet, or leave it and get its {tank.shells[which].minerals()} minerals back."
     :worth_feeding(who) => "{tank.crayfish[who].name} has a cave with room to molt in, so this is a good time for a meal."
@@ -38,11 +39,12 @@ fn advice_on(worry: Concern, tank: Tank, cuttlebones: Size) -> Text {
 }
 
 // Of those who lack room, `nearest` is the nearest to its molt.
-fn shelter_advice(tank: Tank, nearest: Size) -> Text {
-  best = remedy.best_remedy(tank)
-    else return "No doorway will help {tank.crayfish[nearest].name} yet, so don't feed it."
+fn shelter_advice(tank: Tank, nearest: Size, cuttlebones: Size) -> Text {
+  if remedy.best_remedy(tank) is some(best) { return steps_of(best, tank) }
 
-  steps_of(best, tank)
+  // Waiting frees no cave if whoever has one can't shed.
+  if cuttlebones > 0 and outlook.mineral_shortfall(tank) > 0 { return add_a_cuttlebone }
+  "No doorway will help {tank.crayfish[nearest].name} yet, so don't feed it."
 }
 
 // Says what's still to be changed, and who still has room to lose.

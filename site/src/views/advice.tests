@@ -56,8 +56,8 @@ test "room is never taken from a crayfish that's just as full" {
 test "meals that are being digested count in full, even past 100%" {
   var tank = tank_of([Body(4, 2000), Body(2, 1300)], [:flowerpot])
   pecking.choose_homes(edit tank)
-  expect tank.feed(1) and shelter_advice(tank, 1).starts_with("No doorway")
-  expect tank.feed(1) and shelter_advice(tank, 1).ends_with("A will lose its room.")
+  expect tank.feed(1) and shelter_advice(tank, 1, 0).starts_with("No doorway")
+  expect tank.feed(1) and shelter_advice(tank, 1, 0).ends_with("A will lose its room.")
 }
 
 test "sparing another's room comes before saving presses" {
