@@ -1,7 +1,7 @@
 import json
 import random { Rng }
 import test_tabs { BrowserTab, css, wait }
-import ../playing { card, left_alone, open_game, open_tank }
+import ../playing { card, lanes, left_alone, open_game, open_tank }
 import ../rules/aquarium { Aquarium }
 import ../rules/body { Body }
 import ../rules/cave { Cave, Den }
@@ -513,4 +513,30 @@ test "with no cuttlebone in stock, the advice still says that no doorway will he
   run_to(edit game, 85)
   expect outlook.mineral_shortfall(game.aquarium.tank) > 0 and game.aquarium.cuttlebones == 0
   expect advice(open_game(game)) == "No doorway will help Rust yet, so don't feed it."
+}
+
+const for_pellets = "is soft in the open! Drop several pellets far from it to draw the others off."
+
+test "with an empty cave there already, the alarm asks for pellets, and they save the claw"
+    with test_tabs {
+  tab = open_game(left_alone(:brood, until: 170))
+  expect advice(tab) == "Moe {for_pellets}" and lanes(tab)[3].ends_with("loses a claw")
+  for _ in 0..6 { tab.press("l") }
+  expect not lanes(tab)[3].ends_with("loses a claw")
+}
+
+test "with someone soft in every cave, the alarm asks for pellets" with test_tabs {
+  var game = switched_on(:one_cave)
+  expect game.make(:feed(0)) and game.make(:feed(0))
+  run_to(edit game, 130)
+  tab = open_game(game)
+  expect tab.is_visible("Clementine is soft inside") and advice(tab) == "Button {for_pellets}"
+}
+
+test "the alarm asks for a cave until it has been given one" with test_tabs {
+  tab = open_game(left_alone(:lodgers, until: 100))
+  expect advice(tab)
+    == "Pip is soft in the open! Give it an empty cave with a doorway of 4 or more, or drop pellets to draw the others off."
+  tab.click("Widen cave 1")
+  expect advice(tab) == "Pip {for_pellets}"
 }
