@@ -11,6 +11,7 @@ import ../rules/fixtures { game_of, meddle, run_to, switched_on, tank_of }
 import ../rules/floor
 import ../rules/forecast
 import ../rules/game { Game }
+import ../rules/instinct
 import ../rules/pecking
 import ../rules/play { Play }
 import ./advice_judge {
@@ -539,4 +540,39 @@ test "the alarm asks for a cave until it has been given one" with test_tabs {
     == "Pip is soft in the open! Give it an empty cave with a doorway of 4 or more, or drop pellets to draw the others off."
   tab.click("Widen cave 1")
   expect advice(tab) == "Pip {for_pellets}"
+}
+
+// Whether a soft crayfish, once it's out of its shell, would have a cave to crawl for as things
+// stand. It's the crayfish that's asked, and not the advice.
+fn heads_for_a_cave(aquarium: Aquarium, who: Size) -> Bool {
+  var later = copy aquarium
+  while later.tank.crayfish[who].body.is_climbing_out() { later.tank.nourish(who) }
+  instinct.urge_of(later, who) is :hide(_)
+}
+
+fn can_be_given_a_cave(aquarium: Aquarium, who: Size) -> Bool {
+  for which in 0..aquarium.tank.caves.size {
+    for den in Den.all {
+      var changed = copy aquarium
+      if changed.swap_cave(which, den) and heads_for_a_cave(changed, who) { return true }
+    }
+  }
+
+  false
+}
+
+test "in any tank, the alarm asks for a cave just when one is lacking and can be given" (
+  seed: u32,
+) {
+  var dice = random.new(seed)
+  for _ in 0..50 {
+    aquarium = Aquarium { tank: draw_tank(edit dice), cuttlebones: 0 }
+    :in_danger(who) = concern.chief_concern(aquarium.tank, []) else continue
+    line = advice_on(:in_danger(who), aquarium.tank, 0)
+    if not heads_for_a_cave(aquarium, who) and can_be_given_a_cave(aquarium, who) {
+      expect line.contains("Give it an empty cave")
+    } else {
+      expect line == "{aquarium.tank.crayfish[who].name} {for_pellets}"
+    }
+  }
 }
