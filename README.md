@@ -30,6 +30,9 @@ The line under the tank says what most needs doing, the timeline under that show
 and `?` shows the rules and the keys. You can make moves while it's paused. The game and your stars
 are saved in the browser.
 
+When a crayfish is soft in the open, the line asks you to give it an empty cave that it fits. If
+there's one already, or every cave has someone soft inside, it asks only for pellets, far from it.
+
 ## The next minute
 
 The timeline shows what will really happen in the next 60 seconds on the tank's clock if you do

@@ -24,10 +24,7 @@ pub view Advice() {
 fn advice_on(worry: Concern, tank: Tank, cuttlebones: Size) -> Text {
   match worry {
     :under_way(change) => steps_of(change, tank)
-    :in_danger(who) => {
-      one = tank.crayfish[who]
-      "{one.name} is soft in the open! Give it an empty cave with a doorway of {one.body.size} or more, or drop pellets to draw the others off."
-    }
+    :in_danger(who) => alarm_for(tank, who)
     :unsheltered(who) => shelter_advice(tank, who, cuttlebones)
     :short_of_minerals if cuttlebones > 0 => add_a_cuttlebone
     :short_of_minerals => "There aren't enough minerals for the next molt. An eaten shell gives some back, and a cuttlebone comes each morning."
@@ -35,6 +32,18 @@ fn advice_on(worry: Concern, tank: Tank, cuttlebones: Size) -> Text {
     :worth_feeding(who) => "{tank.crayfish[who].name} has a cave with room to molt in, so this is a good time for a meal."
     :calm => "All is well. Watch the seams."
     :all_grown => "Everyone is grown. The cabinet below tells each of their lives."
+  }
+}
+
+fn alarm_for(tank: Tank, who: Size) -> Text {
+  one = tank.crayfish[who]
+  caves = List<Size>.filled_by(tank.caves.size, cave => cave)
+  has_refuge =
+    caves.any(cave => tank.occupant(cave) is none and tank.caves[cave].admits(one.body.size))
+  if has_refuge or caves.all(cave => tank.is_locked(cave)) {
+    "{one.name} is soft in the open! Drop several pellets far from it to draw the others off."
+  } else {
+    "{one.name} is soft in the open! Give it an empty cave with a doorway of {one.body.size} or more, or drop pellets to draw the others off."
   }
 }
 

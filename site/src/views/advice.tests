@@ -305,7 +305,7 @@ fn advice(tab: BrowserTab) -> Text { tab.texts(css(".advice")).join("") }
 test "following the advice saves a crayfish that has outgrown its cave" with test_tabs {
   tab = open_tank()
   expect advice(tab) == "Pip needs room to molt. Use − and + to set the left cave to 4."
-  for target in ["Feed Pip", "Feed Pip", "Begin"] { tab.click(target) }
+  for target in ["Narrow cave 2", "Feed Pip", "Feed Pip", "Begin"] { tab.click(target) }
   wait(22s)
   expect advice(tab)
     .starts_with("Pip is soft in the open! Give it an empty cave with a doorway of 4")
