@@ -1,5 +1,6 @@
+import json
 import test_tabs { BrowserTab, css }
-import ./playing { card, open_on_phone }
+import ./playing { card, open_on_phone, point_in_tank }
 import ./rules/game { Game }
 import ./saves
 
@@ -29,6 +30,14 @@ fn touch(tab: BrowserTab, at: Point, slip: Point) {
   tab.finger_up()
 }
 
+fn click(tab: BrowserTab, at: Point, slip: Point) {
+  from = on_screen(tab, at)
+  tab.point_at(css("#tank"), from.x, from.y)
+  tab.pointer_down()
+  tab.point_at(css("#tank"), from.x + slip.x, from.y + slip.y)
+  tab.pointer_up()
+}
+
 test "on a phone, a finger that slips a little still feeds a crayfish, or drops a pellet" {
   set_time_limit(2m)
   slip = each(point(0, 4), point(9, 0))
@@ -45,4 +54,45 @@ test "on a phone, a finger drags a cave, and drops nothing" {
   touch(tab, on_left_cave, point(40, 0))
   aquarium = game_in(tab).aquarium
   expect aquarium.tank.caves[0].x == 541 and aquarium.pellets.is_empty()
+}
+
+// A finger that goes 40 pixels up scrolls the page.
+const slips = [point(10, 0), point(0, -10), point(-6, 8), point(11, 0), point(-8, 8), point(0, -40)]
+
+test "in any window, a press is a tap if it moves 10 pixels or less, and otherwise a drag" {
+  set_time_limit(2m)
+  (width, height) = each((320, 568), (768, 1024), (1280, 800), (2560, 1440))
+  is_finger = each(true, false)
+  tab = open_on_phone(Game(:lodgers))
+  tab.set_frame_rate(2)
+  tab.resize(width, height)
+  for slip in slips {
+    tab.store(:local, "game", json.encode(Game(:lodgers)))
+    for at in [on_left_cave, on_pip, on_gravel] {
+      if is_finger { touch(tab, at, slip) } else { click(tab, at, slip) }
+    }
+
+    aquarium = game_in(tab).aquarium
+    is_tap = slip.length() <= 10.0
+    expect (aquarium.tank.crayfish[0].body.belly, aquarium.pellets.size)
+      == if is_tap { (400, 1) } else { (0, 0) }
+    expect (aquarium.tank.caves[0].x == 400) == (is_tap or slip.x == 0.0)
+  }
+}
+
+test "a finger on the tank scrolls the page, and so does the wheel, and neither is a tap" {
+  set_time_limit(2m)
+  tab = open_on_phone(Game(:lodgers))
+  top = tab.bounding_box(css("h1")).y
+  at = each(on_pip, on_gravel)
+  if each(true, false) {
+    touch(tab, at, point(0, -60))
+  } else {
+    point_in_tank(tab, at.x, at.y)
+    tab.pointer_down()
+    tab.scroll_by(css("#tank"), 0, 60)
+    tab.pointer_up()
+  }
+
+  expect tab.bounding_box(css("h1")).y < top and game_in(tab) == Game(:lodgers)
 }
