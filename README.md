@@ -17,7 +17,9 @@ experimental, and this one has been tried only in Chromium.
 
 - **Feed** a crayfish by clicking it, or click the gravel to drop a pellet for whoever is quickest.
   The keys L, M and R drop one on the left, in the middle and on the right. Meals bring a molt
-  nearer, and a crayfish's card says how near.
+  nearer, and a crayfish's card says how near. In any window, a press that moves 10 px or less on
+  the screen is a click or a tap. A longer one, or one that scrolls the tank, feeds nobody and drops
+  nothing.
 - **Change a cave's doorway** with − and +, and drag a cave to move it. A crayfish needs a doorway
   at least one size up to molt safely. The strongest chooses first, so a narrow doorway is how you
   save a cave for somebody small. Where there are several caves, each row says left, middle or

@@ -6,8 +6,8 @@ import ./art/stage
 import ./session
 import ./show
 
-// A press that moves further than this is a drag, and not a click.
-const slack = 14.0
+// A press that moves more pixels than this on the screen is a drag, and not a click.
+const slack = 10.0
 
 // `aim` is what was under the pointer when it went down, since a crayfish may walk out from under
 // it.
@@ -31,6 +31,11 @@ task forget_press {
 
 fn point_of(event: PointerEvent) -> Point { point(event.x, event.y) * (stage.width / event.width) }
 
+fn Press.is_drag_by(self, event: PointerEvent) -> Bool {
+  pixels = (point_of(event) - @start).length() * event.width / stage.width
+  @is_drag or pixels.round() > slack
+}
+
 pub fn press_down(event: PointerEvent) {
   if event.button != 0 or @press is not none { return }
   start = point_of(event)
@@ -43,7 +48,7 @@ pub fn move(event: PointerEvent) {
   at = point_of(event)
   if not event.touch { @hover = at }
   held = @press else return
-  if held.pointer != event.id or not (held.is_drag or (at - held.start).length() > slack) { return }
+  if held.pointer != event.id or not held.is_drag_by(event) { return }
   @press = Press { ..held, is_drag: true }
   if held.aim is :cave(which) {
     session.slide_cave(which, held.cave_x + (at.x - held.start.x).to_int_clamped(-2000, 2000))
@@ -54,7 +59,9 @@ pub fn lift(event: PointerEvent) {
   held = @press else return
   if held.pointer != event.id { return }
   @press = none
-  if held.is_drag { return }
+
+  // The page may have scrolled since the pointer last moved.
+  if held.is_drag_by(event) { return }
   match held.aim {
     :crayfish(who) => session.feed(who)
     :shell(which) => session.display_shell(which)
