@@ -25,6 +25,28 @@ test "a click on a crayfish feeds it, or says why it won't eat" {
   expect tab.is_visible("Bruno is still digesting.")
 }
 
+// The crayfish face the way that they've walked, so the game is played to this point, not loaded.
+test "in a crowd, a click on a crayfish's back or tail feeds that one" {
+  set_time_limit(2m)
+  tab = open_tank()
+  tab.resize(1280, 800)
+  for target in ["Tanks", "The Brood", "Begin"] { tab.click(target) }
+  wait(49s)
+  tab.click("Pause")
+  wait(2s)
+  tank = tab.bounding_box(css("#tank"))
+  for (x, y, name, after_meal) in [
+    (each(252.0, 222.0), 371.0, "Moe", "39% full · sheds in 81 s"),
+    (281.0, 355.0, "Meeny", "49% full · sheds in 21 s"),
+    (215.0, 325.0, "Eeny", "54% full · sheds in 11 s"),
+  ] {
+    tab.point_at(css("#tank"), x - tank.x, y - tank.y)
+    tab.pointer_down()
+    tab.pointer_up()
+    expect card(tab, name)[2] == after_meal
+  }
+}
+
 test "a pellet that's dropped goes to whoever is nearest" {
   tab = open_tank()
   tab.click("Begin")
