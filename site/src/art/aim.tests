@@ -1,3 +1,5 @@
+import test_tabs { css, wait }
+import ../playing { open_game }
 import ../rules/game { Game }
 import ../words
 
@@ -22,4 +24,40 @@ test "in a crowd, the hint names the crayfish whose back or tail the pointer is 
   tank = game.aquarium.tank
   at = point(x - 18.0, y - 70.7) * (stage.width / 684.0)
   expect words.pointer_hint(tank, aim_at(at, tank, puppets)) == hint
+}
+
+// The claim on `aim_at` rests on this. Legs and claws are opaque too, so what's off the body can be
+// judged only around the tail. The tails are straight at first, and bent in the first turn.
+test "what counts as a body or a tail is what's drawn, to within a pixel" with test_tabs {
+  set_time_limit(2m)
+  var game = Game(:lodgers), puppets = puppet.cast_for(game.aquarium)
+  tab = open_game(game)
+  tab.resize(1280, 800)
+  wait(1s)
+  if each(false, true) {
+    tab.click("Begin")
+    wait(500ms)
+    for _ in 0..5 { _ = game.tick() }
+    for who, edit it in puppets { it.follow(game.aquarium, who, 0.5) }
+    expect puppets.any(it => it.pose.curl.abs() > 0.1)
+  }
+
+  scale = tab.bounding_box(css("#tank")).width / stage.width
+  var tried_on = 0, tried_off = 0
+  for it in puppets {
+    for x in -90..90 by 3 {
+      for y in -90..90 by 3 {
+        offset = point(F64(x), F64(y))
+        at = it.position + offset
+        pixels_off = it.gap_to(at) * scale
+        is_inside = is_on_body(at, game.aquarium.tank, it)
+        is_by_tail = offset.turned(-it.heading).x < -0.25 * stage.body_length(it.size)
+        if not (1.0 < pixels_off.abs() < 2.0 and (is_inside or is_by_tail)) { continue }
+        expect (tab.color_at(css("#tank"), at.x * scale, at.y * scale).a > 240) == is_inside
+        if is_inside { tried_on += 1 } else { tried_off += 1 }
+      }
+    }
+  }
+
+  expect tried_on > 50 and tried_off > 20
 }

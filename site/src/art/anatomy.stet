@@ -4,12 +4,14 @@ import browser
 import math { pi }
 import ./look { Look, Pose }
 import ./pen {
-  Pen, fill_oval, gradient, mix, placed, point, stroke, stroke_curve, trace_lines, trace_oval,
+  Pen, Point, fill_oval, gradient, mix, placed, point, stroke, stroke_curve, trace_lines,
+  trace_oval,
 }
 import ./stage
 
 const tail_plates = 5
 const plate_length = 7.4
+const fan_angles = [-0.78, 0.78, -0.4, 0.4, 0.0]
 
 pub fn draw_crayfish(pen: Pen, look: Look, pose: Pose) {
   scale = stage.body_length(look.size) / 100.0
@@ -115,6 +117,8 @@ fn draw_feelers(pen: Pen, look: Look, pose: Pose, side: F64) {
   fill_oval(pen, look.armor(-6), 42, 4, 5.5, 2, 0.15)
 }
 
+fn plate_half_width(plate: Int) -> F64 { 10.8 - 0.85 * F64(plate) }
+
 // Draws the tail from this plate back, with the origin at the plate's front edge. The armor is no
 // longer when it's tight: each plate just covers less of the flesh under it.
 fn draw_tail(pen: Pen, look: Look, pose: Pose, plate: Int) {
@@ -122,7 +126,7 @@ fn draw_tail(pen: Pen, look: Look, pose: Pose, plate: Int) {
   pen.rotate(pose.curl)
   placed(pen, point(-plate_length, 0), () => draw_tail(pen, look, pose, plate + 1))
 
-  half_width = 10.8 - 0.85 * F64(plate)
+  half_width = plate_half_width(plate)
   seam = mix(1.2, if plate == 0 { 5.2 } else { 3.9 }, look.strain)
   if look.strain > 0.0 { fill_oval(pen, look.flesh(), -1.8, 0, 4.2, half_width - 0.3) }
   pen.begin_path()
@@ -132,7 +136,7 @@ fn draw_tail(pen: Pen, look: Look, pose: Pose, plate: Int) {
 }
 
 fn draw_fan(pen: Pen, look: Look) {
-  for angle in [-0.78, 0.78, -0.4, 0.4, 0.0] {
+  for angle in fan_angles {
     placed(pen, point(1.5, 0), () => {
       pen.rotate(angle)
       trace_oval(pen, -9, 0, 9.5, 4.3)
@@ -197,4 +201,45 @@ fn draw_split(pen: Pen, look: Look) {
   pen.quadratic_curve_to(6, 1.4 * opening, -3, 2.6 * opening)
   pen.fill_style = if look.is_empty { "rgb(20 25 25 / 0.7)" } else { look.flesh() }
   pen.fill()
+}
+
+// A box with round corners, which lies along the x axis.
+data Slab { back: F64, front: F64, half_width: F64, corner: F64 }
+
+fn Slab.gap_to(self, at: Point) -> F64 {
+  along = max(@back - at.x, at.x - @front) + @corner
+  across = at.y.abs() - @half_width + @corner
+  point(max(along, 0.0), max(across, 0.0)).length() - @corner
+}
+
+// The back, the shoulders, the eyes, the snout and its tip.
+const carapace = [
+  Slab { back: -4.0, front: 26.0, half_width: 13.2, corner: 8.0 },
+  Slab { back: 8.0, front: 36.0, half_width: 11.2, corner: 11.2 },
+  Slab { back: 34.3, front: 39.7, half_width: 9.1, corner: 2.6 },
+  Slab { back: 36.0, front: 43.5, half_width: 6.0, corner: 2.0 },
+  Slab { back: 36.0, front: 47.3, half_width: 1.0, corner: 1.0 },
+]
+
+const fan_blade = Slab { back: -18.5, front: 0.5, half_width: 4.1, corner: 4.1 }
+
+// How far a point is from the body and tail that `draw_crayfish` draws, or 0 or less if it's on
+// them. Claws, legs and feelers don't count.
+pub fn gap_to_body(at: Point, size: F64, pose: Pose) -> F64 {
+  scale = stage.body_length(size) / 100.0
+  var here = at / scale, gap = carapace[0].gap_to(here)
+  for part in carapace { gap = min(gap, part.gap_to(here)) }
+
+  here.x += 3.0
+  for plate in 0..tail_plates {
+    here = here.turned(-pose.curl)
+    half_width = plate_half_width(plate)
+    armor = Slab { back: -plate_length - 0.6, front: 0.4, half_width, corner: 2.8 }
+    gap = min(gap, armor.gap_to(here))
+    here.x += plate_length
+  }
+
+  here.x -= 1.5
+  for angle in fan_angles { gap = min(gap, fan_blade.gap_to(here.turned(-angle))) }
+  gap * scale
 }

@@ -64,6 +64,13 @@ pub fn through_doorway(pen: Pen, cave: Cave, draw: fn()) {
   })
 }
 
+// Whether `through_doorway` lets the occupant show at this point.
+pub fn shows_occupant(cave: Cave, at: Point) -> Bool {
+  offset = (at - stage.cave_foot(cave)) / (stage.door_width(cave) / 100.0)
+  up_the_arch = min(offset.y - (50.0 - door_height), 0.0)
+  offset.y >= -1.0 or point(offset.x, up_the_arch).length() <= 50.0
+}
+
 fn trace_doorway(pen: Pen) {
   pen.begin_path()
   pen.move_to(-50, 0)

@@ -10,6 +10,10 @@ pub Point is vector
 pub fn point(x: F64, y: F64) -> Point { Point { x, y } }
 pub fn Point.length(self) -> F64 { @x.hypot(@y) }
 
+pub fn Point.turned(self, angle: F64) -> Point {
+  point(@x * angle.cos() - @y * angle.sin(), @x * angle.sin() + @y * angle.cos())
+}
+
 pub fn mix(from: F64, to: F64, share: F64) -> F64 { from + (to - from) * share }
 
 // Rises smoothly from 0 to 1 as `value` goes from `from` to `to`.

@@ -4,6 +4,7 @@ import math { pi, tau }
 import ../rules/aquarium { Aquarium }
 import ../rules/crayfish { Crayfish }
 import ../rules/instinct
+import ./anatomy
 import ./look { Pose }
 import ./pen { Point, mix, point }
 import ./stage
@@ -25,6 +26,31 @@ pub fn cast_for(aquarium: Aquarium) -> List<Puppet> {
     heading = if one.inside is none { 0.5 + 2.2 * F64(who) } else { facing_the_glass }
     Puppet { position: mark_of(aquarium, who), heading, size: F64(one.body.size), cave: one.inside }
   })
+}
+
+pub fn Puppet.depth(self) -> Int { @position.y.to_int_clamped() }
+
+// Of two that are level, the later in the list is in front.
+pub spec fn is_behind(puppets: [Puppet], one: Int, other: Int) -> Bool {
+  0 <= one < puppets.size
+    and 0 <= other < puppets.size
+    and (puppets[one].depth(), one) < (puppets[other].depth(), other)
+}
+
+// The order in which they're drawn.
+pub fn back_to_front(puppets: [Puppet]) -> List<Size> {
+  claim every who: Size { result.has(who) == (who < puppets.size) }
+  claim every later in 0..result.size {
+    every earlier in 0..later { is_behind(puppets, result[earlier], result[later]) }
+  }
+
+  List<Size>.filled_by(puppets.size, who => who).sorted_by(who => puppets[who].depth())
+}
+
+// How far a point in the picture is from its body and tail, or 0 or less if it's on them.
+pub fn Puppet.gap_to(self, at: Point) -> F64 {
+  offset = at - @position
+  anatomy.gap_to_body(point(offset.x, offset.y / stage.slant).turned(-@heading), @size, @pose)
 }
 
 // Where the puppet should be. A crayfish backs into its cave, and keeps its claws outside.

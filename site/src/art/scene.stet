@@ -29,9 +29,7 @@ pub fn draw(
     if shell.is_lying() { draw_shell(pen, tank, shell) }
   }
 
-  back_to_front = List<Size>
-    .filled_by(puppets.size, who => who)
-    .sorted_by(who => puppets[who].position.y.to_int_clamped())
+  back_to_front = puppet.back_to_front(puppets)
   for who in back_to_front { draw_puppet(pen, tank, who, puppets[who], seconds) }
   for pellet in aquarium.pellets { draw_pellet(pen, pellet, tick_share) }
   scenery.draw_water(pen, seconds)
