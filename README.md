@@ -20,6 +20,10 @@ experimental, and this one has been tried only in Chromium.
   nearer, and a crayfish's card says how near. In any window, a press that moves 10 px or less on
   the screen is a click or a tap. A longer one, or one that scrolls the tank, feeds nobody and drops
   nothing.
+- **In a crowd,** a click on a body or a tail feeds that crayfish, or the one in front where those
+  overlap. A near miss feeds the nearest, and the hint by the pointer says which. Claws, legs and
+  feelers aren't exact: a click on one feeds whoever's body is under it, or else is at best a near
+  miss.
 - **Change a cave's doorway** with − and +, and drag a cave to move it. A crayfish needs a doorway
   at least one size up to molt safely. The strongest chooses first, so a narrow doorway is how you
   save a cave for somebody small. Where there are several caves, each row says left, middle or
@@ -217,6 +221,13 @@ And of the advice on doorways:
 
 Nothing is proved about which advice the line puts first. It's only tested, from drawn careless
 starts, that doing what it says finishes the tank.
+
+Of the pointer, whose claim is in site/src/art/aim.stet:
+
+- **A click on a crayfish's body or tail never picks one that's behind it or beside it.** It picks
+  one whose body or tail is there too, with none in front of it. It's only tested that those
+  outlines are what's drawn, that the click and the hint go to the one that's picked, and where a
+  near miss goes.
 
 ### Where the proofs stop
 

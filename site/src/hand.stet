@@ -10,8 +10,8 @@ import ./show
 const slack = 10.0
 
 // `aim` is what was under the pointer when it went down, since a crayfish may walk out from under
-// it.
-data Press { pointer: Int, start: Point, aim: Aim, cave_x: Int, is_drag: Bool = false }
+// it. `cave` is the one that a drag would slide.
+data Press { pointer: Int, start: Point, aim: Aim, cave: Size?, cave_x: Int, is_drag: Bool = false }
 
 var press: Press? = none
 pub var hover: Point? = none
@@ -40,8 +40,9 @@ pub fn press_down(event: PointerEvent) {
   if event.button != 0 or @press is not none { return }
   start = point_of(event)
   target = aim.aim_at(start, session.tank, show.puppets)
-  cave_x = if target is :cave(which) { session.tank.caves[which].x } else { 0 }
-  @press = Press { pointer: event.id, start, aim: target, cave_x }
+  cave = aim.cave_to_drag(start, session.tank, show.puppets)
+  cave_x = if cave is some(which) { session.tank.caves[which].x } else { 0 }
+  @press = Press { pointer: event.id, start, aim: target, cave, cave_x }
 }
 
 pub fn move(event: PointerEvent) {
@@ -50,7 +51,7 @@ pub fn move(event: PointerEvent) {
   held = @press else return
   if held.pointer != event.id or not held.is_drag_by(event) { return }
   @press = Press { ..held, is_drag: true }
-  if held.aim is :cave(which) {
+  if held.cave is some(which) {
     session.slide_cave(which, held.cave_x + (at.x - held.start.x).to_int_clamped(-2000, 2000))
   }
 }

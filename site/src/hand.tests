@@ -1,6 +1,8 @@
 import json
-import test_tabs { BrowserTab, css }
-import ./playing { card, open_on_phone, point_in_tank }
+import test_tabs { BrowserTab, css, wait }
+import ./playing { card, open_game, open_on_phone, point_in_tank }
+import ./rules/body { Body }
+import ./rules/fixtures { game_of, tank_of }
 import ./rules/game { Game }
 import ./saves
 
@@ -95,4 +97,30 @@ test "a finger on the tank scrolls the page, and so does the wheel, and neither 
   }
 
   expect tab.bounding_box(css("h1")).y < top and game_in(tab) == Game(:lodgers)
+}
+
+// The doorway reaches up to 344, and the occupant's tail goes on behind the roof.
+test "a click on a tail in a doorway feeds, one on the roof doesn't, and a drag from either slides" {
+  set_time_limit(2m)
+  (at, belly) = each((point(200, 354), 400), (point(200, 335), 0))
+  var tank = tank_of([Body(4, 0)], [:log])
+  expect tank.enter(0, 0)
+  tab = open_game(game_of(tank))
+  click(tab, at, point(0, 0))
+  click(tab, at, point(40, 0))
+  after = game_in(tab).aquarium.tank
+  expect after.crayfish[0].body.belly == belly and after.caves[0].x > 240
+}
+
+test "the pointer can rest on the tank while another tab starts one with fewer caves" {
+  set_time_limit(2m)
+  var tank = tank_of([Body(4, 0)], [:pipe, :pipe, :log])
+  expect tank.enter(0, 2)
+  tab = open_game(game_of(tank))
+  point_in_tank(tab, 700, 400)
+  wait(1s)
+  tab.store(:local, "game", json.encode(Game(:one_cave)))
+  wait(1s)
+  click(tab, on_gravel, point(0, 0))
+  expect game_in(tab).chapter == :one_cave and game_in(tab).aquarium.pellets.size == 1
 }

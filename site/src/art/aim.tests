@@ -1,5 +1,6 @@
 import test_tabs { css, wait }
 import ../playing { open_game }
+import ../rules/chapter { Chapter }
 import ../rules/game { Game }
 import ../words
 
@@ -60,4 +61,24 @@ test "what counts as a body or a tail is what's drawn, to within a pixel" with t
   }
 
   expect tried_on > 50 and tried_off > 20
+}
+
+test "all through a game, a click just off a crayfish in the open feeds the nearest" {
+  var game = Game(each(Chapter.all)), puppets = puppet.cast_for(game.aquarium)
+  for _ in 0..60 {
+    for _ in 0..50 { play_a_tick(edit game, edit puppets) }
+    tank = game.aquarium.tank
+    if puppets.any(it => it.cave is not none) { continue }
+    for it in puppets {
+      length = stage.body_length(it.size)
+      for (along, across) in [(0.55, 0.0), (0.3, 0.3), (0.0, -0.25), (-0.3, 0.12), (-0.6, 0.0)] {
+        offset = point(along, across).turned(it.heading) * length
+        at = it.position + point(offset.x, offset.y * stage.slant)
+        if aim_past_crayfish(at, tank) is not :gravel(_) { continue }
+        if puppets.any(other => is_on_body(at, tank, other)) { continue }
+        :crayfish(fed) = aim_at(at, tank, puppets) else panic("nobody is fed")
+        expect puppets[fed].gap_to(at) < it.gap_to(at) + 1.0
+      }
+    }
+  }
 }
