@@ -1,7 +1,9 @@
 // What becomes of games and stars when a save fails for lack of room.
 import json
+import random
 import test_tabs { BrowserTab, css, wait }
 import ./playing { card, left_alone, open_game, open_tank }
+import ./rules/chapter { Chapter }
 import ./rules/game { Game }
 import ./saves
 
@@ -40,4 +42,72 @@ test "a tab whose save has failed keeps its game when another tab is only opened
   _ = open_tank()
   first.click("Play")
   expect saved_game(first).chapter == :brood and saved_game(first).aquarium.pellets.size == 1
+}
+
+// Where it's tight, the browser's own limit lets small saves through, and not a much larger game.
+type Room = plenty | tight | full
+
+const browser_limit = 5 * 1024 * 1024
+
+fn set_room(tab: BrowserTab, room: Room) {
+  tab.set_storage_full(room == :full)
+  tab.store(:local, "filler", none)
+  if room != :tight { return }
+  used = tab.stored_keys(:local).sum(key => key.size + (tab.stored(:local, key) else "").size)
+  tab.store(:local, "filler", "x".repeat(browser_limit - used - 300))
+}
+
+// Does one thing in the tab, and the same to `game`. Some leave the game just as it was.
+fn use_tab(tab: BrowserTab, edit game: Game, edit dice: random.Rng) {
+  match dice.below(4) {
+    0 => for _ in 0..2 { tab.press("p") }
+    1 => {
+      den = game.aquarium.tank.caves[0].den
+      tab.click(if den.wider() is none { "Narrow cave 1" } else { "Widen cave 1" })
+      expect game.make(:swap_cave(0, den.wider() else :slates))
+    }
+    else => {
+      game = Game([Chapter.lodgers, :brood][dice.below(2)])
+      for target in ["Tanks", game.chapter.title] { tab.click(target) }
+    }
+  }
+}
+
+fn expect_shown(tab: BrowserTab, game: Game) {
+  expect tab.texts(css("hgroup p")) == ["Tank {game.chapter.number()}: {game.chapter.title}"]
+  expect tab.texts(css(".doorway")) == game.aquarium.tank.caves.map(cave => "{cave.den.doorway}")
+}
+
+test "whatever the room, a save takes the game to both tabs, and a failed one costs neither's" {
+  set_time_limit(2m)
+  var dice = random.new(each(0..4)), games = [Game(:lodgers), Game(:lodgers)], room = Room.plenty
+  tabs = [open_tank(), open_tank()]
+  for _ in 0..2 { tabs[0].press("p") }
+  for _ in 0..30 {
+    if dice.chance(0.4) {
+      room = Room.all[dice.below(3)]
+      set_room(tabs[0], room)
+    }
+
+    used = dice.below(2)
+    use_tab(tabs[used], edit games[used], edit dice)
+    is_saved = room != :full and saved_game(tabs[0]) == games[used]
+    expect is_saved or room != :plenty
+    if is_saved { games[1 - used] = games[used] }
+    for which, tab in tabs { expect_shown(tab, games[which]) }
+  }
+}
+
+test "a save that fails stops another tab's clock, and leaves it the game that it couldn't save" {
+  set_time_limit(2m)
+  (first, second) = (open_tank(), open_tank())
+  for _ in 0..2 { first.press("p") }
+  set_room(first, :tight)
+  for target in ["Tanks", "The Brood", "Begin"] { first.click(target) }
+  wait(2s)
+  for target in ["Tanks", "The Brood"] { second.click(target) }
+  expect saved_game(first).chapter == :lodgers and first.is_visible("Paused. Carry on")
+  set_room(first, :plenty)
+  first.click("Play")
+  expect saved_game(first) == left_alone(:brood, until: 2)
 }
