@@ -280,6 +280,9 @@ The drawings are tested only at a few pixels, and no test listens to the sound o
 - If the browser has no room to save, the page says so and plays on. The stars, the cabinets and
   the choice of sound are then saved along with the game, at the next move or second of play that
   finds room.
+- A tab whose save has failed keeps its game until another tab saves one, and then follows that tab
+  as usual. Only opening another tab changes nothing. A save that fails in another tab stops this
+  one's clock, unless the browser refuses even to replace a few characters with as many others.
 - Starting a tank asks first only if the game in play has begun and is unfinished, so moves that
   were made before Begin go without asking.
 

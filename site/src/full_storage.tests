@@ -80,10 +80,10 @@ fn expect_shown(tab: BrowserTab, game: Game) {
 
 test "whatever the room, a save takes the game to both tabs, and a failed one costs neither's" {
   set_time_limit(2m)
-  var dice = random.new(each(0..4)), games = [Game(:lodgers), Game(:lodgers)], room = Room.plenty
+  var dice = random.new(each(0..6)), games = [Game(:lodgers), Game(:lodgers)], room = Room.plenty
   tabs = [open_tank(), open_tank()]
   for _ in 0..2 { tabs[0].press("p") }
-  for _ in 0..30 {
+  for _ in 0..20 {
     if dice.chance(0.4) {
       room = Room.all[dice.below(3)]
       set_room(tabs[0], room)

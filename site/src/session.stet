@@ -26,21 +26,24 @@ const fast_speed = 3.0
 
 pub type Sheet = chapters | help
 
-// If another tab plays on, this one follows it and stops its own clock.
-live saved = storage.slot(
-  "game",
-  Game(:lodgers),
-  from_text: saves.read_game,
-  on.outside_change: follow_other_tab(),
-)
+live saved = storage.slot("game", Game(:lodgers), from_text: saves.read_game)
 
 pub live saved_game = @saved.value
 
-// Other tabs don't hear of a save that leaves the text as it was, so a save also names its tab.
-var this_tab = page.uuid()
+// Other tabs don't hear of a save that fails, or leaves the text as it was, so each also leaves a
+// new mark. The marks are all one length, so that there's room for one even when storage is full.
+live mark = storage.slot("saved_by", "", shows_notice: false)
 
-live saved_by =
-  storage.slot("saved_by", "", shows_notice: false, on.outside_change: follow_other_tab())
+const sign_of_failure = "!"
+
+// If another tab plays on, this one follows it and stops its own clock. A slot can't be left to
+// say when, since one whose save has failed hears nothing.
+live other_tabs = storage.watch("", on.outside_change: follow_other_tab())
+
+data Stored { game: Text, mark: Text }
+
+// What was in storage when this tab last tried to save, or last followed another.
+var last_seen = in_storage()
 
 pub var is_running = false
 pub var is_fast = false
@@ -119,11 +122,30 @@ pub fn start(chapter: Chapter) {
   save()
 }
 
-fn follow_other_tab() { take_up(@saved.value) }
+fn in_storage() -> Stored {
+  Stored {
+    game: Storage.get(:local, "game") else "",
+    mark: Storage.get(:local, "saved_by") else "",
+  }
+}
+
+fn follow_other_tab() {
+  (was, now) = (@last_seen, in_storage())
+  if now == was { return }
+  @last_seen = now
+  @saved.read_again()
+  if not @saved.has_failed { return take_up(@saved.value) }
+
+  // This tab's game may be newer than the stored one, unless the other tab has managed to save.
+  has_saved = now.game != was.game or not now.mark.contains(sign_of_failure)
+  take_up(if has_saved and saves.read_game(now.game) is some(newer) { newer } else { @game })
+}
 
 fn save() {
   @saved.set(@game)
-  @saved_by.set(@this_tab)
+  fresh = page.uuid()
+  @mark.set(if @saved.has_failed { "{sign_of_failure}{fresh[1..]}" } else { fresh })
+  @last_seen = in_storage()
   medals.retry_save()
   cabinets.save(@game)
   sound.retry_save()
