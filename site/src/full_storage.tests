@@ -2,9 +2,10 @@
 import json
 import random
 import test_tabs { BrowserTab, css, wait }
-import ./playing { card, left_alone, open_game, open_tank }
+import ./playing { card, left_alone, open_game, open_tank, stars_for }
 import ./rules/chapter { Chapter }
 import ./rules/game { Game }
+import ./rules/keepers
 import ./saves
 
 with test_tabs
@@ -110,4 +111,49 @@ test "a save that fails stops another tab's clock, and leaves it the game that i
   set_room(first, :plenty)
   first.click("Play")
   expect saved_game(first) == left_alone(:brood, until: 2)
+}
+
+// The stars in the list, for Two Lodgers and for Lefty.
+fn listed_stars(tab: BrowserTab) -> List<Text?> {
+  tab.click("Tanks")
+  stars = [stars_for(tab, "Two Lodgers"), stars_for(tab, "Lefty")]
+  tab.click("Back to the tank")
+  stars
+}
+
+// A careful keeper's game, which wins three stars at its next tick.
+fn about_to_finish(chapter: Chapter) -> Text {
+  game = keepers.play(chapter, :careful)
+  json.encode(game).replace(",\"finished_on\":{game.day()}", "")
+}
+
+fn finish(tab: BrowserTab) {
+  tab.click("Play")
+  wait(1s)
+  expect tab.texts(css(".notice .sr-only")) == ["Won:", "Won:", "Won:"]
+}
+
+test "a finished game that was saved without its stars still wins them" {
+  set_time_limit(2m)
+  tab = open_game(keepers.play(:lodgers, :careful))
+  expect listed_stars(tab) == ["3 of 3 stars", "0 of 3 stars"]
+  tab.click("Next: Lefty")
+  tab.reload()
+  expect listed_stars(tab) == ["3 of 3 stars", "0 of 3 stars"]
+}
+
+test "stars that wait for room aren't lost when another tab wins some" {
+  set_time_limit(2m)
+  first = open_tank()
+  first.store(:local, "game", about_to_finish(:lodgers))
+  first.set_storage_full(true)
+  finish(first)
+  first.click("Next: Lefty")
+  first.set_storage_full(false)
+  second = open_tank()
+  second.store(:local, "game", about_to_finish(:lefty))
+  finish(second)
+  first.press("l")
+  first.reload()
+  expect listed_stars(first) == ["3 of 3 stars", "3 of 3 stars"]
 }
