@@ -6,6 +6,7 @@ import ./playing { card, left_alone, open_game, open_tank, stars_for }
 import ./rules/chapter { Chapter }
 import ./rules/game { Game }
 import ./rules/keepers
+import ./rules/keepsake
 import ./saves
 
 with test_tabs
@@ -156,4 +157,48 @@ test "stars that wait for room aren't lost when another tab wins some" {
   first.press("l")
   first.reload()
   expect listed_stars(first) == ["3 of 3 stars", "3 of 3 stars"]
+}
+
+// Each of the three saves may have failed, or be from a try with two stars or with three.
+test "whichever saves got through, the list has the most stars that any shows, and keeps them" {
+  set_time_limit(2m)
+  tries = [Game(:lodgers), keepers.play(:lodgers, :hasty), keepers.play(:lodgers, :careful)]
+  expect tries.map(game => game.stars().size) == [0, 2, 3]
+  (game, shelved) = (each(tries), each(tries))
+  tab = open_tank()
+  for earned in [0, 2, 3] {
+    most = max(earned, max(game.stars().size, shelved.stars().size))
+    for (key, text) in [
+      ("game", some(json.encode(game))),
+      ("cabinet/lodgers", keepsake.of(shelved).map(it => json.encode(it))),
+      ("medals", if earned > 0 { "\{\"best\":[[\"lodgers\",{earned}]]}" } else { none }),
+    ] {
+      tab.store(:local, key, text, is_heard: false)
+    }
+
+    tab.reload()
+    expect listed_stars(tab)[0] == "{most} of 3 stars"
+    for target in ["Tanks", "Lefty"] { tab.click(target) }
+    tab.store(:local, "cabinet/lodgers", none, is_heard: false)
+    tab.reload()
+    expect listed_stars(tab)[0] == "{most} of 3 stars"
+  }
+}
+
+// No cabinet or game is left to stand in for either tab's stars.
+test "stars that wait for room are merged with another tab's, whenever those come" {
+  set_time_limit(2m)
+  tab = open_tank()
+  tab.store(:local, "game", about_to_finish(:lodgers))
+  tab.set_storage_full(true)
+  finish(tab)
+  tab.click("Next: Lefty")
+  tab.set_storage_full(each(true, false))
+  tab.store(:local, "medals", `{"best":[["lodgers",1],["lefty",2]]}`)
+  expect listed_stars(tab) == ["3 of 3 stars", "2 of 3 stars"]
+  tab.set_storage_full(false)
+  tab.press("l")
+  tab.store(:local, "cabinet/lodgers", none, is_heard: false)
+  tab.reload()
+  expect listed_stars(tab) == ["3 of 3 stars", "2 of 3 stars"]
 }
