@@ -280,6 +280,8 @@ The drawings are tested only at a few pixels, and no test listens to the sound o
 - If the browser has no room to save, the page says so and plays on. The stars, the cabinets and
   the choice of sound are then saved along with the game, at the next move or second of play that
   finds room.
+- The list has, for each tank, the most stars that were saved for it, or that its kept cabinet or a
+  finished saved game shows. Stars that wait for room are merged with any that another tab wins.
 - A tab whose save has failed keeps its game until another tab saves one, and then follows that tab
   as usual. Only opening another tab changes nothing. A save that fails in another tab stops this
   one's clock, unless the browser refuses even to replace a few characters with as many others.

@@ -74,10 +74,12 @@ task keep_time {
   }
 }
 
-// A game that's loaded, or taken from another tab, may have been finished by an earlier version.
-task keep_cabinet {
+// A game that's loaded, or taken from another tab, may have been finished by an earlier version,
+// or when there was no room for its stars and its cabinet.
+task keep_winnings {
   restart on @game_number
 
+  medals.save(@game)
   cabinets.save(@game)
 }
 
@@ -112,7 +114,6 @@ fn drop_in_cuttlebones(supplied: Int) {
 
 fn finish() {
   @is_fast = false
-  medals.record_stars(@game.chapter, @game.stars().size)
   save()
 }
 
@@ -146,7 +147,7 @@ fn save() {
   fresh = page.uuid()
   @mark.set(if @saved.has_failed { "{sign_of_failure}{fresh[1..]}" } else { fresh })
   @last_seen = in_storage()
-  medals.retry_save()
+  medals.save(@game)
   cabinets.save(@game)
   sound.retry_save()
 }
