@@ -259,7 +259,9 @@ advice, saving, and what the page shows. Scripted keepers check that every star 
 tank, and that a keeper who does nothing but add cuttlebone still finishes, with every claw grown
 back. Long games in each tank are compared with checksums of how they've always gone. Games that
 earlier versions saved are read back, and saves with one number changed must be refused or playable.
-The drawings are tested only at a few pixels, and no test listens to the sound or times a frame.
+Two tabs are compared with a model while storage fills and empties. Presses are tried in four sizes
+of window, with emulated touch, and a real phone may start to scroll within the 10 px of a tap. The
+drawings are tested only at a few pixels, and no test listens to the sound or times a frame.
 
 ## Where the brief was silent
 
@@ -268,7 +270,7 @@ The drawings are tested only at a few pixels, and no test listens to the sound o
   than one to a molt.
 - Rank goes by size and claws, and a whole claw counts for more than a size. The soft come last.
 - A soft crayfish in the open crawls for any empty cave that it fits. The others take four seconds
-  to notice it, and go for a pellet first.
+  to notice it, and go for a pellet first if they can eat.
 - A cave can't be swapped or moved while someone soft is inside. Doing so turns out anyone hard.
 - A pellet that nobody eats is gone after 20 seconds, and only six can lie about at once.
 - A shed shell is spared for 25 seconds, and is then food. If no crayfish eats it, the snails do.
@@ -287,6 +289,17 @@ The drawings are tested only at a few pixels, and no test listens to the sound o
   one's clock, unless the browser refuses even to replace a few characters with as many others.
 - Starting a tank asks first only if the game in play has begun and is unfinished, so moves that
   were made before Begin go without asking.
+
+## Limits
+
+- A saved game that can't be read is set aside with no message.
+- "Room to molt" can be withdrawn. Another crayfish can take the cave, even if you do nothing, and
+  the card gives no warning before it changes.
+- A crayfish that can't eat ignores pellets, so they won't draw it off a soft one.
+- In forced colors, as in Windows' contrast themes, the timeline's bars and the cards' gauges
+  vanish. Their words remain.
+- In a narrow window, the keyboard's focus can go out of sight, under the pinned tank or the bar at
+  the bottom.
 
 ## The code
 
