@@ -300,6 +300,7 @@ drawings are tested only at a few pixels, and no test listens to the sound or ti
   vanish. Their words remain.
 - In a narrow window, the keyboard's focus can go out of sight, under the pinned tank or the bar at
   the bottom.
+- A choice of sound that's waiting for room may be saved over another tab's later choice.
 
 ## The code
 
