@@ -1,7 +1,8 @@
 // The calendar stops when the last crayfish is grown, and the result waits for the last shell.
 import test_tabs { BrowserTab, css, wait }
 import ./playing { goals, open_game, open_tank }
-import ./rules/keepers { nearly_raise_the_lodgers }
+import ./rules/keepers { about_to_finish, nearly_raise_the_lodgers }
+import ./saves
 
 with test_tabs
 
@@ -61,4 +62,23 @@ test "a game that an earlier version finished keeps its day" {
   wait(2s)
   expect tab.is_visible("All grown, on day 6") and verdicts(tab) == ["Won:", "Missed:", "Missed:"]
   expect goals(tab)[2] == "Day 6, 1 over" and latest_entry(tab)[0] == "Day 6"
+}
+
+test "the last tank's result ends fast forward but not the clock, and leads to the list" {
+  tab = open_tank()
+  tab.store(:local, "game", about_to_finish(:brood))
+  for target in ["Fast forward", "Play"] { tab.click(target) }
+  expect tab.attribute("Fast forward", "aria-pressed") == "true"
+  wait(500ms)
+  expect tab.texts(css(".notice button")) == ["Try again", "See all your stars"]
+  expect tab.attribute("Fast forward", "aria-pressed") == "false" and tab.is_visible("Pause")
+
+  wait(1s)
+  before = saves.read_game(tab.stored(:local, "game") else "") else panic("no game is saved")
+  wait(2s)
+  after = saves.read_game(tab.stored(:local, "game") else "") else panic("no game is saved")
+  expect after.aquarium.tank.ticks == before.aquarium.tank.ticks + 20
+
+  tab.click("See all your stars")
+  expect tab.is_visible("Choose a tank")
 }

@@ -5,7 +5,7 @@ import test_tabs { BrowserTab, css, wait }
 import ./playing { card, left_alone, open_game, open_tank, stars_for }
 import ./rules/chapter { Chapter }
 import ./rules/game { Game }
-import ./rules/keepers
+import ./rules/keepers { about_to_finish }
 import ./rules/keepsake
 import ./saves
 
@@ -120,12 +120,6 @@ fn listed_stars(tab: BrowserTab) -> List<Text?> {
   stars = [stars_for(tab, "Two Lodgers"), stars_for(tab, "Lefty")]
   tab.click("Back to the tank")
   stars
-}
-
-// A careful keeper's game, which wins three stars at its next tick.
-fn about_to_finish(chapter: Chapter) -> Text {
-  game = keepers.play(chapter, :careful)
-  json.encode(game).replace(",\"finished_on\":{game.day()}", "")
 }
 
 fn finish(tab: BrowserTab) {

@@ -1,6 +1,6 @@
 import json
 import test_tabs { BrowserTab, css, wait }
-import ./playing { card, open_tank, tab_to_and_press }
+import ./playing { card, left_alone, open_game, open_tank, tab_to_and_press }
 import ./rules/body { Body }
 import ./rules/fixtures { game_of, tank_of }
 import ./rules/floor { Spot }
@@ -33,6 +33,31 @@ test "a key that can't work says why" {
   for _ in 0..3 { tab.press("c") }
   expect tab.is_visible("The next cuttlebone comes in the morning.")
   expect tab.texts(css(".water b")) == ["110"]
+}
+
+test "the key for a crayfish that's near its molt, or soft, says why it won't eat" {
+  tab = open_game(left_alone(:lodgers, until: 60))
+  tab.press("1")
+  expect tab.is_visible("Pip is too near a molt to eat.")
+  tab.store(:local, "game", json.encode(left_alone(:lodgers, until: 110)))
+  tab.press("1")
+  expect tab.is_visible("Pip is too soft to chew.")
+  expect card(tab, "Pip")
+    == ["Size 4 · claw back in 3 molts", "Hardening in the open", "Hard in 10 s"]
+}
+
+test "six pellets that nobody can eat keep out a seventh for exactly 20 seconds" {
+  set_time_limit(2m)
+  tab = open_game(left_alone(:soft_water, until: 150))
+  for _ in 0..6 { tab.press("m") }
+  tab.press("p")
+  wait(19s)
+  tab.press("m")
+  expect tab.is_visible("There are enough pellets lying about.")
+  wait(1s)
+  tab.press("m")
+  saved = saves.read_game(tab.stored(:local, "game") else "") else panic("no game is saved")
+  expect saved.aquarium.tank.ticks == 1700 and saved.aquarium.pellets.map(it => it.age) == [0]
 }
 
 test "the help holds the clock and the keys until it's closed" {

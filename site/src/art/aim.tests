@@ -10,6 +10,10 @@ fn play_a_tick(edit game: Game, edit puppets: List<Puppet>) {
   for who, edit it in puppets { it.follow(game.aquarium, who, 0.1) }
 }
 
+fn hint_at(at: Point, game: Game, puppets: [Puppet]) -> Text {
+  words.pointer_hint(game.aquarium.tank, aim_at(at, game.aquarium.tank, puppets))
+}
+
 // The points are in a window of 1280 by 800, where the tank is 684 pixels wide.
 test "in a crowd, the hint names the crayfish whose back or tail the pointer is on" {
   (x, y, hint) = each(
@@ -22,9 +26,8 @@ test "in a crowd, the hint names the crayfish whose back or tail the pointer is 
   var game = Game(:brood), puppets = puppet.cast_for(game.aquarium)
   for _ in 0..490 { play_a_tick(edit game, edit puppets) }
   for who, edit it in puppets { it.follow(game.aquarium, who, 2.0) }
-  tank = game.aquarium.tank
   at = point(x - 18.0, y - 70.7) * (stage.width / 684.0)
-  expect words.pointer_hint(tank, aim_at(at, tank, puppets)) == hint
+  expect hint_at(at, game, puppets) == hint
 }
 
 // The claim on `aim_at` rests on this. Legs and claws are opaque too, so what's off the body can be
@@ -81,4 +84,18 @@ test "all through a game, a click just off a crayfish in the open feeds the near
       }
     }
   }
+}
+
+test "the hint says what a press would do on the gravel, a cave or a shell" {
+  var game = Game(:lodgers), puppets = puppet.cast_for(game.aquarium)
+  expect hint_at(point(1000, 500), game, puppets) == "Drop a pellet"
+  expect hint_at(point(400, 350), game, puppets) == "Drag to move"
+
+  expect game.make(:swap_cave(1, :flowerpot)) and game.make(:swap_cave(0, :coconut))
+  expect game.make(:feed(0)) and game.make(:feed(0))
+  for _ in 0..160 { play_a_tick(edit game, edit puppets) }
+  number = dens.plate_of(game.aquarium.tank.caves[0], 1.0)
+  shell = stage.point_of(game.aquarium.tank.shells[0].spot)
+  expect hint_at(number, game, puppets) == "Pip is soft inside"
+  expect hint_at(shell, game, puppets) == "Keep this shell"
 }

@@ -1,4 +1,5 @@
 // Keepers who play a chapter by themselves, with only the moves that a person has.
+import json
 import ./cave { Den }
 import ./chapter { Chapter }
 import ./fixtures { run_to }
@@ -18,6 +19,12 @@ pub fn play(chapter: Chapter, keeper: Keeper) -> Game {
   }
 
   game
+}
+
+// The saved text of a careful keeper's game, which wins three stars at its next tick.
+pub fn about_to_finish(chapter: Chapter) -> Text {
+  game = play(chapter, :careful)
+  json.encode(game).replace(",\"finished_on\":{game.day()}", "")
 }
 
 // Two Lodgers at 145 seconds, which is late on its last day. Pip hardens a second later, and if its

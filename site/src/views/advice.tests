@@ -576,3 +576,18 @@ test "in any tank, the alarm asks for a cave just when one is lacking and can be
     }
   }
 }
+
+test "a fresh shell comes before minerals, unless someone who lacks room is near its molt"
+    with test_tabs {
+  tab = open_game(left_alone(:one_cave, until: 152))
+  expect advice(tab).starts_with("Button's size 1 shell is lying on the gravel.")
+
+  var game = Game(:one_cave)
+  expect game.make(:feed(1))
+  run_to(edit game, 152)
+  tab.store(:local, "game", json.encode(game))
+  expect tab.texts(css(".shed :is(b, small)"))[..2]
+    == ["Button, size 1", "10 minerals · food in 3 s"]
+  expect_cuttlebones_asked_for(tab, 2)
+  expect advice(tab) == "No doorway will help Clementine yet, so don't feed it."
+}
