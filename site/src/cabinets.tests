@@ -4,6 +4,8 @@ import ./finishing { finished_game }
 import ./playing {
   card, expect_five_in_a_row, goals, open_game, open_tank, stars_for, tab_to_and_press,
 }
+import ./rules/chapter { Chapter }
+import ./rules/game { Game }
 import ./rules/keepers { nearly_raise_the_lodgers }
 
 with test_tabs

@@ -3,9 +3,9 @@
 import ./rules/event { Event }
 import ./rules/game { Game, Move }
 import ./rules/play { Play }
-import ./session
+import ./saves
 
-pub var play = Play(session.saved_game)
+pub var play = Play(saves.saved_game)
 
 pub fn make(move: Move) -> Bool { @play.make(move) }
 pub fn tick() -> List<Event> { @play.tick() }

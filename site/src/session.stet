@@ -1,13 +1,9 @@
-// The clock and the saving of the game that's being played, and the keeper's moves.
-import page
-import storage
+// The clock of the game that's being played, the keeper's moves, and the sheets that cover it.
 import widgets/toasts
 import ./ahead
 import ./art/pen { point }
 import ./art/stage
-import ./cabinets
 import ./current
-import ./medals
 import ./rules/cave { Den }
 import ./rules/chapter { Chapter }
 import ./rules/event { Event }
@@ -26,24 +22,7 @@ const fast_speed = 3.0
 
 pub type Sheet = chapters | help
 
-live saved = storage.slot("game", Game(:lodgers), from_text: saves.read_game)
-
-pub live saved_game = @saved.value
-
-// Other tabs don't hear of a save that fails, or leaves the text as it was, so each also leaves a
-// new mark. The marks are all one length, so that there's room for one even when storage is full.
-live mark = storage.slot("saved_by", "", shows_notice: false)
-
-const sign_of_failure = "!"
-
-// If another tab plays on, this one follows it and stops its own clock. A slot can't be left to
-// say when, since one whose save has failed hears nothing.
-live other_tabs = storage.watch("", on.outside_change: follow_other_tab())
-
-data Stored { game: Text, mark: Text }
-
-// What was in storage when this tab last tried to save, or last followed another.
-var last_seen = in_storage()
+live other_tabs = saves.watch_other_tabs(on.play: follow_other_tab(value))
 
 pub var is_running = false
 pub var is_fast = false
@@ -79,8 +58,7 @@ task keep_time {
 task keep_winnings {
   restart on @game_number
 
-  medals.save(@game)
-  cabinets.save(@game)
+  saves.save_winnings(@game)
 }
 
 fn pass_time(seconds: F64) {
@@ -93,7 +71,7 @@ fn pass_time(seconds: F64) {
     drop_in_cuttlebones(supplied)
     ahead.end_trial_if_not_hungry()
     if @game.finished_on is not none and not was_finished { finish() }
-    if @tank.ticks % ticks_per_second == 0 { save() }
+    if @tank.ticks % ticks_per_second == 0 { saves.save(@game) }
   }
 }
 
@@ -114,43 +92,17 @@ fn drop_in_cuttlebones(supplied: Int) {
 
 fn finish() {
   @is_fast = false
-  save()
+  saves.save(@game)
 }
 
 pub fn start(chapter: Chapter) {
   take_up(Game(chapter))
   @sheet = none
-  save()
+  saves.save(@game)
 }
 
-fn in_storage() -> Stored {
-  Stored {
-    game: Storage.get(:local, "game") else "",
-    mark: Storage.get(:local, "saved_by") else "",
-  }
-}
-
-fn follow_other_tab() {
-  (was, now) = (@last_seen, in_storage())
-  if now == was { return }
-  @last_seen = now
-  @saved.read_again()
-  if not @saved.has_failed { return take_up(@saved.value) }
-
-  // This tab's game may be newer than the stored one, unless the other tab has managed to save.
-  has_saved = now.game != was.game or not now.mark.contains(sign_of_failure)
-  take_up(if has_saved and saves.read_game(now.game) is some(newer) { newer } else { @game })
-}
-
-fn save() {
-  @saved.set(@game)
-  fresh = page.uuid()
-  @mark.set(if @saved.has_failed { "{sign_of_failure}{fresh[1..]}" } else { fresh })
-  @last_seen = in_storage()
-  medals.save(@game)
-  cabinets.save(@game)
-  sound.retry_save()
-}
+// If another tab plays on, this one stops its own clock, whether or not there's a newer game.
+fn follow_other_tab(take newer: Game?) { take_up(newer else @game) }
 
 fn take_up(take other: Game) {
   ahead.end_trial()
@@ -168,7 +120,7 @@ pub fn set_fast(is_fast: Bool) { @is_fast = is_fast }
 
 pub fn set_running(is_running: Bool) {
   @is_running = is_running
-  save()
+  saves.save(@game)
 }
 
 fn refuse(reason: Str) { toasts.show(reason, duration: 3s) }
@@ -178,7 +130,7 @@ fn make(move: Move) -> ignorable Bool {
   supplied = @tank.supplied
   was_made = current.make(move)
   drop_in_cuttlebones(supplied)
-  if was_made { save() }
+  if was_made { saves.save(@game) }
   was_made
 }
 

@@ -1,7 +1,9 @@
 import json
 import test_tabs { css, wait }
 import ./playing { begin_safely, card, goals, open_tank }
+import ./rules/chapter { Chapter }
 import ./rules/keepers
+import ./saves
 
 test "a game that has been played to its end reads back as it was saved" {
   played = keepers.play(each(Chapter.all), each(keepers.Keeper.all))

@@ -1,22 +1,17 @@
 // A few soft notes, so that a keeper who's looking at one crayfish hears what happens to another.
 import browser
-import storage
 import ./rules/event { Event }
+import ./saves
 
 const seconds_between_notes = 0.11
 const seconds_ringing = 0.5
 
-live preference = storage.slot("sound", true)
-pub live is_on = @preference.value
+pub live is_on = saves.is_sound_on
 
 // A browser allows sound only after a click or a key press, so this is made for the first note.
 var audio: AudioContext? = none
 
-pub fn toggle() { @preference.set(not @is_on) }
-
-pub fn retry_save() {
-  if @preference.has_failed { @preference.set(@is_on) }
-}
+pub fn toggle() { saves.set_sound(not @is_on) }
 
 // Each note is in semitones above middle C.
 table tune_for(event: Event) -> List<Int> {

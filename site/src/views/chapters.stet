@@ -1,10 +1,9 @@
 // The list of tanks to choose from, with the stars that each has earned and its kept cabinet.
 import icons { Icon }
 import widgets/dialog
-import ../cabinets
-import ../medals
 import ../rules/chapter { Chapter }
 import ../rules/game { Star }
+import ../saves
 import ../session
 import ./kept_cabinet { KeptCabinet }
 
@@ -19,7 +18,7 @@ pub view Chapters() {
     <h2>"Choose a tank"</h2>
     <ol>
       for chapter in Chapter.all {
-        stars = medals.best_stars(chapter)
+        stars = saves.best_stars(chapter)
         <li>
           <button
             class="plain tank"
@@ -35,7 +34,7 @@ pub view Chapters() {
             </span>
             <small>{chapter.story()}</small>
           </button>
-          if cabinets.kept_for(chapter) is not none {
+          if saves.kept_cabinet(chapter) is not none {
             <button
               class="small look"
               aria-label="Cabinet of {chapter.title}"
@@ -49,7 +48,7 @@ pub view Chapters() {
     </ol>
     <footer><button on.click={session.close_sheet()}>"Back to the tank"</button></footer>
   </dialog.Dialog>
-  if @on_view is some(chapter) and cabinets.kept_for(chapter) is some(kept) {
+  if @on_view is some(chapter) and saves.kept_cabinet(chapter) is some(kept) {
     <KeptCabinet chapter={chapter} kept={kept} on.close={@on_view = none}/>
   }
 }
