@@ -89,7 +89,7 @@ fn numbers_in(text: Str) -> List<(Int, Int)> {
 fn expect_playable(take game: Game, ticks: Int = 10) {
   tank = game.aquarium.tank
   ahead = forecast.of(game.aquarium)
-  _ = (concern.chief_concern(tank, ahead.costly_meals()), remedy.best_remedy(tank))
+  _ = (concern.chief_concern(game.aquarium, ahead.costly_meals()), remedy.best_remedy(tank))
   for entry in game.diary { _ = words.account_of(entry.event, tank) }
   for who, one in tank.crayfish {
     _ = (

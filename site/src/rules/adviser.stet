@@ -1,5 +1,6 @@
 // Halfway through a change of doorways, another one can look better, and then the first again. So
 // once the keeper starts on the change that's asked for, the adviser sees it through.
+import ./aquarium { Aquarium }
 import ./cave { Den }
 import ./concern { Concern }
 import ./event { Event }
@@ -26,29 +27,24 @@ pub spec fn Adviser.is_sound(self, tank: Tank) -> Bool {
   }
 }
 
-pub spec fn Adviser.change_held(self) -> Remedy? { @errand?.remedy }
+pub fn Adviser.change_held(self) -> Remedy? { @errand?.remedy }
 
-pub fn Adviser.chief_concern(self, tank: Tank, costly_meals: [Size]) -> Concern {
+pub fn Adviser.chief_concern(self, aquarium: Aquarium, costly_meals: [Size]) -> Concern {
   claim if result is :worth_feeding(who) { not costly_meals.has(who) }
 
-  if @errand is some(errand) {
-    :under_way(errand.remedy)
-  } else {
-    concern.chief_concern(tank, costly_meals)
-  }
+  concern.chief_concern(aquarium, costly_meals, begun: @change_held())
 }
 
 // The change of doorways that the line asks for, if it asks for one.
-pub fn Adviser.request(self, tank: Tank, costly_meals: [Size]) -> Remedy? {
-  claim if @is_sound(tank) and result is some(change) { change.would_help(tank) }
+pub fn Adviser.request(self, aquarium: Aquarium, costly_meals: [Size]) -> Remedy? {
+  claim if @is_sound(aquarium.tank) and result is some(change) { change.would_help(aquarium.tank) }
   claim if @errand is some(held) { result == held.remedy }
-  claim if @errand is none and concern.chief_concern(tank, costly_meals) is :unsheltered(_) {
-    result == remedy.best_remedy(tank)
+  claim if @chief_concern(aquarium, costly_meals) is :needs_room(_) | :no_doorway_helps(_) {
+    result == remedy.best_remedy(aquarium.tank)
   }
 
-  match @chief_concern(tank, costly_meals) {
-    :under_way(begun) => begun
-    :unsheltered(_) => remedy.best_remedy(tank)
+  match @chief_concern(aquarium, costly_meals) {
+    :under_way(change) | :needs_room(change) => change
     else => none
   }
 }
@@ -70,7 +66,7 @@ pub fn Adviser.swap_cave(edit self, edit game: Game, which: Size, den: Den) -> B
   proved require @is_sound(game.aquarium.tank)
 
   spec before = old game.aquarium.tank
-  spec wanted = old @request(game.aquarium.tank, forecast.of(game.aquarium).costly_meals())
+  spec wanted = old @request(game.aquarium, forecast.of(game.aquarium).costly_meals())
 
   claim result == not before.is_locked(which)
   claim if result { has_one_new_den(before, game.aquarium.tank, which, den) }
@@ -86,7 +82,7 @@ pub fn Adviser.swap_cave(edit self, edit game: Game, which: Size, den: Den) -> B
     if wanted is some(it)
         and is_on_the_way(before.caves[which].den, den, it.dens[which])
         and not it.is_done(game.aquarium.tank) {
-      every costly: List<Size> { @chief_concern(game.aquarium.tank, costly) == :under_way(it) }
+      every costly: List<Size> { @chief_concern(game.aquarium, costly) == :under_way(it) }
     } else {
       @errand is none
     }
@@ -100,7 +96,7 @@ pub fn Adviser.swap_cave(edit self, edit game: Game, which: Size, den: Den) -> B
 
   claim @is_sound(game.aquarium.tank)
 
-  asked = @request(game.aquarium.tank, forecast.of(game.aquarium).costly_meals())
+  asked = @request(game.aquarium, forecast.of(game.aquarium).costly_meals())
   was = game.aquarium.tank.caves[which].den
   is_made = game.make(:swap_cave(which, den))
   proof if asked is some(change) { follows_through(change, before, game.aquarium.tank) }

@@ -27,10 +27,10 @@ test "each press on the way gives the keeper exactly ten seconds more" {
 
 test "a press starts nothing while the line is asking for something else" {
   var adviser = Adviser(), game = game_of(tank_of([Body(4, 1500)], [:pipe], water: 0))
-  expect adviser.chief_concern(game.aquarium.tank, []) == :short_of_minerals
+  expect adviser.chief_concern(game.aquarium, []) == :out_of_cuttlebone
   expect remedy.best_remedy(game.aquarium.tank)?.dens == [:flowerpot]
   press(edit adviser, edit game, 0, :teacup)
-  expect adviser.chief_concern(game.aquarium.tank, []) == :short_of_minerals
+  expect adviser.chief_concern(game.aquarium, []) == :out_of_cuttlebone
 }
 
 test "it lets go when one that has already lost its room becomes just as full" {

@@ -49,7 +49,7 @@ test "a meal is warned of just when it would cost a claw, and is then never advi
     ahead = of(game.aquarium)
     victims = List.filled_by(game.aquarium.tank.crayfish.size, who => real_victim(game, who))
     expect List.filled_by(victims.size, who => ahead.meal_victim(who)) == victims
-    if concern.chief_concern(game.aquarium.tank, ahead.costly_meals()) is :worth_feeding(who) {
+    if concern.chief_concern(game.aquarium, ahead.costly_meals()) is :worth_feeding(who) {
       expect victims[who] is none
     }
   }

@@ -62,7 +62,7 @@ pub fn Play.make(edit self, move: Move) -> Bool {
 
   // After a press on the way, it holds the change that was asked for, unless that's done. After any
   // other press, it holds none.
-  spec asked = old @adviser.request(@game.aquarium.tank, forecast.of(@game.aquarium).costly_meals())
+  spec asked = old @adviser.request(@game.aquarium, forecast.of(@game.aquarium).costly_meals())
   claim if result and move is :swap_cave(which, den) {
     is_kept = asked is some(it)
       and adviser.is_on_the_way(old @game.aquarium.tank.caves[which].den, den, it.dens[which])

@@ -164,6 +164,18 @@ pub fn Remedy.is_done(self, tank: Tank) -> Bool {
   tank.caves.map(cave => cave.den) == @dens
 }
 
+// The caves whose doorways aren't yet as it asks.
+pub fn Remedy.still_to_change(self, tank: Tank) -> List<Size> {
+  List<Size>
+    .filled_by(@dens.size, which => which)
+    .filter(which => @dens[which] != tank.caves[which].den)
+}
+
+// Halfway through a change, some of its losers may have lost their room already.
+pub fn Remedy.still_to_lose(self, tank: Tank) -> List<Size> {
+  @losers.filter(who => outlook_of(tank, who) is :safe(_))
+}
+
 // A remedy for each crayfish that these dens would help.
 fn remedies_by(tank: Tank, had_room: [Size], dens: [Den]) -> List<Remedy> {
   require dens.size == tank.caves.size and had_room.all(who => who < tank.crayfish.size)

@@ -12,6 +12,7 @@ import ../rules/floor
 import ../rules/forecast
 import ../rules/game { Game }
 import ../rules/instinct
+import ../rules/outlook
 import ../rules/pecking
 import ../rules/play { Play }
 import ./advice_judge {
@@ -21,11 +22,16 @@ import ./advice_judge {
 fn advice_for(bodies: [Body], dens: [Den], water: Size = 500, cuttlebones: Size = 0) -> Text {
   var tank = tank_of(bodies, dens, water)
   pecking.choose_homes(edit tank)
-  advice_on(concern_in(Aquarium { tank, cuttlebones }), tank, cuttlebones)
+  advice_on(concern_in(Aquarium { tank, cuttlebones }), tank)
 }
 
 fn concern_in(aquarium: Aquarium) -> Concern {
-  concern.chief_concern(aquarium.tank, forecast.of(aquarium).costly_meals())
+  concern.chief_concern(aquarium, forecast.of(aquarium).costly_meals())
+}
+
+// What the line would say if it turned to those who lack room, with no cuttlebone in stock.
+fn advice_on_room(tank: Tank, nearest: Size) -> Text {
+  advice_on(concern.lack_of_room(Aquarium { tank, cuttlebones: 0 }, nearest), tank)
 }
 
 test "the advice says how to get a cave away from a rival" {
@@ -42,11 +48,10 @@ test "a molt that's far off is mentioned only when there's nothing else to do" {
 }
 
 test "the advice passes from a costly meal to the next, and then to whatever is left to say" {
-  var tank = tank_of([Body(2, 600), Body(3, 300), Body(1, 0)], [:teacup, :coconut])
-  pecking.choose_homes(edit tank)
-  expect concern.chief_concern(tank, []) == :worth_feeding(0)
-  expect concern.chief_concern(tank, [0]) == :worth_feeding(1)
-  expect concern.chief_concern(tank, [0, 1]) == :unsheltered(2)
+  aquarium = Aquarium(tank_of([Body(2, 600), Body(3, 300), Body(1, 0)], [:teacup, :coconut]), 0)
+  expect concern.chief_concern(aquarium, []) == :worth_feeding(0)
+  expect concern.chief_concern(aquarium, [0]) == :worth_feeding(1)
+  expect concern.chief_concern(aquarium, [0, 1]) == :no_doorway_helps(2)
 }
 
 test "room is never taken from a crayfish that's just as full" {
@@ -57,8 +62,8 @@ test "room is never taken from a crayfish that's just as full" {
 test "meals that are being digested count in full, even past 100%" {
   var tank = tank_of([Body(4, 2000), Body(2, 1300)], [:flowerpot])
   pecking.choose_homes(edit tank)
-  expect tank.feed(1) and shelter_advice(tank, 1, 0).starts_with("No doorway")
-  expect tank.feed(1) and shelter_advice(tank, 1, 0).ends_with("A will lose its room.")
+  expect tank.feed(1) and advice_on_room(tank, 1).starts_with("No doorway")
+  expect tank.feed(1) and advice_on_room(tank, 1).ends_with("A will lose its room.")
 }
 
 test "sparing another's room comes before saving presses" {
@@ -108,7 +113,7 @@ test "in any tank, the advice asks for the best change that helps, or says that 
   for _ in 0..20 {
     tank = draw_tank(edit dice)
     nearest = lacking_room(tank).min_by(who => outlook.ticks_until_molt(tank, who)) else continue
-    expect_right_advice(advice_on(:unsheltered(nearest), tank, 0), tank)
+    expect_right_advice(advice_on_room(tank, nearest), tank)
   }
 }
 
@@ -121,18 +126,24 @@ test "the advice on doorways is right all through a game" (chapter: Chapter, see
     for _ in 0..3 { _ = game.make(:feed(dice.below(crayfish))) }
 
     tank = game.aquarium.tank
-    worry = concern_in(game.aquarium)
-    if worry is :unsheltered(_) { expect_right_advice(advice_on(worry, tank, 0), tank) }
+
+    // A cuttlebone in stock could be asked for where no doorway helps.
+    costly_meals = forecast.of(game.aquarium).costly_meals()
+    worry = concern.chief_concern(Aquarium { ..game.aquarium, cuttlebones: 0 }, costly_meals)
+    if worry is :needs_room(_) | :no_doorway_helps(_) {
+      expect_right_advice(advice_on(worry, tank), tank)
+    }
+
     for _ in 0..dice.below(200) { _ = game.tick() }
   }
 }
 
 // Looking ahead is slow, and only bears on a line that would otherwise suggest a meal.
 fn line_of(play: Play) -> Text {
-  tank = play.game.aquarium.tank
-  var worry = play.adviser.chief_concern(tank, [])
-  if worry is :worth_feeding(_) { worry = concern_in(play.game.aquarium) }
-  advice_on(worry, tank, play.game.aquarium.cuttlebones)
+  aquarium = play.game.aquarium
+  var worry = play.adviser.chief_concern(aquarium, [])
+  if worry is :worth_feeding(_) { worry = concern_in(aquarium) }
+  advice_on(worry, aquarium.tank)
 }
 
 // Reads the line after each press, and makes any one of the presses that it then asks for.
@@ -180,7 +191,7 @@ test "a keeper who follows the line through a game is never sent in circles" (
     follow_the_line(edit play, edit dice)
     match concern_in(play.game.aquarium) {
       :worth_feeding(who) => _ = play.make(:feed(who))
-      :short_of_minerals => _ = play.make(:add_cuttlebone)
+      :needs_cuttlebone => _ = play.make(:add_cuttlebone)
       :fresh_shell(which) => _ = play.make(:display_shell(which))
       else => {}
     }
@@ -244,10 +255,10 @@ test "a change that's asked for in place of a costly meal is seen through like a
   }
 
   var play = Play(game)
-  expect concern.chief_concern(game.aquarium.tank, []) is :worth_feeding(_)
+  expect concern.chief_concern(game.aquarium, []) is :worth_feeding(_)
   expect line_of(play) == "Rust needs room to molt. Use − and + to set the right cave to 4."
   expect play.make(:swap_cave(1, :teacup))
-  expect play.adviser.chief_concern(play.game.aquarium.tank, []) is :under_way(_)
+  expect play.adviser.chief_concern(play.game.aquarium, []) is :under_way(_)
 }
 
 // A game in play, beside what the judge says that the line has promised.
@@ -271,7 +282,7 @@ fn Sitting.expect_as_promised(self) {
   tank = @play.game.aquarium.tank
   match @promise {
     some(promise) => advice_judge.expect_promise_kept(promise, line_of(@play), tank)
-    none => expect @play.adviser.chief_concern(tank, []) == concern.chief_concern(tank, [])
+    none => expect @play.adviser.change_held() is none
   }
 }
 
@@ -567,8 +578,8 @@ test "in any tank, the alarm asks for a cave just when one is lacking and can be
   var dice = random.new(seed)
   for _ in 0..50 {
     aquarium = Aquarium { tank: draw_tank(edit dice), cuttlebones: 0 }
-    :in_danger(who) = concern.chief_concern(aquarium.tank, []) else continue
-    line = advice_on(:in_danger(who), aquarium.tank, 0)
+    who = aquarium.tank.crayfish.find_where(one => one.is_exposed()) else continue
+    line = advice_on(concern.chief_concern(aquarium, []), aquarium.tank)
     if not heads_for_a_cave(aquarium, who) and can_be_given_a_cave(aquarium, who) {
       expect line.contains("Give it an empty cave")
     } else {
