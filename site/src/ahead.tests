@@ -1,7 +1,8 @@
 import json
 import test_tabs { BrowserTab, css, open_blank_tab, wait }
 import ./playing {
-  bars, card, lanes, left_alone, open_game, open_tank, tab_to_and_press, verdict_of,
+  bars, card, click_each, lanes, left_alone, open_game, open_tank, tab_to_and_press,
+  timeline_verdict,
 }
 import ./rules/body { Body }
 import ./rules/fixtures { game_of, tank_of }
@@ -32,7 +33,8 @@ fn try_feeding_bruno() -> BrowserTab {
   saved = tab.stored(:local, "game")
   expect tab.is_disabled(what_if("Pip"))
   tab.click(what_if("Bruno"))
-  expect heading(tab) == "If Bruno is fed now" and verdict_of(tab) == "No claw is lost this minute"
+  expect heading(tab) == "If Bruno is fed now"
+    and timeline_verdict(tab) == "No claw is lost this minute"
   expect lanes(tab)[0] == "Sheds in 40 s, in the open" and tab.stored(:local, "game") == saved
   tab
 }
@@ -40,11 +42,11 @@ fn try_feeding_bruno() -> BrowserTab {
 test "a meal that's given from the timeline does what it promised" {
   set_time_limit(2m)
   tab = try_feeding_bruno()
-  promised = (verdict_of(tab), lanes(tab), bars(tab, 0))
+  promised = (timeline_verdict(tab), lanes(tab), bars(tab, 0))
   tab.click("Give the meal")
   expect heading(tab) == real
-  expect (verdict_of(tab), lanes(tab), bars(tab, 0) + ["outline 40-60"]) == promised
-  for target in ["Fast forward", "Play"] { tab.click(target) }
+  expect (timeline_verdict(tab), lanes(tab), bars(tab, 0) + ["outline 40-60"]) == promised
+  click_each(tab, ["Fast forward", "Play"])
   wait(14s)
   expect card(tab, "Pip")[1] == "Soft, and in the open!"
   wait(19s)
@@ -55,7 +57,7 @@ test "a meal that's given from the timeline does what it promised" {
 test "a reload forgets the meal that was tried" {
   tab = try_feeding_bruno()
   tab.reload()
-  expect heading(tab) == real and verdict_of(tab) == "Pip loses a claw in 46 s"
+  expect heading(tab) == real and timeline_verdict(tab) == "Pip loses a claw in 46 s"
 }
 
 test "the real bar stays as an outline, which a screen reader is told of" {
@@ -70,7 +72,7 @@ test "one is on at a time, and it follows other moves and the clock" {
   tab = open_tank()
   for name in ["Bruno", "Pip"] { tab.click(what_if(name)) }
   expect tab.count(css(".timeline [aria-pressed=true]")) == 1
-  for target in ["Widen cave 2", "Widen cave 1", "Add cuttlebone"] { tab.click(target) }
+  click_each(tab, ["Widen cave 2", "Widen cave 1", "Add cuttlebone"])
   expect heading(tab) == "If Pip is fed now"
     and lanes(tab)[0] == "Sheds in 40 s, safe in the coconut"
   tab.click("Begin")
@@ -94,10 +96,7 @@ test "it goes off when anyone is fed by hand, but not when a meal is refused" {
 
 test "it goes off when a tank is started, even one with fewer crayfish" {
   tab = open_tank()
-  for target in ["Tanks", "The Brood", what_if("Ghost"), "Tanks", "Two Lodgers"] {
-    tab.click(target)
-  }
-
+  click_each(tab, ["Tanks", "The Brood", what_if("Ghost"), "Tanks", "Two Lodgers"])
   expect heading(tab) == real and lanes(tab).size == 2
 }
 
@@ -119,7 +118,7 @@ test "it goes off when the crayfish can't eat, and stays off when it can again" 
   var game = game_of(tank_of([Body(2, 0)], [:teacup]))
   expect game.make(:feed(0)) and game.make(:drop_pellet(game.aquarium.tank.crayfish[0].spot))
   tab = open_game(game)
-  for target in [what_if("A"), "Begin"] { tab.click(target) }
+  click_each(tab, [what_if("A"), "Begin"])
   wait(1s)
   expect heading(tab) == "If A is fed now"
   wait(2s)

@@ -1,4 +1,4 @@
-import test_tabs { BrowserTab, css, wait }
+import test_tabs { BrowserTab, css }
 import ./playing { left_alone, open_game, open_on_phone, open_tank }
 
 with test_tabs

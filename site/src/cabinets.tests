@@ -2,7 +2,7 @@ import json
 import test_tabs { BrowserTab, becomes_true, css, wait }
 import ./finishing { finished_game }
 import ./playing {
-  card, expect_five_in_a_row, goals, open_game, open_tank, stars_for, tab_to_and_press,
+  card, click_each, expect_five_in_a_row, goals, open_game, open_tank, stars_for, tab_to_and_press,
 }
 import ./rules/chapter { Chapter }
 import ./rules/game { Game }
@@ -30,9 +30,9 @@ fn lines_on_view(tab: BrowserTab) -> Text {
 
 // Opens the list and a tank's cabinet, reads it, and goes back to the tank.
 fn read_cabinet(tab: BrowserTab, title: Str = "Two Lodgers") -> Text {
-  for target in ["Tanks", "Cabinet of {title}"] { tab.click(target) }
+  click_each(tab, ["Tanks", "Cabinet of {title}"])
   lines = lines_on_view(tab)
-  for target in ["Back to the list", "Back to the tank"] { tab.click(target) }
+  click_each(tab, ["Back to the list", "Back to the tank"])
   lines
 }
 
@@ -48,7 +48,7 @@ test "a cabinet outlasts the next tank and a reload, and a look at it leaves tha
   set_time_limit(2m)
   tab = open_tank()
   finish_the_lodgers(tab, keeps_shells: true)
-  for target in ["Next: Lefty", "Begin"] { tab.click(target) }
+  click_each(tab, ["Next: Lefty", "Begin"])
   wait(10s)
   tab.reload()
   tab.click("Play")
@@ -59,7 +59,7 @@ test "a cabinet outlasts the next tank and a reload, and a look at it leaves tha
   expect lines_on_view(tab) == with_shells
   for key in ["1", "c", "p"] { tab.press(key) }
   wait(5s)
-  for target in ["Back to the list", "Back to the tank"] { tab.click(target) }
+  click_each(tab, ["Back to the list", "Back to the tank"])
   expect (tab.stored(:local, "game"), goals(tab), card(tab, "Lefty")) == before
   expect tab.is_visible("Tank 2: Lefty") and tab.is_visible("Pause")
 }
@@ -150,7 +150,7 @@ test "a cabinet that found no room is saved later, even from another tank" {
   tab.set_storage_full(true)
   tab.click("Play")
   wait(8s)
-  for target in ["Next: Lefty", "Begin"] { tab.click(target) }
+  click_each(tab, ["Next: Lefty", "Begin"])
   expect tab.stored(:local, "cabinet/lodgers") is none and read_cabinet(tab) == without_shells
   tab.set_storage_full(false)
   wait(2s)

@@ -1,6 +1,6 @@
 // A meal that would cost someone a claw.
 import test_tabs { BrowserTab, css }
-import ./playing { card, lanes, left_alone, open_game, verdict_of }
+import ./playing { card, lanes, left_alone, open_game, timeline_verdict }
 import ./rules/fixtures { run_to }
 import ./rules/game { Game }
 
@@ -30,16 +30,17 @@ test "a card warns of a meal that would cost the eater a claw, and no Feed butto
 test "a meal that would cost another a claw isn't advised, and can still be given" {
   tab = open_game(lefty_at_80())
   advice: List<Text> = ["Moss needs room to molt. Use − and + to set the left cave to 3."]
-  expect verdict_of(tab) == "No claw is lost this minute" and tab.texts(css(".advice")) == advice
+  expect timeline_verdict(tab) == "No claw is lost this minute"
+    and tab.texts(css(".advice")) == advice
   expect warning_on(tab, "Duchess") == ["A meal now costs Lefty a claw"]
   on_card = card(tab, "Duchess")
 
   tab.click("What if? Feed Duchess")
   expect lanes(tab)[1] == "Sheds in 7 s, safe in the flowerpot"
-  expect verdict_of(tab) == "Lefty loses a claw in 57 s"
+  expect timeline_verdict(tab) == "Lefty loses a claw in 57 s"
   expect tab.texts(css(".advice")) == advice and card(tab, "Duchess") == on_card
 
   tab.click("Feed Duchess")
-  expect verdict_of(tab) == "Lefty loses a claw in 57 s"
+  expect timeline_verdict(tab) == "Lefty loses a claw in 57 s"
   expect card(tab, "Duchess")[2].ends_with("sheds in 7 s")
 }

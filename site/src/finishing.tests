@@ -1,6 +1,6 @@
 // The calendar stops when the last crayfish is grown, and the result waits for the last shell.
 import test_tabs { BrowserTab, css, wait }
-import ./playing { goals, open_game, open_tank }
+import ./playing { click_each, goals, open_game, open_tank, result_stars }
 import ./rules/keepers { about_to_finish, nearly_raise_the_lodgers }
 import ./saves
 
@@ -13,7 +13,6 @@ const waiting_game: [u8] = embed "golden/lodgers_waiting.json"
 // And this one had finished on day 6, with one shell kept, though both were grown on day 5.
 pub const finished_game: [u8] = embed "golden/lodgers_finished.json"
 
-fn verdicts(tab: BrowserTab) -> List<Text> { tab.texts(css(".notice .sr-only")) }
 fn latest_entry(tab: BrowserTab) -> List<Text> { tab.texts(css(".diary li :is(small, span)"))[..2] }
 
 test "a shell that lies about until the next morning doesn't cost the star for time" {
@@ -27,9 +26,9 @@ test "a shell that lies about until the next morning doesn't cost the star for t
   }
 
   expect goals(tab) == ["2 of 2 grown", "No claws lost", "Day 5 of 5", "0 of 2 shells kept"]
-  expect verdicts(tab).is_empty()
+  expect result_stars(tab).is_empty()
   wait(2s)
-  expect tab.is_visible("All grown, on day 5") and verdicts(tab) == ["Won:", "Won:", "Missed:"]
+  expect tab.is_visible("All grown, on day 5") and result_stars(tab) == ["Won:", "Won:", "Missed:"]
   expect latest_entry(tab) == ["Day 5", "Pip ate Pip's size 4 shell, which gave back 40 minerals."]
 }
 
@@ -39,7 +38,7 @@ test "a shell that's kept during the wait counts for its star, on that day or th
   wait(each(2s, 6s))
   tab.click("Keep Pip's size 4 shell")
   wait(1s)
-  expect tab.is_visible("All grown, on day 5") and verdicts(tab) == ["Won:", "Won:", "Won:"]
+  expect tab.is_visible("All grown, on day 5") and result_stars(tab) == ["Won:", "Won:", "Won:"]
 }
 
 test "a game that an earlier version saved during the wait gets the right day" {
@@ -51,7 +50,7 @@ test "a game that an earlier version saved during the wait gets the right day" {
   tab.click("Keep Bruno's size 4 shell")
   tab.click("Play")
   wait(1s)
-  expect tab.is_visible("All grown, on day 5") and verdicts(tab) == ["Won:", "Won:", "Won:"]
+  expect tab.is_visible("All grown, on day 5") and result_stars(tab) == ["Won:", "Won:", "Won:"]
 }
 
 test "a game that an earlier version finished keeps its day" {
@@ -60,14 +59,15 @@ test "a game that an earlier version finished keeps its day" {
   tab.reload()
   tab.click("Play")
   wait(2s)
-  expect tab.is_visible("All grown, on day 6") and verdicts(tab) == ["Won:", "Missed:", "Missed:"]
+  expect tab.is_visible("All grown, on day 6")
+    and result_stars(tab) == ["Won:", "Missed:", "Missed:"]
   expect goals(tab)[2] == "Day 6, 1 over" and latest_entry(tab)[0] == "Day 6"
 }
 
 test "the last tank's result ends fast forward but not the clock, and leads to the list" {
   tab = open_tank()
   tab.store(:local, "game", about_to_finish(:brood))
-  for target in ["Fast forward", "Play"] { tab.click(target) }
+  click_each(tab, ["Fast forward", "Play"])
   expect tab.attribute("Fast forward", "aria-pressed") == "true"
   wait(500ms)
   expect tab.texts(css(".notice button")) == ["Try again", "See all your stars"]

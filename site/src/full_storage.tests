@@ -2,7 +2,7 @@
 import json
 import random
 import test_tabs { BrowserTab, css, wait }
-import ./playing { card, left_alone, open_game, open_tank, stars_for }
+import ./playing { card, click_each, left_alone, open_game, open_tank, result_stars, stars_for }
 import ./rules/chapter { Chapter }
 import ./rules/game { Game }
 import ./rules/keepers { about_to_finish }
@@ -29,7 +29,7 @@ test "a tab whose save has failed follows the next game that another tab saves" 
   set_time_limit(2m)
   first = fail_to_save_a_pellet()
   second = open_tank()
-  for target in ["Tanks", "Lefty", "Start Lefty", "Begin"] { second.click(target) }
+  click_each(second, ["Tanks", "Lefty", "Start Lefty", "Begin"])
   wait(5s)
   second.click("Pause")
   expect first.is_visible("Tank 2: Lefty") and card(first, "Lefty") == card(second, "Lefty")
@@ -70,7 +70,7 @@ fn use_tab(tab: BrowserTab, edit game: Game, edit dice: random.Rng) {
     }
     else => {
       game = Game([Chapter.lodgers, :brood][dice.below(2)])
-      for target in ["Tanks", game.chapter.title] { tab.click(target) }
+      click_each(tab, ["Tanks", game.chapter.title])
     }
   }
 }
@@ -105,9 +105,9 @@ test "a save that fails stops another tab's clock, and leaves it the game that i
   (first, second) = (open_tank(), open_tank())
   for _ in 0..2 { first.press("p") }
   set_room(first, :tight)
-  for target in ["Tanks", "The Brood", "Begin"] { first.click(target) }
+  click_each(first, ["Tanks", "The Brood", "Begin"])
   wait(2s)
-  for target in ["Tanks", "The Brood"] { second.click(target) }
+  click_each(second, ["Tanks", "The Brood"])
   expect saved_game(first).chapter == :lodgers and first.is_visible("Paused. Carry on")
   set_room(first, :plenty)
   first.click("Play")
@@ -125,7 +125,7 @@ fn listed_stars(tab: BrowserTab) -> List<Text?> {
 fn finish(tab: BrowserTab) {
   tab.click("Play")
   wait(1s)
-  expect tab.texts(css(".notice .sr-only")) == ["Won:", "Won:", "Won:"]
+  expect result_stars(tab) == ["Won:", "Won:", "Won:"]
 }
 
 test "a finished game that was saved without its stars still wins them" {
@@ -172,7 +172,7 @@ test "whichever saves got through, the list has the most stars that any shows, a
 
     tab.reload()
     expect listed_stars(tab)[0] == "{most} of 3 stars"
-    for target in ["Tanks", "Lefty"] { tab.click(target) }
+    click_each(tab, ["Tanks", "Lefty"])
     tab.store(:local, "cabinet/lodgers", none, is_heard: false)
     tab.reload()
     expect listed_stars(tab)[0] == "{most} of 3 stars"

@@ -30,6 +30,10 @@ pub fn open_on_phone(game: Game) -> BrowserTab {
   tab
 }
 
+pub fn click_each(tab: BrowserTab, targets: [Str]) {
+  for target in targets { tab.click(target) }
+}
+
 // The lines of one crayfish's card.
 pub fn card(tab: BrowserTab, name: Str) -> List<Text> {
   tab.texts(css("article[aria-label={name}] :is(.build, .prospects, .progress, .stored)"))
@@ -40,11 +44,9 @@ pub fn goals(tab: BrowserTab) -> List<Text> { tab.texts(css(".goals li")) }
 // Gives both of the first chapter's crayfish room to molt and two meals, and starts the clock. Pip
 // sheds after 13.4 seconds.
 pub fn begin_safely(tab: BrowserTab) {
-  for target in [
+  click_each(tab, [
     "Widen cave 2", "Widen cave 1", "Feed Pip", "Feed Pip", "Feed Bruno", "Feed Bruno", "Begin",
-  ] {
-    tab.click(target)
-  }
+  ])
 }
 
 pub fn tab_to_and_press(tab: BrowserTab, label: Str, key: Str = "enter") {
@@ -55,6 +57,9 @@ pub fn tab_to_and_press(tab: BrowserTab, label: Str, key: Str = "enter") {
   expect tab.is_focused(label)
   tab.press(key)
 }
+
+// Whether each star was won or missed, while a finished tank's result shows.
+pub fn result_stars(tab: BrowserTab) -> List<Text> { tab.texts(css(".notice .sr-only")) }
 
 // The stars beside a tank, while the list of tanks is open.
 pub fn stars_for(tab: BrowserTab, title: Str) -> Text? {
@@ -87,9 +92,7 @@ pub fn has_doorway_at(tab: BrowserTab, x: F64) -> Bool {
 
 // Plays the first chapter to its end without a mishap, and keeps the shells or leaves them.
 pub fn raise_the_lodgers(tab: BrowserTab, keeps_shells: Bool) {
-  for target in ["Widen cave 2", "Widen cave 1", "Widen cave 1", "Fast forward", "Begin"] {
-    tab.click(target)
-  }
+  click_each(tab, ["Widen cave 2", "Widen cave 1", "Widen cave 1", "Fast forward", "Begin"])
 
   verb = if keeps_shells { "Keep" } else { "Leave" }
   for _ in 0..25 {
@@ -117,7 +120,7 @@ pub fn left_alone(chapter: Chapter, until: Int = 0) -> Game {
 }
 
 // The line above the timeline's rows, and the words of each row.
-pub fn verdict_of(tab: BrowserTab) -> Text { tab.texts(css(".timeline .verdict")).join("") }
+pub fn timeline_verdict(tab: BrowserTab) -> Text { tab.texts(css(".timeline .verdict")).join("") }
 pub fn lanes(tab: BrowserTab) -> List<Text> { tab.texts(css(".timeline .spell")) }
 
 // What's drawn in a crayfish's row, measured on the screen to the nearest second.

@@ -1,6 +1,6 @@
 import json
 import test_tabs { css, wait }
-import ./playing { begin_safely, card, goals, open_tank }
+import ./playing { begin_safely, card, click_each, goals, open_tank }
 import ./rules/chapter { Chapter }
 import ./rules/keepers
 import ./saves
@@ -57,7 +57,7 @@ test "whatever the keeper does in a second tab, and whenever, that tab has the g
   (first, second) = (open_tank(), open_tank())
   first.click("Begin")
   wait(each(500ms, 1500ms))
-  for target in presses { second.click(target) }
+  click_each(second, presses)
   if second.is_visible("Start Two Lodgers") { second.click("Start Two Lodgers") }
   wait(2s)
   expect first.is_visible("Play") and second.is_visible("Pause") == starts_clock

@@ -1,6 +1,6 @@
 // A crayfish that has room to molt sheds at home.
 import test_tabs { BrowserTab, css, wait }
-import ./playing { card, open_game }
+import ./playing { card, click_each, open_game }
 import ./rules/aquarium { Aquarium }
 import ./rules/body { Body }
 import ./rules/cave { Den }
@@ -52,7 +52,7 @@ test "two full crayfish that trade caves both get there before they shed" {
   tab = open_game(game)
   for name in ["Chalk", "Inky"] { expect card(tab, name)[2] == "100% full · short of minerals" }
   for _ in 0..4 { tab.click("Add cuttlebone") }
-  for target in ["Narrow cave 1", "Widen cave 2", "Widen cave 2", "Play"] { tab.click(target) }
+  click_each(tab, ["Narrow cave 1", "Widen cave 2", "Widen cave 2", "Play"])
   wait(5s)
   expect card(tab, "Chalk")[..2] == ["Size 4", "Soft, and safe in the coconut"]
   expect card(tab, "Inky")[..2] == ["Size 3", "Soft, and safe in the teacup"]

@@ -1,6 +1,8 @@
 // The switch "Add it for me", on the page. rules/aquarium.tests has the tick of each cuttlebone.
 import test_tabs { BrowserTab, css, role, wait }
-import ./playing { card, lanes, left_alone, open_game, open_on_phone, open_tank, tab_to_and_press }
+import ./playing {
+  card, click_each, lanes, left_alone, open_game, open_on_phone, open_tank, tab_to_and_press,
+}
 import ./rules/fixtures { as_saved_before_the_switch, run_to, switched_on }
 import ./rules/chapter { Chapter }
 
@@ -54,7 +56,7 @@ test "the switch outlasts a reload, and is off in the next tank" {
   expect_supplies(tab, 10, 4)
   wait(11s)
   expect_supplies(tab, 20, 2)
-  for target in ["Tanks", "Lefty", "Start Lefty"] { tab.click(target) }
+  click_each(tab, ["Tanks", "Lefty", "Start Lefty"])
   expect not tab.is_checked(switch)
 }
 
@@ -107,11 +109,11 @@ test "once the switch is off, adding cuttlebone is left to the keeper again" {
   set_time_limit(2m)
   tab = open_switched_on(:lefty, 50)
   expect_supplies(tab, 20, 2)
-  for target in [switch, "Fast forward", "Play"] { tab.click(target) }
+  click_each(tab, [switch, "Fast forward", "Play"])
   wait(10s)
   expect_supplies(tab, 0, 3)
   expect card(tab, "Moss")[2].ends_with("short of minerals")
-  for target in ["Pause", "Add cuttlebone"] { tab.click(target) }
+  click_each(tab, ["Pause", "Add cuttlebone"])
   expect_supplies(tab, 30, 2)
   wait(500ms)
   expect is_cuttlebone_sinking(tab)

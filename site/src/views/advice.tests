@@ -1,7 +1,7 @@
 import json
 import random { Rng }
 import test_tabs { BrowserTab, css, wait }
-import ../playing { card, lanes, left_alone, open_game, open_tank }
+import ../playing { card, click_each, lanes, left_alone, open_game, open_tank }
 import ../rules/aquarium { Aquarium }
 import ../rules/body { Body }
 import ../rules/cave { Cave, Den }
@@ -316,7 +316,7 @@ fn advice(tab: BrowserTab) -> Text { tab.texts(css(".advice")).join("") }
 test "following the advice saves a crayfish that has outgrown its cave" with test_tabs {
   tab = open_tank()
   expect advice(tab) == "Pip needs room to molt. Use − and + to set the left cave to 4."
-  for target in ["Narrow cave 2", "Feed Pip", "Feed Pip", "Begin"] { tab.click(target) }
+  click_each(tab, ["Narrow cave 2", "Feed Pip", "Feed Pip", "Begin"])
   wait(22s)
   expect advice(tab)
     .starts_with("Pip is soft in the open! Give it an empty cave with a doorway of 4")
@@ -332,10 +332,6 @@ fn open_chapter(title: Str, fed_twice: [Str]) -> BrowserTab {
   click_each(tab, ["Tanks", title])
   for name in fed_twice { click_each(tab, ["Feed {name}", "Feed {name}"]) }
   tab
-}
-
-fn click_each(tab: BrowserTab, targets: [Str]) {
-  for target in targets { tab.click(target) }
 }
 
 fn has_room(tab: BrowserTab, name: Str) -> Bool { card(tab, name)[1].starts_with("Room to molt") }

@@ -1,5 +1,5 @@
 import test_tabs { BrowserTab, css, open_blank_tab, wait }
-import ../playing { begin_safely, card, goals, open_tank }
+import ../playing { begin_safely, card, click_each, goals, open_tank }
 
 with test_tabs
 
@@ -38,7 +38,7 @@ test "on a phone, no den's name makes its row taller or pushes a button off" {
   tab.resize(360, 740)
   tab.visit("/")
   height = tab.bounding_boxes(css(".cave"))[0].height
-  for target in ["Tanks", "The Brood", "Narrow cave 2"] { tab.click(target) }
+  click_each(tab, ["Tanks", "The Brood", "Narrow cave 2"])
   for doorway in 2..=8 {
     name = tab.bounding_boxes(css(".cave b"))[1]
     expect tab.bounding_boxes(css(".cave .place"))[1].x > name.x + name.width

@@ -1,5 +1,5 @@
 import test_tabs { BrowserTab, css, wait }
-import ../playing { begin_safely, expect_five_in_a_row, open_tank }
+import ../playing { begin_safely, click_each, expect_five_in_a_row, open_tank }
 
 with test_tabs
 
@@ -29,7 +29,7 @@ test "a kept shell goes on its owner's shelf, beside the larger animal" {
 
 test "a lost claw adds molts to a life, and an eaten shell leaves a gap in it" {
   tab = open_tank()
-  for target in ["Feed Pip", "Feed Pip", "Begin"] { tab.click(target) }
+  click_each(tab, ["Feed Pip", "Feed Pip", "Begin"])
   wait(22s)
   tab.click("Leave Pip's size 3 shell")
   wait(21s)
@@ -50,6 +50,6 @@ test "a lost claw adds molts to a life, and an eaten shell leaves a gap in it" {
 test "on a phone, sizes 1 to 5 fit on one row of a shelf" {
   tab = open_tank()
   tab.resize(360, 740)
-  for target in ["Tanks", "The Brood"] { tab.click(target) }
+  click_each(tab, ["Tanks", "The Brood"])
   expect_five_in_a_row(tab, ".cabinet")
 }

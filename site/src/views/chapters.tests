@@ -1,6 +1,6 @@
 import json
 import test_tabs { BrowserTab, css, wait }
-import ../playing { card, goals, open_tank, raise_the_lodgers, stars_for }
+import ../playing { card, click_each, goals, open_tank, raise_the_lodgers, result_stars, stars_for }
 import ../rules/body { Body }
 import ../rules/fixtures { game_of, tank_of }
 
@@ -11,7 +11,7 @@ test "a finished chapter shows its stars, and leads on to the next" {
   tab = open_tank()
   raise_the_lodgers(tab, keeps_shells: true)
   expect tab.is_visible("All grown, on day 3")
-  expect tab.texts(css(".notice .sr-only")) == ["Won:", "Won:", "Won:"]
+  expect result_stars(tab) == ["Won:", "Won:", "Won:"]
   expect goals(tab) == ["2 of 2 grown", "No claws lost", "Day 3 of 5", "3 shells kept"]
   expect tab.has_text(css(".advice"), "Everyone is grown.")
   tab.click("Next: Lefty")
@@ -29,7 +29,7 @@ test "a worse try doesn't take away a chapter's stars" {
   tab = open_tank()
   tab.store(:local, "medals", `{"best":[["lodgers",3]]}`)
   raise_the_lodgers(tab, keeps_shells: false)
-  expect tab.texts(css(".notice .sr-only")) == ["Won:", "Won:", "Missed:"]
+  expect result_stars(tab) == ["Won:", "Won:", "Missed:"]
   tab.click("Tanks")
   expect stars_for(tab, "Two Lodgers") == "3 of 3 stars"
 }
@@ -41,7 +41,7 @@ fn finish_while_storage_is_full() -> BrowserTab {
   tab.set_storage_full(true)
   tab.click("Begin")
   wait(1s)
-  expect tab.texts(css(".notice .sr-only")) == ["Won:", "Won:", "Missed:"]
+  expect result_stars(tab) == ["Won:", "Won:", "Missed:"]
   expect tab.stored(:local, "medals") is none
   tab
 }
@@ -67,7 +67,7 @@ fn all_that_is_kept(tab: BrowserTab) -> (List<Text>, Text?, Text?, Bool) {
 
 test "a move that's saved takes with it all that couldn't be saved before" {
   tab = finish_while_storage_is_full()
-  for target in [each("Sound", "Next: Lefty", "Try again"), "Widen cave 1"] { tab.click(target) }
+  click_each(tab, [each("Sound", "Next: Lefty", "Try again"), "Widen cave 1"])
   tab.set_storage_full(false)
   tab.click("Narrow cave 1")
   before = all_that_is_kept(tab)

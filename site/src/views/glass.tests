@@ -1,6 +1,7 @@
 import test_tabs { css, open_blank_tab, wait }
 import ../playing {
-  begin_safely, card, click_in_tank, color_in_tank, goals, has_doorway_at, open_tank, point_in_tank,
+  begin_safely, card, click_each, click_in_tank, color_in_tank, goals, has_doorway_at, open_tank,
+  point_in_tank,
 }
 
 with test_tabs
@@ -30,7 +31,7 @@ test "in a crowd, a click on a crayfish's back or tail feeds that one" {
   set_time_limit(2m)
   tab = open_tank()
   tab.resize(1280, 800)
-  for target in ["Tanks", "The Brood", "Begin"] { tab.click(target) }
+  click_each(tab, ["Tanks", "The Brood", "Begin"])
   wait(49s)
   tab.click("Pause")
   wait(2s)

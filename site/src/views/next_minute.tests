@@ -1,5 +1,5 @@
-import test_tabs { BrowserTab, css, open_blank_tab, wait }
-import ../playing { bars, card, lanes, left_alone, open_game, open_tank, verdict_of }
+import test_tabs { css, wait }
+import ../playing { bars, card, lanes, left_alone, open_game, timeline_verdict }
 import ../rules/fixtures { run_to }
 import ../rules/game { Game }
 import ../rules/keepers
@@ -19,7 +19,7 @@ test "a molt comes onto the timeline when it's exactly a minute away" {
   var game = Game(:lodgers)
   for _ in 0..ticks { _ = game.tick() }
   tab = open_game(game)
-  expect lanes(tab) == [line, no_molt] and verdict_of(tab) == no_loss
+  expect lanes(tab) == [line, no_molt] and timeline_verdict(tab) == no_loss
   expect card(tab, "Pip")[2] == on_card
   expect tab.count(css(".track .in-open")) == if ticks == 400 { 1 } else { 0 }
 }
@@ -27,23 +27,23 @@ test "a molt comes onto the timeline when it's exactly a minute away" {
 test "a claw that will be lost is foretold, and then is lost at that time" {
   set_time_limit(2m)
   tab = open_game(left_alone(:lodgers, until: 60))
-  expect verdict_of(tab) == "Pip loses a claw in 46 s"
+  expect timeline_verdict(tab) == "Pip loses a claw in 46 s"
   expect lanes(tab) == ["Sheds in 40 s, in the open, and loses a claw", no_molt]
   tab.click("Play")
   wait(45s)
-  expect verdict_of(tab) == "Pip loses a claw in 1 s" and tab.is_visible("No claws lost")
+  expect timeline_verdict(tab) == "Pip loses a claw in 1 s" and tab.is_visible("No claws lost")
   wait(1s)
-  expect verdict_of(tab) == no_loss and tab.is_visible("1 claw lost")
+  expect timeline_verdict(tab) == no_loss and tab.is_visible("1 claw lost")
   expect lanes(tab)[0] == "Hard in 14 s, in the open"
 }
 
 test "a wider doorway shows at once, with the crawl into the cave" {
   set_time_limit(2m)
   tab = open_game(left_alone(:lodgers, until: 100))
-  expect verdict_of(tab) == "Pip loses a claw in 6 s"
+  expect timeline_verdict(tab) == "Pip loses a claw in 6 s"
   expect lanes(tab)[0] == "Hard in 20 s, in the open, and loses a claw"
   tab.click("Widen cave 1")
-  expect verdict_of(tab) == no_loss and lanes(tab)[0] == "Hard in 20 s, in the open"
+  expect timeline_verdict(tab) == no_loss and lanes(tab)[0] == "Hard in 20 s, in the open"
   expect bars(tab, 0) == ["open 0-4", "cave 4-20"]
   tab.click("Play")
   wait(5s)
@@ -55,7 +55,7 @@ test "the timeline follows a cave as it changes hands" {
   expect game.make(:add_cuttlebone) and game.make(:add_cuttlebone) and game.make(:feed(0))
   run_to(edit game, 90)
   tab = open_game(game)
-  expect verdict_of(tab) == "Button loses a claw in 45 s"
+  expect timeline_verdict(tab) == "Button loses a claw in 45 s"
   expect lanes(tab) == [
     "Sheds in 10 s, safe in the hollow log",
     "Sheds in 45 s, safe in the hollow log",
@@ -76,7 +76,7 @@ test "a card doesn't promise a molt within the minute that the timeline doesn't 
 
 test "the timeline counts the minerals of a shell that will be eaten" {
   tab = open_game(left_alone(:lefty, until: 135))
-  expect verdict_of(tab) == "Moss loses a claw in 56 s"
+  expect timeline_verdict(tab) == "Moss loses a claw in 56 s"
   expect lanes(tab)[1] == "Sheds in 23 s, safe in the flowerpot"
   expect card(tab, "Duchess")[2].ends_with("short of minerals")
   if each(true, false) {
@@ -85,13 +85,13 @@ test "the timeline counts the minerals of a shell that will be eaten" {
   } else {
     tab.click("Leave Lefty's size 2 shell")
     expect lanes(tab)[1] == "Sheds in 18 s, safe in the flowerpot"
-    expect verdict_of(tab) == "Moss loses a claw in 52 s"
+    expect timeline_verdict(tab) == "Moss loses a claw in 52 s"
   }
 }
 
 test "each crayfish that loses a claw has a bar and a mark, and the first is named" {
   tab = open_game(left_alone(:brood, until: 140))
-  expect verdict_of(tab) == "Moe loses a claw in 37 s"
+  expect timeline_verdict(tab) == "Moe loses a claw in 37 s"
   expect tab.texts(css(".timeline li b")) == tab.texts(css("article h3"))
   expect lanes(tab) == [
     no_molt,
@@ -107,7 +107,7 @@ test "each crayfish that loses a claw has a bar and a mark, and the first is nam
 
 test "the grown have nothing ahead of them" {
   tab = open_game(keepers.play(:lodgers, :careful))
-  expect lanes(tab) == ["Fully grown", "Fully grown"] and verdict_of(tab) == no_loss
+  expect lanes(tab) == ["Fully grown", "Fully grown"] and timeline_verdict(tab) == no_loss
 }
 
 test "a screen reader can read the bars, and hears no countdown" {

@@ -1,5 +1,5 @@
 import test_tabs { css, wait }
-import ../playing { card, goals, open_tank }
+import ../playing { card, click_each, goals, open_tank }
 
 with test_tabs
 
@@ -57,7 +57,7 @@ test "a molt in a tight cave costs a claw, and a star" {
 
 test "fast forward stops when someone molts without shelter" {
   tab = open_tank()
-  for target in ["Feed Pip", "Feed Pip", "Fast forward", "Begin"] { tab.click(target) }
+  click_each(tab, ["Feed Pip", "Feed Pip", "Fast forward", "Begin"])
   wait(6s)
   expect tab.attribute("Fast forward", "aria-pressed") == "true"
   wait(1s)
