@@ -1,7 +1,6 @@
-import json
-import test_tabs { BrowserTab, css, open_blank_tab, wait }
+import test_tabs { BrowserTab, css, wait }
 import ./playing {
-  bars, card, click_each, lanes, left_alone, open_game, open_tank, tab_to_and_press,
+  bars, card, click_each, lanes, left_alone, open_game, open_on_phone, open_tank, tab_to_and_press,
   timeline_verdict,
 }
 import ./rules/body { Body }
@@ -137,11 +136,7 @@ test "a meal can be tried and given by keyboard, and the focus stays in the time
 }
 
 test "a meal can be tried and given by touch, and nothing moves under the finger" {
-  tab = open_blank_tab()
-  tab.add_touch_screen()
-  tab.resize(360, 740)
-  tab.visit("/")
-  tab.store(:local, "game", json.encode(left_alone(:one_cave, until: 1)))
+  tab = open_on_phone(left_alone(:one_cave, until: 1))
   height = tab.bounding_box(css(".timeline")).height
   tab.tap(what_if("Clementine"))
   expect heading(tab) == "If Clementine is fed now" and not tab.overflows_horizontally(css("html"))

@@ -1,8 +1,7 @@
 // The calendar stops when the last crayfish is grown, and the result waits for the last shell.
 import test_tabs { BrowserTab, css, wait }
-import ./playing { click_each, goals, open_game, open_tank, result_stars }
+import ./playing { click_each, goals, open_game, open_tank, result_stars, saved_game }
 import ./rules/keepers { about_to_finish, nearly_raise_the_lodgers }
-import ./saves
 
 with test_tabs
 
@@ -74,10 +73,9 @@ test "the last tank's result ends fast forward but not the clock, and leads to t
   expect tab.attribute("Fast forward", "aria-pressed") == "false" and tab.is_visible("Pause")
 
   wait(1s)
-  before = saves.read_game(tab.stored(:local, "game") else "") else panic("no game is saved")
+  ticks = saved_game(tab).aquarium.tank.ticks
   wait(2s)
-  after = saves.read_game(tab.stored(:local, "game") else "") else panic("no game is saved")
-  expect after.aquarium.tank.ticks == before.aquarium.tank.ticks + 20
+  expect saved_game(tab).aquarium.tank.ticks == ticks + 20
 
   tab.click("See all your stars")
   expect tab.is_visible("Choose a tank")

@@ -2,18 +2,15 @@
 import json
 import random
 import test_tabs { BrowserTab, css, wait }
-import ./playing { card, click_each, left_alone, open_game, open_tank, result_stars, stars_for }
+import ./playing {
+  card, click_each, left_alone, open_game, open_tank, result_stars, saved_game, stars_for,
+}
 import ./rules/chapter { Chapter }
 import ./rules/game { Game }
 import ./rules/keepers { about_to_finish }
 import ./rules/keepsake
-import ./saves
 
 with test_tabs
-
-fn saved_game(tab: BrowserTab) -> Game {
-  saves.read_game(tab.stored(:local, "game") else "") else panic("no game is saved")
-}
 
 // The Brood is paused, with a pellet that couldn't be saved. There's room again.
 fn fail_to_save_a_pellet() -> BrowserTab {

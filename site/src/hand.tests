@@ -1,10 +1,9 @@
 import json
 import test_tabs { BrowserTab, css, wait }
-import ./playing { card, open_game, open_on_phone, point_in_tank }
+import ./playing { card, open_game, open_on_phone, point_in_tank, saved_game, tank_scale }
 import ./rules/body { Body }
 import ./rules/fixtures { game_of, tank_of }
 import ./rules/game { Game }
-import ./saves
 
 with test_tabs
 
@@ -13,14 +12,9 @@ const on_pip = point(400, 540)
 const on_gravel = point(1000, 500)
 const on_left_cave = point(400, 350)
 
-fn game_in(tab: BrowserTab) -> Game {
-  text = tab.stored(:local, "game") else return Game(:lodgers)
-  saves.read_game(text) else panic("the saved game can't be read")
-}
-
 // The same point, in whole pixels from the tank's corner.
 fn on_screen(tab: BrowserTab, at: Point) -> Point {
-  scale = tab.bounding_box(css("#tank")).width / stage.width
+  scale = tank_scale(tab)
   point((at.x * scale).round(), (at.y * scale).round())
 }
 
@@ -47,14 +41,14 @@ test "on a phone, a finger that slips a little still feeds a crayfish, or drops 
   touch(tab, on_pip, slip)
   expect card(tab, "Pip")[2] == "40% full · sheds in 60 s"
   touch(tab, on_gravel, slip)
-  expect game_in(tab).aquarium.pellets.size == 1
+  expect saved_game(tab).aquarium.pellets.size == 1
 }
 
 test "on a phone, a finger drags a cave, and drops nothing" {
   set_time_limit(2m)
   tab = open_on_phone(Game(:lodgers))
   touch(tab, on_left_cave, point(40, 0))
-  aquarium = game_in(tab).aquarium
+  aquarium = saved_game(tab).aquarium
   expect aquarium.tank.caves[0].x == 541 and aquarium.pellets.is_empty()
 }
 
@@ -74,7 +68,7 @@ test "in any window, a press is a tap if it moves 10 pixels or less, and otherwi
       if is_finger { touch(tab, at, slip) } else { click(tab, at, slip) }
     }
 
-    aquarium = game_in(tab).aquarium
+    aquarium = saved_game(tab).aquarium
     is_tap = slip.length() <= 10.0
     expect (aquarium.tank.crayfish[0].body.belly, aquarium.pellets.size)
       == if is_tap { (400, 1) } else { (0, 0) }
@@ -96,7 +90,7 @@ test "a finger on the tank scrolls the page, and so does the wheel, and neither 
     tab.pointer_up()
   }
 
-  expect tab.bounding_box(css("h1")).y < top and game_in(tab) == Game(:lodgers)
+  expect tab.bounding_box(css("h1")).y < top and saved_game(tab) == Game(:lodgers)
 }
 
 // The doorway reaches up to 344, and the occupant's tail goes on behind the roof.
@@ -108,7 +102,7 @@ test "a click on a tail in a doorway feeds, one on the roof doesn't, and a drag 
   tab = open_game(game_of(tank))
   click(tab, at, point(0, 0))
   click(tab, at, point(40, 0))
-  after = game_in(tab).aquarium.tank
+  after = saved_game(tab).aquarium.tank
   expect after.crayfish[0].body.belly == belly and after.caves[0].x > 240
 }
 
@@ -122,5 +116,5 @@ test "the pointer can rest on the tank while another tab starts one with fewer c
   tab.store(:local, "game", json.encode(Game(:one_cave)))
   wait(1s)
   click(tab, on_gravel, point(0, 0))
-  expect game_in(tab).chapter == :one_cave and game_in(tab).aquarium.pellets.size == 1
+  expect saved_game(tab).chapter == :one_cave and saved_game(tab).aquarium.pellets.size == 1
 }

@@ -1,11 +1,10 @@
 import json
 import test_tabs { BrowserTab, css, wait }
-import ./playing { card, left_alone, open_game, open_tank, tab_to_and_press }
+import ./playing { card, left_alone, open_game, open_tank, saved_game, tab_to_and_press }
 import ./rules/body { Body }
 import ./rules/fixtures { game_of, tank_of }
 import ./rules/floor { Spot }
 import ./rules/game { Move }
-import ./saves
 
 with test_tabs
 
@@ -56,7 +55,7 @@ test "six pellets that nobody can eat keep out a seventh for exactly 20 seconds"
   expect tab.is_visible("There are enough pellets lying about.")
   wait(1s)
   tab.press("m")
-  saved = saves.read_game(tab.stored(:local, "game") else "") else panic("no game is saved")
+  saved = saved_game(tab)
   expect saved.aquarium.tank.ticks == 1700 and saved.aquarium.pellets.map(it => it.age) == [0]
 }
 
@@ -110,6 +109,6 @@ test "every kind of move can be made with the keyboard alone" {
   for move in moves {
     make_by_keyboard(tab, move)
     expect game.make(move)
-    expect saves.read_game(tab.stored(:local, "game") else "") == game
+    expect saved_game(tab) == game
   }
 }

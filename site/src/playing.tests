@@ -4,6 +4,7 @@ import test_tabs { BoundingBox, BrowserTab, TestColor, css, open_blank_tab, open
 import ./rules/chapter { Chapter }
 import ./rules/fixtures { run_to }
 import ./rules/game { Game }
+import ./saves
 
 // A frame comes every half second, so that a test can play for minutes.
 pub fn open_tank() -> BrowserTab {
@@ -28,6 +29,10 @@ pub fn open_on_phone(game: Game) -> BrowserTab {
   tab.visit("/")
   tab.store(:local, "game", json.encode(game))
   tab
+}
+
+pub fn saved_game(tab: BrowserTab) -> Game {
+  saves.read_game(tab.stored(:local, "game") else "") else panic("no game is saved")
 }
 
 pub fn click_each(tab: BrowserTab, targets: [Str]) {
@@ -66,9 +71,13 @@ pub fn stars_for(tab: BrowserTab, title: Str) -> Text? {
   tab.attribute(css("button[aria-label='{title}'] .stars"), "aria-label")
 }
 
-// Positions are given in the picture's units, of which there are 1200 across.
+// How many pixels on the screen there are to each of the picture's units, of which it has 1200
+// across.
+pub fn tank_scale(tab: BrowserTab) -> F64 { tab.bounding_box(css("#tank")).width / 1200.0 }
+
+// Positions are given in the picture's units.
 pub fn point_in_tank(tab: BrowserTab, x: F64, y: F64) {
-  scale = tab.bounding_box(css("#tank")).width / 1200.0
+  scale = tank_scale(tab)
   tab.point_at(css("#tank"), x * scale, y * scale)
 }
 
@@ -81,7 +90,7 @@ pub fn click_in_tank(tab: BrowserTab, x: F64, y: F64) {
 // The color at a point in the next frame. It's transparent where there's only the backdrop.
 pub fn color_in_tank(tab: BrowserTab, x: F64, y: F64) -> TestColor {
   wait(500ms)
-  scale = tab.bounding_box(css("#tank")).width / 1200.0
+  scale = tank_scale(tab)
   tab.color_at(css("#tank"), x * scale, y * scale)
 }
 

@@ -2,6 +2,7 @@
 import test_tabs { BrowserTab, css, role, wait }
 import ./playing {
   card, click_each, lanes, left_alone, open_game, open_on_phone, open_tank, tab_to_and_press,
+  tank_scale,
 }
 import ./rules/fixtures { as_saved_before_the_switch, run_to, switched_on }
 import ./rules/chapter { Chapter }
@@ -28,7 +29,7 @@ fn open_switched_on(chapter: Chapter, second: Int) -> BrowserTab {
 
 // Nothing else near the top of the water is so white.
 fn is_cuttlebone_sinking(tab: BrowserTab) -> Bool {
-  scale = tab.bounding_box(css("#tank")).width / 1200.0
+  scale = tank_scale(tab)
   any step in 0..=10 {
     any y in [40.0, 55.0, 70.0] {
       color = tab.color_at(css("#tank"), (450.0 + 30.0 * F64(step)) * scale, y * scale)

@@ -1,5 +1,5 @@
 import test_tabs { css, wait }
-import ../playing { open_game }
+import ../playing { open_game, tank_scale }
 import ../rules/chapter { Chapter }
 import ../rules/game { Game }
 import ../words
@@ -46,7 +46,7 @@ test "what counts as a body or a tail is what's drawn, to within a pixel" with t
     expect puppets.any(it => it.pose.curl.abs() > 0.1)
   }
 
-  scale = tab.bounding_box(css("#tank")).width / stage.width
+  scale = tank_scale(tab)
   var tried_on = 0, tried_off = 0
   for it in puppets {
     for x in -90..90 by 3 {

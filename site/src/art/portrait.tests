@@ -1,18 +1,9 @@
-import json
 import test_tabs { BrowserTab, TestColor, css, wait }
-import ../playing { open_tank }
+import ../playing { open_game }
 import ../rules/body { Body }
 import ../rules/fixtures { game_of, tank_of }
 
 with test_tabs
-
-fn open_with(bodies: [Body]) -> BrowserTab {
-  tab = open_tank()
-  game = game_of(tank_of(bodies, [:log]))
-  tab.store(:local, "game", json.encode(game))
-  wait(1s)
-  tab
-}
 
 // x and y are in the anatomy's units, from the waist. A card shows its canvas at 0.4 of its size.
 fn color_of(tab: BrowserTab, name: Str, x: F64, y: F64) -> TestColor {
@@ -23,8 +14,11 @@ fn color_of(tab: BrowserTab, name: Str, x: F64, y: F64) -> TestColor {
   )
 }
 
+// The feelers wave. Two seconds after the page loads, they're clear of these points.
 test "a claw is drawn longer for each molt since it was lost, and the other is left alone" {
-  tab = open_with(List.filled_by(4, molts => Body(2, 0, left_claw: molts)))
+  bodies = List.filled_by(4, molts => Body(2, 0, left_claw: molts))
+  tab = open_game(game_of(tank_of(bodies, [:log])))
+  wait(2s)
   for molts, name in ["A", "B", "C", "D"] {
     palms = [(41.0, -19.0), (52.0, -19.5), (68.0, -23.0)]
     expect palms.count(((x, y)) => color_of(tab, name, x, y).a > 200) == molts
@@ -33,6 +27,7 @@ test "a claw is drawn longer for each molt since it was lost, and the other is l
 }
 
 test "the seam at the waist shows pink flesh only when the shell is tight" {
-  tab = open_with([Body(2, 0), Body(2, 1900)])
+  tab = open_game(game_of(tank_of([Body(2, 0), Body(2, 1900)], [:log])))
+  wait(2s)
   expect color_of(tab, "A", -6, 4).r < 130 and color_of(tab, "B", -6, 4).r > 220
 }

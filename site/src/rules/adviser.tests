@@ -1,5 +1,5 @@
 import ./body { Body }
-import ./fixtures { game_of, tank_of }
+import ./fixtures { game_of, molt, tank_of }
 import ./outlook
 
 fn press(edit adviser: Adviser, edit game: Game, which: Size, den: Den) {
@@ -52,7 +52,7 @@ test "it holds on though a fuller crayfish has room halfway, and will lose it ag
 
 test "it lets go when someone soft crawls into a cave that's still to change" {
   var tank = tank_of([Body(1, 2000), Body(4, 1700)], [:pipe])
-  while not tank.shed_if_ready(0) { tank.nourish(0) }
+  molt(edit tank, 0)
   expect tank.pinch(0)
   var adviser = Adviser(), game = game_of(tank)
   expect game.make(:display_shell(0))

@@ -20,6 +20,11 @@ pub fn tank_of(bodies: [Body], dens: [Den], water: Size = 500) -> Tank {
   Tank(crayfish, caves, water)
 }
 
+// Nourishes one crayfish until it sheds where it stands, unless it has finished growing.
+pub fn molt(edit tank: Tank, who: Size) {
+  while tank.crayfish[who].body.is_growing() and not tank.shed_if_ready(who) { tank.nourish(who) }
+}
+
 data SavedGame is Json { chapter: Chapter, aquarium: Aquarium }
 
 // A game can begin only with its chapter's own tank, so this one is read as if it had been saved.

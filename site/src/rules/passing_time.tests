@@ -1,6 +1,6 @@
 import ./body { Body }
 import ./cave { Cave, Den }
-import ./fixtures { tank_of }
+import ./fixtures { molt, tank_of }
 
 fn aquarium_of(bodies: [Body], dens: [Den]) -> Aquarium { Aquarium(tank_of(bodies, dens), 0) }
 
@@ -51,7 +51,7 @@ test "a keeper who widens the doorway in time saves the claw" {
 test "a soft crayfish crawls past a cave that's too narrow or taken, to one that will do" {
   var tank = tank_of([Body(2, 2000), Body(4, 1400)], [:pipe, :flowerpot, :teacup])
   expect tank.enter(1, 1)
-  while not tank.shed_if_ready(0) { tank.nourish(0) }
+  molt(edit tank, 0)
   var aquarium = Aquarium(tank, 0)
   _ = run(edit aquarium, 40)
   expect instinct.urge_of(aquarium, 0) == :hide(2)

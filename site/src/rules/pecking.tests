@@ -1,14 +1,9 @@
 import ./cave { Den }
-import ./fixtures { tank_of }
+import ./fixtures { molt, tank_of }
 
 fn homes_in(edit tank: Tank) -> List<Size?> {
   choose_homes(edit tank)
   tank.crayfish.map(one => one.home)
-}
-
-// The first crayfish molts where it stands.
-fn molt_first(edit tank: Tank) {
-  while not tank.shed_if_ready(0) { tank.nourish(0) }
 }
 
 test "size decides the order, but a lost claw costs more than a size" {
@@ -18,7 +13,7 @@ test "size decides the order, but a lost claw costs more than a size" {
 
 test "a molt sends a crayfish to the bottom, and hardening can take it to the top" {
   var tank = tank_of([Body(3, 1900), Body(3, 0), Body(1, 0)], [])
-  molt_first(edit tank)
+  molt(edit tank, 0)
   expect order(tank.crayfish) == [1, 2, 0]
   for _ in 0..200 { tank.nourish(0) }
   expect order(tank.crayfish) == [0, 1, 2]
@@ -41,7 +36,7 @@ test "a stronger crayfish takes the cave, unless the doorway keeps it out" {
 test "a soft crayfish keeps its cave from a stronger one, and an adult wants none" {
   var tank = tank_of([Body(2, 1600), Body(4, 0), Body(5, 0)], [:flowerpot])
   expect tank.enter(0, 0)
-  molt_first(edit tank)
+  molt(edit tank, 0)
   expect homes_in(edit tank) == [0, none, none]
 }
 

@@ -1,4 +1,5 @@
 import ./body { Body }
+import ./fixtures { molt }
 
 // Pip, of size 2, and Bruno, of size 4, beside a clay pipe and a coconut.
 fn small_tank(water: Size = 100) -> Tank {
@@ -80,7 +81,7 @@ test "swapping a cave turns out its hard occupant" {
 test "a claw is lost to each of two molts, and each shell has the claws that its owner had" {
   var tank = small_tank(water: 200)
   for _ in 0..3 {
-    while not tank.shed_if_ready(0) { tank.nourish(0) }
+    molt(edit tank, 0)
     _ = tank.pinch(0)
     expect not tank.pinch(0)
   }

@@ -7,7 +7,7 @@ import ../rules/body { Body }
 import ../rules/cave { Cave, Den }
 import ../rules/chapter { Chapter }
 import ../rules/crayfish { Crayfish }
-import ../rules/fixtures { game_of, meddle, run_to, switched_on, tank_of }
+import ../rules/fixtures { game_of, meddle, molt, run_to, switched_on, tank_of }
 import ../rules/floor
 import ../rules/forecast
 import ../rules/game { Game }
@@ -100,10 +100,6 @@ fn draw_tank(edit dice: Rng) -> Tank {
 
   pecking.choose_homes(edit tank)
   tank
-}
-
-fn molt(edit tank: Tank, who: Size) {
-  while tank.crayfish[who].body.is_growing() and not tank.shed_if_ready(who) { tank.nourish(who) }
 }
 
 test "in any tank, the advice asks for the best change that helps, or says that none does" (

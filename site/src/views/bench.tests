@@ -1,5 +1,6 @@
-import test_tabs { BrowserTab, css, open_blank_tab, wait }
-import ../playing { begin_safely, card, click_each, goals, open_tank }
+import test_tabs { BrowserTab, css, wait }
+import ../playing { begin_safely, card, click_each, goals, open_on_phone, open_tank }
+import ../rules/game { Game }
 
 with test_tabs
 
@@ -33,10 +34,7 @@ test "where there are several caves, each row says which it is" {
 
 test "on a phone, no den's name makes its row taller or pushes a button off" {
   // A touch screen has larger buttons, which leave less room for the words.
-  tab = open_blank_tab()
-  tab.add_touch_screen()
-  tab.resize(360, 740)
-  tab.visit("/")
+  tab = open_on_phone(Game(:lodgers))
   height = tab.bounding_boxes(css(".cave"))[0].height
   click_each(tab, ["Tanks", "The Brood", "Narrow cave 2"])
   for doorway in 2..=8 {

@@ -1,7 +1,7 @@
 import test_tabs { css, open_blank_tab, wait }
 import ../playing {
   begin_safely, card, click_each, click_in_tank, color_in_tank, goals, has_doorway_at, open_tank,
-  point_in_tank,
+  point_in_tank, tank_scale,
 }
 
 with test_tabs
@@ -89,7 +89,7 @@ test "a touch that turns into a scroll feeds nobody, and the next touch works" {
   tab = open_blank_tab()
   tab.add_touch_screen()
   tab.visit("/")
-  scale = tab.bounding_box(css("#tank")).width / 1200.0
+  scale = tank_scale(tab)
   tab.finger_down(css("#tank"), 800.0 * scale, 590.0 * scale)
   tab.cancel_touch()
   expect card(tab, "Bruno")[2] == "5% full · sheds in 170 s"
