@@ -11,7 +11,7 @@ import ./rules/keepers { nearly_raise_the_lodgers }
 with test_tabs
 
 // Plays out the last seconds of Two Lodgers, for three stars with the shells and two without.
-fn finish_the_lodgers(tab: BrowserTab, keeps_shells: Bool) {
+pub fn finish_the_lodgers(tab: BrowserTab, keeps_shells: Bool) {
   tab.store(:local, "game", json.encode(nearly_raise_the_lodgers(keeps_shells)))
   tab.click("Play")
   wait(2s)
@@ -29,18 +29,18 @@ fn lines_on_view(tab: BrowserTab) -> Text {
 }
 
 // Opens the list and a tank's cabinet, reads it, and goes back to the tank.
-fn read_cabinet(tab: BrowserTab, title: Str = "Two Lodgers") -> Text {
+pub fn read_cabinet(tab: BrowserTab, title: Str = "Two Lodgers") -> Text {
   click_each(tab, ["Tanks", "Cabinet of {title}"])
   lines = lines_on_view(tab)
   click_each(tab, ["Back to the list", "Back to the tank"])
   lines
 }
 
-const with_shells = "Two Lodgers | All grown, on day 5 | Won: | Won: | Won: | "
+pub const with_shells = "Two Lodgers | All grown, on day 5 | Won: | Won: | Won: | "
   + "Size 3 | eaten | Size 4 | day 5 | Size 5 | grown | Pip | "
   + "Size 4 | day 4 | Size 5 | grown | Bruno"
 
-const without_shells = "Two Lodgers | All grown, on day 5 | Won: | Won: | Missed: | "
+pub const without_shells = "Two Lodgers | All grown, on day 5 | Won: | Won: | Missed: | "
   + "Size 3 | eaten | Size 4 | eaten | Size 5 | grown | Pip | "
   + "Size 4 | eaten | Size 5 | grown | Bruno"
 
@@ -142,39 +142,6 @@ test "a game that an earlier version finished has its cabinet kept, here or in a
     == "Two Lodgers | All grown, on day 6 | Won: | Missed: | Missed: | "
       + "Size 3 | eaten | Size 4 | eaten | Size 5 | grown | Pip | "
       + "Size 4 | day 4 | Size 5 | grown | Bruno"
-}
-
-test "a cabinet that found no room is saved later, even from another tank" {
-  set_time_limit(2m)
-  tab = open_game(nearly_raise_the_lodgers(keeps_shell: false))
-  tab.set_storage_full(true)
-  tab.click("Play")
-  wait(8s)
-  click_each(tab, ["Next: Lefty", "Begin"])
-  expect tab.stored(:local, "cabinet/lodgers") is none and read_cabinet(tab) == without_shells
-  tab.set_storage_full(false)
-  wait(2s)
-  tab.reload()
-  expect read_cabinet(tab) == without_shells and tab.is_visible("Tank 2: Lefty")
-}
-
-test "when a cabinet that found no room meets another tab's, the better one is kept" {
-  set_time_limit(2m)
-  is_late_better = each(false, true)
-  late = open_game(nearly_raise_the_lodgers(keeps_shell: is_late_better))
-  other = open_tank()
-  late.set_storage_full(true)
-  late.click("Play")
-  wait(2s)
-  if is_late_better { late.click("Keep Pip's size 4 shell") }
-  wait(6s)
-  late.click("Next: Lefty")
-  late.set_storage_full(false)
-  finish_the_lodgers(other, keeps_shells: not is_late_better)
-  late.click("Add cuttlebone")
-  expect read_cabinet(late) == with_shells
-  other.reload()
-  expect read_cabinet(other) == with_shells
 }
 
 test "a cabinet that can't be read is set aside, and costs nothing else" {

@@ -1,16 +1,28 @@
-// What becomes of games and stars when a save fails for lack of room.
+// What becomes of the game, the stars, the cabinets and the choice of sound when a save fails for
+// lack of room.
 import json
 import random
 import test_tabs { BrowserTab, css, wait }
+import ./cabinets { finish_the_lodgers, read_cabinet, with_shells, without_shells }
 import ./playing {
   card, click_each, left_alone, open_game, open_tank, result_stars, saved_game, stars_for,
 }
+import ./rules/body { Body }
 import ./rules/chapter { Chapter }
+import ./rules/fixtures { game_of, tank_of }
 import ./rules/game { Game }
-import ./rules/keepers { about_to_finish }
+import ./rules/keepers { about_to_finish, nearly_raise_the_lodgers }
 import ./rules/keepsake
 
 with test_tabs
+
+test "the game goes on when the browser has no room to save it" {
+  tab = open_tank()
+  tab.set_storage_full(true)
+  tab.click("Begin")
+  wait(10s)
+  expect card(tab, "Pip")[2] == "45% full · sheds in 90 s"
+}
 
 // The Brood is paused, with a pellet that couldn't be saved. There's room again.
 fn fail_to_save_a_pellet() -> BrowserTab {
@@ -192,4 +204,78 @@ test "stars that wait for room are merged with another tab's, whenever those com
   tab.store(:local, "cabinet/lodgers", none, is_heard: false)
   tab.reload()
   expect listed_stars(tab) == ["3 of 3 stars", "2 of 3 stars"]
+}
+
+// The tank's one crayfish is grown already, so the first tick wins two stars.
+fn finish_while_storage_is_full() -> BrowserTab {
+  tab = open_tank()
+  tab.store(:local, "game", json.encode(game_of(tank_of([Body(5, 0)], [:pipe]))))
+  tab.set_storage_full(true)
+  tab.click("Begin")
+  wait(1s)
+  expect result_stars(tab) == ["Won:", "Won:", "Missed:"]
+  expect tab.stored(:local, "medals") is none
+  tab
+}
+
+test "stars that were won while storage was full are saved when there's room" {
+  tab = finish_while_storage_is_full()
+  tab.set_storage_full(false)
+  wait(2s)
+  tab.reload()
+  expect tab.is_visible("All grown, on day 1")
+  tab.click("Tanks")
+  expect stars_for(tab, "Two Lodgers") == "2 of 3 stars"
+}
+
+// One of each thing that the page keeps in the browser.
+fn all_that_is_kept(tab: BrowserTab) -> (List<Text>, Text?, Text?, Bool) {
+  tab.click("Tanks")
+  stars = stars_for(tab, "Two Lodgers")
+  has_cabinet = tab.is_visible("Cabinet of Two Lodgers")
+  tab.click("Back to the tank")
+  (tab.texts(css("hgroup p, .water b")), stars, tab.attribute("Sound", "aria-pressed"), has_cabinet)
+}
+
+test "a move that's saved takes with it all that couldn't be saved before" {
+  tab = finish_while_storage_is_full()
+  click_each(tab, [each("Sound", "Next: Lefty", "Try again"), "Widen cave 1"])
+  tab.set_storage_full(false)
+  tab.click("Narrow cave 1")
+  before = all_that_is_kept(tab)
+  tab.reload()
+  expect all_that_is_kept(tab) == before and before.1 == "2 of 3 stars" and before.3
+}
+
+test "a cabinet that found no room is saved later, even from another tank" {
+  set_time_limit(2m)
+  tab = open_game(nearly_raise_the_lodgers(keeps_shell: false))
+  tab.set_storage_full(true)
+  tab.click("Play")
+  wait(8s)
+  click_each(tab, ["Next: Lefty", "Begin"])
+  expect tab.stored(:local, "cabinet/lodgers") is none and read_cabinet(tab) == without_shells
+  tab.set_storage_full(false)
+  wait(2s)
+  tab.reload()
+  expect read_cabinet(tab) == without_shells and tab.is_visible("Tank 2: Lefty")
+}
+
+test "when a cabinet that found no room meets another tab's, the better one is kept" {
+  set_time_limit(2m)
+  is_late_better = each(false, true)
+  late = open_game(nearly_raise_the_lodgers(keeps_shell: is_late_better))
+  other = open_tank()
+  late.set_storage_full(true)
+  late.click("Play")
+  wait(2s)
+  if is_late_better { late.click("Keep Pip's size 4 shell") }
+  wait(6s)
+  late.click("Next: Lefty")
+  late.set_storage_full(false)
+  finish_the_lodgers(other, keeps_shells: not is_late_better)
+  late.click("Add cuttlebone")
+  expect read_cabinet(late) == with_shells
+  other.reload()
+  expect read_cabinet(other) == with_shells
 }

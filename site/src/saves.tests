@@ -1,7 +1,10 @@
+import test_tabs { css, wait }
+import ./playing { card, goals, open_tank }
 import ./rules/concern
 import ./rules/fixtures { as_saved_before_the_switch, run_to }
 import ./rules/floor
 import ./rules/forecast
+import ./rules/keepers
 import ./rules/life
 import ./rules/remedy
 import ./words
@@ -15,6 +18,11 @@ fn sample() -> Text { sample_bytes.utf8_lossy().trim() }
 fn is_read_with(truth: Str, lie: Str) -> Bool {
   expect sample().contains(truth)
   read_game(sample().replace(truth, lie)) is not none
+}
+
+test "a game that has been played to its end reads back as it was saved" {
+  played = keepers.play(each(Chapter.all), each(keepers.Keeper.all))
+  expect read_game(json.encode(played)) == played
 }
 
 test "a game that an earlier version saved is read whole" {
@@ -156,4 +164,47 @@ test "a saved game with all the minerals that can be counted is refused, or else
 
   expect damaged.contains("{Int.max_value()}")
   if read_game(damaged) is some(rich) { expect_playable(rich) }
+}
+
+test "a saved game that breaks the rules is set aside" with test_tabs {
+  tab = open_tank()
+  tab.click("Add cuttlebone")
+  honest = tab.stored(:local, "game") else panic("the move wasn't saved")
+  for (truth, lie) in [(`"water":80`, `"water":900`), (`"size":3`, `"size":4`), ("\{", "[")] {
+    expect honest.contains(truth)
+    tab.store(:local, "game", honest.replace(truth, lie), is_heard: false)
+    tab.reload()
+    expect tab.texts(css(".water b")) == ["50"] and card(tab, "Pip")[0] == "Size 3"
+  }
+}
+
+test "a saved game with a bad home or diary entry is set aside, and blanks nothing" with test_tabs {
+  (truth, lie) =
+    each((`"home":0`, `"home":2`), (`"diary":[]`, `"diary":[{"day":1,"event":{"hardened":2}}]`))
+
+  tab = open_tank()
+  tab.click("Add cuttlebone")
+  honest = tab.stored(:local, "game") else panic("the move wasn't saved")
+  expect honest.contains(truth)
+  tab.store(:local, "game", honest.replace(truth, lie), is_heard: false)
+  tab.reload()
+  expect tab.texts(css(".water b")) == ["50"]
+  expect card(tab, "Pip")[1] == "The teacup will be a size too tight"
+  expect tab.is_visible("Every molt and scuffle will be written down here.")
+}
+
+test "a saved game whose clock can count no higher is set aside" with test_tabs {
+  tab = open_tank()
+  tab.click("Add cuttlebone")
+  honest = tab.stored(:local, "game") else panic("the move wasn't saved")
+  tab.store(
+    :local,
+    "game",
+    honest.replace(`"ticks":0`, `"ticks":72057594037927936`),
+    is_heard: false,
+  )
+  tab.reload()
+  tab.click("Play")
+  wait(2s)
+  expect goals(tab)[2] == "Day 1 of 5" and card(tab, "Pip")[2] == "41% full · sheds in 98 s"
 }

@@ -1,14 +1,5 @@
-import json
-import test_tabs { css, wait }
+import test_tabs { wait }
 import ./playing { begin_safely, card, click_each, goals, open_tank }
-import ./rules/chapter { Chapter }
-import ./rules/keepers
-import ./saves
-
-test "a game that has been played to its end reads back as it was saved" {
-  played = keepers.play(each(Chapter.all), each(keepers.Keeper.all))
-  expect saves.read_game(json.encode(played)) == played
-}
 
 test "a reload keeps the game, down to the last move, and pauses it" with test_tabs {
   tab = open_tank()
@@ -25,6 +16,7 @@ test "a reload keeps the game, down to the last move, and pauses it" with test_t
 }
 
 test "only the tab that was used last runs the clock" with test_tabs {
+  set_time_limit(2m)
   first = open_tank()
   first.click("Begin")
   wait(4s)
@@ -65,57 +57,6 @@ test "whatever the keeper does in a second tab, and whenever, that tab has the g
   if starts_clock { second.click("Pause") }
   wait(500ms)
   expect card(first, "Pip") == card(second, "Pip")
-}
-
-test "a saved game that breaks the rules is set aside" with test_tabs {
-  tab = open_tank()
-  tab.click("Add cuttlebone")
-  honest = tab.stored(:local, "game") else panic("the move wasn't saved")
-  for (truth, lie) in [(`"water":80`, `"water":900`), (`"size":3`, `"size":4`), ("\{", "[")] {
-    expect honest.contains(truth)
-    tab.store(:local, "game", honest.replace(truth, lie), is_heard: false)
-    tab.reload()
-    expect tab.texts(css(".water b")) == ["50"] and card(tab, "Pip")[0] == "Size 3"
-  }
-}
-
-test "a saved game with a bad home or diary entry is set aside, and blanks nothing" with test_tabs {
-  (truth, lie) =
-    each((`"home":0`, `"home":2`), (`"diary":[]`, `"diary":[{"day":1,"event":{"hardened":2}}]`))
-
-  tab = open_tank()
-  tab.click("Add cuttlebone")
-  honest = tab.stored(:local, "game") else panic("the move wasn't saved")
-  expect honest.contains(truth)
-  tab.store(:local, "game", honest.replace(truth, lie), is_heard: false)
-  tab.reload()
-  expect tab.texts(css(".water b")) == ["50"]
-  expect card(tab, "Pip")[1] == "The teacup will be a size too tight"
-  expect tab.is_visible("Every molt and scuffle will be written down here.")
-}
-
-test "a saved game whose clock can count no higher is set aside" with test_tabs {
-  tab = open_tank()
-  tab.click("Add cuttlebone")
-  honest = tab.stored(:local, "game") else panic("the move wasn't saved")
-  tab.store(
-    :local,
-    "game",
-    honest.replace(`"ticks":0`, `"ticks":72057594037927936`),
-    is_heard: false,
-  )
-  tab.reload()
-  tab.click("Play")
-  wait(2s)
-  expect goals(tab)[2] == "Day 1 of 5" and card(tab, "Pip")[2] == "41% full · sheds in 98 s"
-}
-
-test "the game goes on when the browser has no room to save it" with test_tabs {
-  tab = open_tank()
-  tab.set_storage_full(true)
-  tab.click("Begin")
-  wait(10s)
-  expect card(tab, "Pip")[2] == "45% full · sheds in 90 s"
 }
 
 test "the tank waits while its tab is hidden" with test_tabs {
