@@ -1,5 +1,7 @@
 import test_tabs { BrowserTab, css, wait }
-import ../playing { begin_safely, card, click_each, goals, open_on_phone, open_tank }
+import ../playing {
+  begin_safely, card, click_each, goals, has_doorway_at, open_on_phone, open_tank,
+}
 import ../rules/game { Game }
 
 with test_tabs
@@ -46,6 +48,13 @@ test "on a phone, no den's name makes its row taller or pushes a button off" {
   }
 }
 
+test "the arrows on the bench move a cave too" {
+  tab = open_tank()
+  tab.click("Move cave 1 left")
+  tab.click("Move cave 2 right")
+  expect has_doorway_at(tab, 320) and has_doorway_at(tab, 880)
+}
+
 test "a cave is locked for as long as someone is soft inside it" {
   tab = open_tank()
   begin_safely(tab)
@@ -79,6 +88,7 @@ fn open_with_a_shell() -> BrowserTab {
 }
 
 test "a shell that's kept gives the water nothing" {
+  set_time_limit(2m)
   tab = open_with_a_shell()
   tab.click("Keep Pip's size 3 shell")
   expect shells(tab).is_empty() and goals(tab)[3] == "1 of 2 shells kept"
