@@ -8,6 +8,7 @@ import ./chapter { Chapter }
 import ./crayfish { Crayfish }
 import ./floor
 import ./game { Game }
+import ./pecking
 import ./tank { Tank }
 
 // The crayfish are named A, B and so on, and stand in a row in front of the caves.
@@ -57,6 +58,26 @@ pub fn draw_crowd(edit dice: random.Rng) -> Game {
   var tank = tank_of(bodies, dens, water: dice.below(200))
   for who in 0..bodies.size { _ = tank.enter(who, dice.below(dens.size)) }
   game_of(tank)
+}
+
+// The crayfish are of any size, some are soft or short of a claw, and many are equally full.
+pub fn draw_tank(edit dice: random.Rng) -> Tank {
+  bodies = List.filled_by(1 + dice.below(5), _ => {
+    left_claw = if dice.chance(0.3) { dice.below(3) } else { body.whole_claw }
+    Body(1 + dice.below(5), 200 * dice.below(11), left_claw)
+  })
+
+  var tank = tank_of(bodies, List.filled_by(1 + dice.below(3), _ => Den.all[dice.below(7)]))
+  for who in 0..bodies.size {
+    _ = tank.enter(who, dice.below(tank.caves.size))
+    if dice.chance(0.25) { molt(edit tank, who) }
+    if dice.chance(0.1) { molt(edit tank, who) }
+    if dice.chance(0.3) { tank.nourish(who) }
+    for _ in 0..dice.below(3) { _ = tank.feed(who) }
+  }
+
+  pecking.choose_homes(edit tank)
+  tank
 }
 
 pub fn meddle(edit game: Game, edit dice: random.Rng) {
