@@ -6,7 +6,9 @@ import ./chapter { Chapter }
 import ./fixtures { as_saved_before_the_switch, meddle }
 import ./game { Game }
 
-// Forty minutes in a tank, with a move every three seconds, and "Add it for me" off.
+// Forty minutes in a tank, with a move every three seconds, and "Add it for me" off. The checksums
+// were taken before there was a switch, and a saved game now has a field for it. Leaving that out
+// lets them stand, and so shows that a game with the switch off goes just as it did then.
 fn checksum_of_play(chapter: Chapter) -> u32 {
   var dice = random.new(chapter.number()), game = Game(chapter), sum = u32(0)
   for _ in 0..800 {
