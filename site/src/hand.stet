@@ -9,9 +9,12 @@ import ./show
 // A press that moves more pixels than this on the screen is a drag, and not a click.
 const slack = 10.0
 
-// `aim` is what was under the pointer when it went down, since a crayfish may walk out from under
-// it. `cave` is the one that a drag would slide.
-data Press { pointer: Int, start: Point, aim: Aim, cave: Size?, cave_x: Int, is_drag: Bool = false }
+// A cave that a drag would slide, and where it stood when the pointer went down.
+data Grip { cave: Size, from_x: Int }
+
+// A click goes to `aim`, which is settled as the pointer goes down, since a crayfish may walk out
+// from under it. A drag goes to `grip`, and can hold a cave through its occupant's tail.
+data Press { pointer: Int, start: Point, aim: Aim, grip: Grip?, is_drag: Bool = false }
 
 var press: Press? = none
 pub var hover: Point? = none
@@ -40,9 +43,12 @@ pub fn press_down(event: PointerEvent) {
   if event.button != 0 or @press is not none { return }
   start = point_of(event)
   target = aim.aim_at(start, session.tank, show.puppets)
-  cave = aim.cave_to_drag(start, session.tank, show.puppets)
-  cave_x = if cave is some(which) { session.tank.caves[which].x } else { 0 }
-  @press = Press { pointer: event.id, start, aim: target, cave, cave_x }
+  @press = Press { pointer: event.id, start, aim: target, grip: grip_at(start) }
+}
+
+fn grip_at(at: Point) -> Grip? {
+  cave = try aim.cave_to_drag(at, session.tank, show.puppets)
+  Grip { cave, from_x: session.tank.caves[cave].x }
 }
 
 pub fn move(event: PointerEvent) {
@@ -51,8 +57,8 @@ pub fn move(event: PointerEvent) {
   held = @press else return
   if held.pointer != event.id or not held.is_drag_by(event) { return }
   @press = Press { ..held, is_drag: true }
-  if held.cave is some(which) {
-    session.slide_cave(which, held.cave_x + (at.x - held.start.x).to_int_clamped(-2000, 2000))
+  if held.grip is some(grip) {
+    session.slide_cave(grip.cave, grip.from_x + (at.x - held.start.x).to_int_clamped(-2000, 2000))
   }
 }
 

@@ -9,12 +9,35 @@ import ./pen {
 }
 import ./stage
 
+// A box with round corners, which lies along the x axis.
+data Slab { back: F64, front: F64, half_width: F64, corner: F64 }
+
+fn Slab.gap_to(self, at: Point) -> F64 {
+  along = max(@back - at.x, at.x - @front) + @corner
+  across = at.y.abs() - @half_width + @corner
+  point(max(along, 0.0), max(across, 0.0)).length() - @corner
+}
+
+// The drawing and `gap_to_body` both go by these. The tail starts at `tail_root`, and its fan at
+// `fan_root` from the end of the last plate. Each blade of the fan is an oval.
+const tail_root = point(-3, 0)
 const tail_plates = 5
 const plate_length = 7.4
+const fan_root = point(1.5, 0)
 const fan_angles = [-0.78, 0.78, -0.4, 0.4, 0.0]
+const blade_middle = -9.0
+const blade_half_length = 9.5
+const blade_half_width = 4.3
+
+// A plate with its seam closed, from its own front edge. It overlaps its neighbors a little.
+fn plate_outline(plate: Int) -> Slab {
+  Slab { back: -plate_length - 0.6, front: 0.4, half_width: 10.8 - 0.85 * F64(plate), corner: 2.8 }
+}
+
+fn scale_for(size: F64) -> F64 { stage.body_length(size) / 100.0 }
 
 pub fn draw_crayfish(pen: Pen, look: Look, pose: Pose) {
-  scale = stage.body_length(look.size) / 100.0
+  scale = scale_for(look.size)
   pen.save()
   pen.scale(scale, scale)
   for (side, claw) in [(-1.0, look.left_claw), (1.0, look.right_claw)] {
@@ -26,7 +49,7 @@ pub fn draw_crayfish(pen: Pen, look: Look, pose: Pose) {
     pen.restore()
   }
 
-  placed(pen, point(-3, 0), () => draw_tail(pen, look, pose, 0))
+  placed(pen, tail_root, () => draw_tail(pen, look, pose, 0))
   draw_carapace(pen, look)
   pen.restore()
 }
@@ -117,8 +140,6 @@ fn draw_feelers(pen: Pen, look: Look, pose: Pose, side: F64) {
   fill_oval(pen, look.armor(-6), 42, 4, 5.5, 2, 0.15)
 }
 
-fn plate_half_width(plate: Int) -> F64 { 10.8 - 0.85 * F64(plate) }
-
 // Draws the tail from this plate back, with the origin at the plate's front edge. The armor is no
 // longer when it's tight: each plate just covers less of the flesh under it.
 fn draw_tail(pen: Pen, look: Look, pose: Pose, plate: Int) {
@@ -126,20 +147,20 @@ fn draw_tail(pen: Pen, look: Look, pose: Pose, plate: Int) {
   pen.rotate(pose.curl)
   placed(pen, point(-plate_length, 0), () => draw_tail(pen, look, pose, plate + 1))
 
-  half_width = plate_half_width(plate)
+  Slab { back, front, half_width, corner } = plate_outline(plate)
   seam = mix(1.2, if plate == 0 { 5.2 } else { 3.9 }, look.strain)
   if look.strain > 0.0 { fill_oval(pen, look.flesh(), -1.8, 0, 4.2, half_width - 0.3) }
   pen.begin_path()
-  pen.round_rect(-plate_length - 0.6, -half_width, plate_length + 1.0 - seam, 2.0 * half_width, 2.8)
+  pen.round_rect(back, -half_width, front - back - seam, 2.0 * half_width, corner)
   fill_plate(pen, look, half_width)
   fill_oval(pen, look.armor(-9), -plate_length + 2.0, 0, 1.5, half_width * 0.34)
 }
 
 fn draw_fan(pen: Pen, look: Look) {
   for angle in fan_angles {
-    placed(pen, point(1.5, 0), () => {
+    placed(pen, fan_root, () => {
       pen.rotate(angle)
-      trace_oval(pen, -9, 0, 9.5, 4.3)
+      trace_oval(pen, blade_middle, 0, blade_half_length, blade_half_width)
       fill_plate(pen, look, 5)
       trace_lines(pen, [point(-5, 0), point(-16, 0)])
       stroke(pen, look.armor(-12), 0.5)
@@ -203,16 +224,8 @@ fn draw_split(pen: Pen, look: Look) {
   pen.fill()
 }
 
-// A box with round corners, which lies along the x axis.
-data Slab { back: F64, front: F64, half_width: F64, corner: F64 }
-
-fn Slab.gap_to(self, at: Point) -> F64 {
-  along = max(@back - at.x, at.x - @front) + @corner
-  across = at.y.abs() - @half_width + @corner
-  point(max(along, 0.0), max(across, 0.0)).length() - @corner
-}
-
-// The back, the shoulders, the eyes, the snout and its tip.
+// The back, the shoulders, the eyes, the snout and its tip. These are fitted by eye to the curves
+// that are drawn, and aim.tests holds them to the pixels.
 const carapace = [
   Slab { back: -4.0, front: 26.0, half_width: 13.2, corner: 8.0 },
   Slab { back: 8.0, front: 36.0, half_width: 11.2, corner: 11.2 },
@@ -221,25 +234,29 @@ const carapace = [
   Slab { back: 36.0, front: 47.3, half_width: 1.0, corner: 1.0 },
 ]
 
-const fan_blade = Slab { back: -18.5, front: 0.5, half_width: 4.1, corner: 4.1 }
+// A slab is blunter than an oval, so it fits best when it's a little narrower.
+const fan_blade = Slab {
+  back: blade_middle - blade_half_length,
+  front: blade_middle + blade_half_length,
+  half_width: blade_half_width - 0.2,
+  corner: blade_half_width - 0.2,
+}
 
 // How far a point is from the body and tail that `draw_crayfish` draws, or 0 or less if it's on
 // them. Claws, legs and feelers don't count.
 pub fn gap_to_body(at: Point, size: F64, pose: Pose) -> F64 {
-  scale = stage.body_length(size) / 100.0
+  scale = scale_for(size)
   var here = at / scale, gap = carapace[0].gap_to(here)
   for part in carapace { gap = min(gap, part.gap_to(here)) }
 
-  here.x += 3.0
+  here -= tail_root
   for plate in 0..tail_plates {
     here = here.turned(-pose.curl)
-    half_width = plate_half_width(plate)
-    armor = Slab { back: -plate_length - 0.6, front: 0.4, half_width, corner: 2.8 }
-    gap = min(gap, armor.gap_to(here))
+    gap = min(gap, plate_outline(plate).gap_to(here))
     here.x += plate_length
   }
 
-  here.x -= 1.5
+  here -= fan_root
   for angle in fan_angles { gap = min(gap, fan_blade.gap_to(here.turned(-angle))) }
   gap * scale
 }
