@@ -4,6 +4,7 @@ import math { pi, tau }
 import ../rules/aquarium { Aquarium }
 import ../rules/crayfish { Crayfish }
 import ../rules/instinct
+import ../rules/positions { positions_of }
 import ./anatomy
 import ./look { Pose }
 import ./pen { Point, mix, point }
@@ -44,7 +45,7 @@ pub fn back_to_front(puppets: [Puppet]) -> List<Size> {
     every earlier in 0..later { is_behind(puppets, result[earlier], result[later]) }
   }
 
-  List<Size>.filled_by(puppets.size, who => who).sorted_by(who => puppets[who].depth())
+  positions_of(puppets).sorted_by(who => puppets[who].depth())
 }
 
 // How far a point in the picture is from its body and tail, or 0 or less if it's on them.

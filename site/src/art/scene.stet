@@ -2,6 +2,7 @@
 import browser
 import ../rules/aquarium { Aquarium, Pellet, ticks_sinking }
 import ../rules/crayfish { Crayfish, Shell }
+import ../rules/positions { positions_of }
 import ../rules/tank { Tank }
 import ./anatomy { draw_crayfish }
 import ./dens
@@ -90,9 +91,7 @@ fn draw_puppet(pen: Pen, tank: Tank, who: Size, puppet: Puppet, seconds: F64) {
 // The names keep clear of each other, and of the doorways' numbers. The soft get the best places.
 fn draw_names(pen: Pen, tank: Tank, puppets: [Puppet], zoom: F64) {
   var drawn = tank.caves.map(cave => Tag("{cave.den.doorway}", dens.plate_of(cave, zoom), zoom))
-  soft_first = List<Size>
-    .filled_by(puppets.size, who => who)
-    .sorted_by(who => not tank.crayfish[who].body.is_soft())
+  soft_first = positions_of(puppets).sorted_by(who => not tank.crayfish[who].body.is_soft())
   for who in soft_first {
     (one, puppet) = (tank.crayfish[who], puppets[who])
     text = if one.body.is_soft() { "{one.name} · soft" } else { one.name }

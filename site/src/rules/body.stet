@@ -110,6 +110,9 @@ pub fn Body.minerals_needed(self) -> Int { shell_minerals(@size + 1) }
 pub fn Body.has_minerals(self) -> Bool { @stored >= @minerals_needed() }
 pub fn Body.minerals_held(self) -> Int { @stored + shell_minerals(@size) }
 
+// Meals that are still being digested count in full, even past 100%.
+pub fn Body.fullness_with_meals(self) -> Int { @fullness + @belly }
+
 pub fn Body.molts_until_whole(self) -> Int { whole_claw - min(@left_claw, @right_claw) }
 
 pub fn Body.is_growing(self) -> Bool {

@@ -3,6 +3,7 @@
 import ./aquarium { Aquarium }
 import ./body
 import ./outlook { outlook_of }
+import ./positions { positions_of }
 import ./remedy { Remedy }
 import ./tank { Tank }
 
@@ -81,7 +82,7 @@ pub fn lack_of_room(aquarium: Aquarium, nearest: Size) -> Concern {
 // No empty cave fits this soft crayfish yet, and there's one that the keeper is free to change.
 fn would_a_cave_help(tank: Tank, who: Size) -> Bool {
   size = tank.crayfish[who].body.size
-  caves = List<Size>.filled_by(tank.caves.size, cave => cave)
+  caves = positions_of(tank.caves)
   has_refuge = caves.any(cave => tank.occupant(cave) is none and tank.caves[cave].admits(size))
   not has_refuge and caves.any(cave => not tank.is_locked(cave))
 }
@@ -90,12 +91,9 @@ fn needs_a_meal(tank: Tank, who: Size) -> Bool {
   of = tank.crayfish[who].body
   outlook_of(tank, who) is :safe(_)
     and of.has_appetite()
-    and of.fullness + of.belly < body.restless_fullness
+    and of.fullness_with_meals() < body.restless_fullness
 }
 
 fn nearest_molt(tank: Tank, is_counted: fn(Size) -> Bool) -> Size? {
-  List<Size>
-    .filled_by(tank.crayfish.size, who => who)
-    .filter(is_counted)
-    .min_by(who => outlook.ticks_until_molt(tank, who))
+  positions_of(tank.crayfish).filter(is_counted).min_by(who => outlook.ticks_until_molt(tank, who))
 }

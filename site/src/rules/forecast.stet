@@ -1,5 +1,6 @@
 // The next minute, and what one meal given now would make of it.
 import ./aquarium { Aquarium }
+import ./positions { positions_of }
 import ./timeline { Loss, Timeline }
 
 // `after_meals` has a timeline for each crayfish, or none for one that can't eat.
@@ -45,5 +46,5 @@ spec fn Forecast.costs_a_claw(self, eater: Size) -> Bool {
 pub fn Forecast.costly_meals(self) -> List<Size> {
   claim every who: Size { result.has(who) == @costs_a_claw(who) }
 
-  List<Size>.filled_by(@after_meals.size, who => who).filter(who => @meal_victim(who) is not none)
+  positions_of(@after_meals).filter(who => @meal_victim(who) is not none)
 }

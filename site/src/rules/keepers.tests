@@ -4,6 +4,7 @@ import ./cave { Den }
 import ./chapter { Chapter }
 import ./fixtures { run_to }
 import ./game { Game }
+import ./positions { positions_of }
 import ./tank { Tank }
 
 // An absent keeper only adds cuttlebone, and a hasty one also feeds everyone and sees to the caves.
@@ -93,8 +94,7 @@ fn arrange_caves(edit game: Game) {
 }
 
 fn safety(tank: Tank) -> List<Bool> {
-  List<Size>
-    .filled_by(tank.crayfish.size, who => who)
+  positions_of(tank.crayfish)
     .sorted_by(who => -tank.crayfish[who].body.fullness)
     .map(who => has_roomy_home(tank, who))
 }

@@ -1,6 +1,7 @@
 // What lies ahead for a crayfish if the keeper does nothing more.
 import ./body { Shelter }
 import ./laws
+import ./positions { positions_of }
 import ./tank { Tank }
 
 // `rival` is a crayfish that has a cave which would have done.
@@ -54,8 +55,7 @@ pub fn home_shelter(tank: Tank, who: Size) -> Shelter {
 // Whoever has the snuggest of the caves in which this crayfish could have molted safely.
 fn rival_of(tank: Tank, who: Size) -> Size? {
   size = tank.crayfish[who].body.size
-  List<Size>
-    .filled_by(tank.caves.size, cave => cave)
+  positions_of(tank.caves)
     .filter(cave => tank.caves[cave].admits(size + 1))
     .sorted_by(cave => tank.caves[cave].den.doorway)
     .filter_map(cave => tank.crayfish.find_where(other => other.home == cave))

@@ -3,6 +3,7 @@ import ./body { Body }
 import ./cave { Cave }
 import ./crayfish { Crayfish }
 import ./laws
+import ./positions { positions_of }
 import ./tank { Tank }
 
 // A whole claw counts for more than a size, and a soft crayfish can't stand up to anyone.
@@ -46,7 +47,7 @@ pub fn order(crayfish: [Crayfish]) -> List<Size> {
     every above in 0..below { outranks(crayfish, result[above], result[below]) }
   }
 
-  List<Size>.filled_by(crayfish.size, who => who).sorted_by(who => -might(crayfish[who].body))
+  positions_of(crayfish).sorted_by(who => -might(crayfish[who].body))
 }
 
 pub fn top_of(crayfish: [Crayfish]) -> Size? {
@@ -211,8 +212,7 @@ fn favorite_cave(tank: Tank, who: Size, taken: [Size?]) -> Size? {
   }
 
   one = tank.crayfish[who]
-  List<Size>
-    .filled_by(tank.caves.size, cave => cave)
+  positions_of(tank.caves)
     .filter(cave => tank.caves[cave].admits(one.body.size) and not taken.has(cave))
     .min_by(
       cave => (

@@ -4,6 +4,7 @@ import ./cave { Cave, Den }
 import ./one_outcome { has_same_crayfish }
 import ./outlook { has_room, outlook_of }
 import ./pecking
+import ./positions { positions_of }
 import ./tank { Tank }
 
 // `dens` has a den for every cave, changed or not. `had_room` is who had room to molt when the
@@ -166,9 +167,7 @@ pub fn Remedy.is_done(self, tank: Tank) -> Bool {
 
 // The caves whose doorways aren't yet as it asks.
 pub fn Remedy.still_to_change(self, tank: Tank) -> List<Size> {
-  List<Size>
-    .filled_by(@dens.size, which => which)
-    .filter(which => @dens[which] != tank.caves[which].den)
+  positions_of(@dens).filter(which => @dens[which] != tank.caves[which].den)
 }
 
 // Halfway through a change, some of its losers may have lost their room already.
@@ -191,9 +190,7 @@ fn remedies_by(tank: Tank, had_room: [Size], dens: [Den]) -> List<Remedy> {
   have_room = those_with_room(refitted(tank, dens))
   losers = had_room.filter(who => not have_room.has(who))
   have_room
-    .filter(
-      who => not had_room.has(who) and losers.all(loser => fill(tank, loser) < fill(tank, who))
-    )
+    .filter(who => not had_room.has(who) and losers.all(loser => is_fuller(tank, who, loser)))
     .map(who => Remedy { who, dens, had_room, losers })
 }
 
@@ -247,14 +244,11 @@ fn those_with_room(tank: Tank) -> List<Size> {
   claim every who: Size { result.has(who) == has_room(tank, who) }
   claim never panics
 
-  List<Size>
-    .filled_by(tank.crayfish.size, who => who)
-    .filter(who => outlook_of(tank, who) is :safe(_))
+  positions_of(tank.crayfish).filter(who => outlook_of(tank, who) is :safe(_))
 }
 
-// Meals that are still being digested count in full, even past 100%.
-fn fill(tank: Tank, who: Size) -> Int {
-  tank.crayfish[who].body.fullness + tank.crayfish[who].body.belly
+fn is_fuller(tank: Tank, one: Size, other: Size) -> Bool {
+  tank.crayfish[one].body.fullness_with_meals() > tank.crayfish[other].body.fullness_with_meals()
 }
 
 fn presses(tank: Tank, dens: [Den]) -> Int {

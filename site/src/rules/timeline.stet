@@ -4,6 +4,7 @@ import ./aquarium { Aquarium }
 import ./body
 import ./crayfish { Crayfish }
 import ./passing_time { ticks_per_second }
+import ./positions { positions_of }
 import ./timeline_laws as laws
 
 pub const minute = 60 * ticks_per_second
@@ -168,7 +169,5 @@ pub fn Timeline.losers(self) -> List<Size> {
     result.has(who) == (who < @rows.size and @rows[who].loses_a_claw())
   }
 
-  List<Size>
-    .filled_by(@rows.size, who => who)
-    .filter(who => @rows[who].first_claw_lost() is not none)
+  positions_of(@rows).filter(who => @rows[who].first_claw_lost() is not none)
 }

@@ -6,6 +6,7 @@ import ../rules/fixtures { draw_tank, game_of, meddle }
 import ../rules/floor
 import ../rules/game { Game }
 import ../rules/play { Play }
+import ../rules/positions { positions_of }
 import ../rules/tank { Tank }
 import ./advice_judge { Promise, doorways_asked_for, doorways_of, named_in }
 import ./advice_lines { concern_in, line_of }
@@ -31,7 +32,7 @@ fn follow_the_line(edit play: Play, edit dice: Rng) {
 // A press of − or + on any cave whose doorway isn't yet the goal's.
 fn press_toward(goal: [Int], tank: Tank, edit dice: Rng) -> (Size, Den) {
   now = doorways_of(tank)
-  unfinished = List<Size>.filled_by(now.size, it => it).filter(it => now[it] != goal[it])
+  unfinished = positions_of(now).filter(it => now[it] != goal[it])
   which = unfinished[dice.below(unfinished.size)]
   den = tank.caves[which].den
   next = if now[which] < goal[which] { den.wider() } else { den.narrower() }

@@ -86,7 +86,7 @@ view Gauge(of: Body, sheds_at: Int) {
     } else {
       <div
         class="digesting"
-        style.width="{words.percent_of(min(of.fullness + of.belly, body.full))}%"
+        style.width="{words.percent_of(min(of.fullness_with_meals(), body.full))}%"
       ></div>
       <div class="filled" style.width="{words.percent_of(of.fullness)}%"></div>
       <div class="notch" style.left="{words.percent_of(sheds_at)}%"></div>
