@@ -181,7 +181,6 @@ pub fn Body.store_mineral(edit self) {
 
 // A soft crayfish only hardens. A hard one grazes and digests, and so fills its shell.
 pub fn Body.live_a_tick(edit self) {
-  claim old @fullness <= @fullness <= old @fullness + 6
   claim @fullness == fullness_a_tick_later(old self) and @soft_ticks == max(old @soft_ticks - 1, 0)
 
   if @is_soft() {

@@ -1,4 +1,6 @@
-// What must always be true of a tank. tank.stet claims these, and no code calls them.
+// What must always be true of a tank. No code calls these. tank.stet claims most of them, but
+// `are_spaced_out` is claimed in game.stet, and `eaten_stay_eaten` by way of steps.stet. What's
+// claimed of "Add it for me" and of a shortfall rests on `minerals_wanted`.
 import ./body { Body }
 import ./cave { Cave }
 import ./crayfish { Crayfish, Shell }

@@ -1,4 +1,5 @@
-// What lies ahead for a crayfish if the keeper does nothing more.
+// How a crayfish stands for its next molt, judged only by the tank as it is now. timeline.stet has
+// what will really happen.
 import ./body { Shelter }
 import ./laws
 import ./positions { positions_of }

@@ -110,10 +110,6 @@ spec fn is_as_good(tank: Tank, one: Remedy, other: Remedy) -> Bool {
 
 pub fn best_remedy(tank: Tank) -> Remedy? {
   claim if result is some(best) {
-    best.had_room == those_with_room(tank) and helps(tank, best.had_room, best.who, best.dens)
-  }
-
-  claim if result is some(best) {
     is_on_offer(tank, best) and every other: Remedy {
       if is_on_offer(tank, other) { is_as_good(tank, best, other) }
     }

@@ -5,7 +5,9 @@ import ./body
 import ./crayfish { Crayfish }
 import ./passing_time { ticks_per_second }
 import ./positions { positions_of }
-import ./timeline_laws as laws
+import ./timeline_laws {
+  can_follow, cave_at, goes_on_from, is_in_order, is_up_to_date, shows, tells, tells_of_tick,
+}
 
 pub const minute = 60 * ticks_per_second
 
@@ -27,10 +29,10 @@ pub fn of(take aquarium: Aquarium) -> Timeline {
   claim result.rows.size == start.tank.crayfish.size
   claim every who, row in result.rows {
     one = start.tank.crayfish[who]
-    laws.shows(row, one, 0) and laws.is_in_order(row, 600) and row.is_grown == one.body.is_grown()
+    shows(row, one, 0) and is_in_order(row, 600) and row.is_grown == one.body.is_grown()
   }
 
-  claim every at in 1..=600 { laws.tells_of_tick(result.rows, start, at) }
+  claim every at in 1..=600 { tells_of_tick(result.rows, start, at) }
 
   var rows = aquarium.tank.crayfish.map(first_row)
   var claws = aquarium.tank.crayfish.map(claws_of)
@@ -40,13 +42,13 @@ pub fn of(take aquarium: Aquarium) -> Timeline {
     invariant rows.size == start.tank.crayfish.size
     invariant every who, row in rows {
       (first, one) = (start.tank.crayfish[who], aquarium.tank.crayfish[who])
-      laws.is_up_to_date(row, one, at - 1)
+      is_up_to_date(row, one, at - 1)
         and claws[who] == claws_of(one)
-        and laws.shows(row, first, 0)
+        and shows(row, first, 0)
         and row.is_grown == first.body.is_grown()
     }
 
-    invariant every past in 1..at { laws.tells_of_tick(rows, start, past) }
+    invariant every past in 1..at { tells_of_tick(rows, start, past) }
 
     spec before = aquarium.tank
     spec drawn = rows
@@ -56,9 +58,9 @@ pub fn of(take aquarium: Aquarium) -> Timeline {
       invariant every other, row in rows {
         (was, now) = (before.crayfish[other], aquarium.tank.crayfish[other])
         if other < who {
-          laws.goes_on_from(row, drawn[other], at)
-            and laws.tells(row, was, now, at)
-            and laws.is_up_to_date(row, now, at)
+          goes_on_from(row, drawn[other], at)
+            and tells(row, was, now, at)
+            and is_up_to_date(row, now, at)
             and claws[other] == claws_of(now)
         } else {
           row == drawn[other] and claws[other] == claws_of(was)
@@ -90,12 +92,12 @@ fn spell_of(one: Crayfish, at: Int) -> Spell {
 // Notes what has become of a crayfish in the tick that has just gone by.
 fn Row.watch(edit self, one: Crayfish, claws_before: Int, at: Int) {
   claim every was: Crayfish {
-    if laws.is_up_to_date(old self, was, at - 1)
+    if is_up_to_date(old self, was, at - 1)
         and claws_before == claws_of(was)
-        and laws.can_follow(was, one) {
-      laws.goes_on_from(self, old self, at)
-        and laws.tells(self, was, one, at)
-        and laws.is_up_to_date(self, one, at)
+        and can_follow(was, one) {
+      goes_on_from(self, old self, at)
+        and tells(self, was, one, at)
+        and is_up_to_date(self, one, at)
     }
   }
 
@@ -110,7 +112,7 @@ fn Row.watch(edit self, one: Crayfish, claws_before: Int, at: Int) {
 
 // The cave that it's in as the spell starts, or now if that's later.
 pub fn Spell.first_cave(self) -> Size? {
-  claim result == laws.cave_at(self, @from)
+  claim result == cave_at(self, @from)
 
   refuge = try @refuge
   if refuge.from <= @from { refuge.cave } else { none }
